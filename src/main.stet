@@ -1,0 +1,42 @@
+// practice-tests --listen HOST:PORT [--data DIR]
+//
+// Assembles practice tests from a question bank. The teacher's token comes from TEACHER_TOKEN.
+// README.md describes the protocol.
+import cli
+import net
+import system
+import tasks
+import server/config
+import server/listener
+import server/saved_state
+import ./state { database }
+import ./talk
+
+data Options is cli.Cli {
+  listen: net.Address,  // where the teacher connects
+  data: cli.File?,      // the folder that holds the bank and its history (data by default)
+}
+
+fn run_listener(address: net.Address, tokens: config.Tokens) {
+  has_listened = listener.serve(
+    address.host,
+    address.port,
+    talk.options,
+    port => Console.line("listening on {address.line_with_port(port)}"),
+    connection => talk.handle_connection(edit connection, tokens),
+    talk.send_goodbye,
+  )
+  if not has_listened { tasks.quit(1) }
+}
+
+// The exit code is 2 for a bad setting, 3 if the data is in use, 4 if it's damaged, and 1 for any
+// other failure.
+fn main() {
+  system.private_file_modes()  // This machine's other users mustn't read the answers.
+  options = cli.read<Options>("practice-tests")
+  tokens = config.token_from_env("TEACHER_TOKEN", "teacher")
+  data: Path = options.data?.path() else "data"
+  with saved_state.Store = database.open_in(data, saved_state.Options {}) {
+    database.upkeep().run(() => run_listener(options.listen, tokens))
+  }
+}

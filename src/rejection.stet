@@ -1,0 +1,12 @@
+// Why a request was rejected. The client gets "ERR", the reason's name and the detail.
+pub data Rejection { reason: Reason, detail: Text }
+
+pub type Reason =
+  | unknown  // There's no such command.
+  | bad      // The arguments are malformed or out of range.
+  | exists   // The name is in use.
+  | full     // One of the server's limits has been reached.
+
+pub fn Rejection.new(reason: Reason, take detail: Text) -> Rejection {
+  Rejection { reason, detail }
+}

@@ -1,0 +1,13 @@
+// The small values that requests and rows are made of. Each one's limits are part of its type, so
+// they're checked where it's read from a request or from the disk.
+
+pub const max_name_size = 40
+
+// The teacher chooses the name of each student, topic, passage and question.
+pub type Name = Text where is_name(it)
+
+fn is_name(text: Str) -> Bool {
+  1 <= text.size <= max_name_size
+    and text[0] is 'a'..='z' | '0'..='9'
+    and text.bytes.all(c => c is 'a'..='z' | '0'..='9' | '-' | '_' | '.')
+}
