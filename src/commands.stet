@@ -7,6 +7,8 @@ import ./state { State }
 pub fn run(edit state: State, command: Command, now: Moment) -> List<Text> {
   match command {
     :enroll(student) => state.roster.enroll(student, now)
+    :add_passage(name, passage) => state.bank.add_passage(name, passage)
+    :add_question(name, question) => state.bank.add_question(name, question)
   }
 
   []

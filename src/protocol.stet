@@ -1,20 +1,25 @@
 // Parses a line into a request. README.md lists the commands.
 import shlex
+import ./question { Passage, Question }
 import ./rejection { Rejection }
-import ./values { Name }
+import ./values { Difficulty, Line, Name }
 
 pub type Request = query(Query) | command(Command) | help | quit
 
 // These only read the stored data.
-pub type Query = | students
+pub type Query = students | questions(topic: Name?) | read(question: Name)
 
 // Each of these is one change to the stored data.
-pub type Command = | enroll(student: Name)
+pub type Command = enroll(student: Name) | add_passage(Name, Passage) | add_question(Name, Question)
 
 // How to write each command, as HELP lists them.
 pub const usages: List<Text> = [
   "STUDENT name",
   "STUDENTS",
+  "PASSAGE name paragraph...",
+  "QUESTION name topic easy|medium|hard passage|- prompt answer [choice...]",
+  "QUESTIONS [topic]",
+  "READ question",
   "HELP",
   "QUIT",
 ]
@@ -32,6 +37,13 @@ pub fn parse(line: [u8]) -> Request {
   match (verb[..], words[1..]) {
     ("STUDENT", [name]) => :command(:enroll(parse_name(name)))
     ("STUDENTS", []) => :query(:students)
+    ("PASSAGE", [name, _, ..]) =>
+      :command(:add_passage(parse_name(name), parse_passage(words[2..])))
+    ("QUESTION", [name, ..]) =>
+      :command(:add_question(parse_name(name), parse_question(words[2..])))
+    ("QUESTIONS", []) => :query(:questions(none))
+    ("QUESTIONS", [topic]) => :query(:questions(parse_name(topic)))
+    ("READ", [name]) => :query(:read(parse_name(name)))
     ("HELP", []) => :help
     ("QUIT", []) => :quit
     else => fail wrong_usage(verb)
@@ -51,4 +63,35 @@ fn parse_name(word: Str) -> Name {
     :bad,
     "a name is a letter or digit, and up to {values.max_name_size - 1} more of those or - _ .",
   )
+}
+
+fn parse_text(word: Str) -> Line {
+  Line.of(word) else fail Rejection(:bad, "a text can't be blank or have control characters")
+}
+
+fn parse_difficulty(word: Str) -> Difficulty {
+  Difficulty.from_name(word.lower_ascii())
+    else fail Rejection(:bad, "a difficulty is easy, medium or hard")
+}
+
+fn parse_passage(words: [Text]) -> Passage {
+  Passage { paragraphs: words.map(word => parse_text(word)) }
+}
+
+fn parse_question(words: [Text]) -> Question {
+  [topic, difficulty, passage, prompt, given, ..] = words else fail wrong_usage("QUESTION")
+  choices = words[5..].map(word => parse_text(word))
+  answer = parse_text(if choices.is_empty() { given } else { given.upper_ascii() })
+  if not question.answer_fits(answer, choices.size) {
+    fail Rejection(:bad, "give 2 to 26 choices, with the right one's letter as the answer")
+  }
+
+  Question {
+    topic: parse_name(topic),
+    difficulty: parse_difficulty(difficulty),
+    passage: if passage == "-" { none } else { parse_name(passage) },
+    prompt: parse_text(prompt),
+    choices,
+    answer,
+  }
 }

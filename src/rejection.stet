@@ -4,6 +4,7 @@ pub data Rejection { reason: Reason, detail: Text }
 pub type Reason =
   | unknown  // There's no such command.
   | bad      // The arguments are malformed or out of range.
+  | missing  // Nothing has that name or number.
   | exists   // The name is in use.
   | full     // One of the server's limits has been reached.
 

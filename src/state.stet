@@ -1,9 +1,10 @@
 // The stored data, and the rules that every change to it has to follow.
 import server/saved_state
 import server/store
+import ./bank { Bank }
 import ./roster { Roster }
 
-pub data State { roster: Roster = Roster() }
+pub data State { roster: Roster = Roster(), bank: Bank = Bank() }
 
 pub State is store.Tables
 

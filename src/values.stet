@@ -11,3 +11,8 @@ fn is_name(text: Str) -> Bool {
     and text[0] is 'a'..='z' | '0'..='9'
     and text.bytes.all(c => c is 'a'..='z' | '0'..='9' | '-' | '_' | '.')
 }
+
+// Text for people to read. It has no line breaks, so it can't pass for another line of a reply.
+pub type Line = Text where not it.is_blank() and it.chars.all(c => not c.is_unsafe_to_print())
+
+pub type Difficulty = easy | medium | hard

@@ -1,0 +1,44 @@
+// The passages and the questions. Neither is ever removed, so a name that's been stored can always
+// be looked up.
+import server/store
+import ./question { Passage, Question }
+import ./rejection { Rejection }
+import ./values { Name }
+
+// Opening a draft takes time and memory in proportion to this.
+const max_questions = 20_000
+
+pub data Entry {
+  question: Question,
+  position: Size,  // A passage's questions are asked in the order in which they were added.
+}
+
+pub type Bank {
+  pub readonly passages: store.Table<Name, Passage> = store.Table(max_rows: max_questions),
+  pub readonly entries: store.Table<Name, Entry> = store.Table(max_rows: max_questions),
+}
+
+pub Bank is store.Tables
+
+pub fn Bank.new() -> Bank { Bank {} }
+
+pub fn Bank.passage(self, name: Name) -> Passage {
+  @passages.get(name) else fail Rejection(:missing, "there's no passage {name}")
+}
+
+pub fn Bank.entry(self, name: Name) -> Entry {
+  @entries.get(name) else fail Rejection(:missing, "there's no question {name}")
+}
+
+pub fn Bank.add_passage(edit self, name: Name, take passage: Passage) {
+  if @passages.has(name) { fail Rejection(:exists, "there's already a passage {name}") }
+  if @passages.size() >= max_questions { fail Rejection(:full, "there are too many passages") }
+  @passages.insert(name, passage)
+}
+
+pub fn Bank.add_question(edit self, name: Name, take question: Question) {
+  if @entries.has(name) { fail Rejection(:exists, "there's already a question {name}") }
+  if @entries.size() >= max_questions { fail Rejection(:full, "there are too many questions") }
+  if question.passage is some(passage) { _ = @passage(passage) }
+  @entries.insert(name, Entry { question, position: @entries.size() })
+}

@@ -1,0 +1,44 @@
+import ./helpers { classroom }
+
+test "a question reads back with its passage, choices and answer" {
+  var room = classroom([
+    `PASSAGE tides "The moon pulls the sea." 'She said "twice a day".'`,
+    `QUESTION Tides-1 Reading EASY tides "What's pulling?" b "The sun" "The moon"`,
+    `QUESTION sum math hard - "What is ½ + ½?" one`,
+  ])
+  expect room.send("READ tides-1") == """
+    question tides-1 reading easy tides
+    passage The moon pulls the sea.
+    passage She said "twice a day".
+    prompt What's pulling?
+    choice A. The sun
+    choice B. The moon
+    answer B
+    """
+  expect room.send("READ sum") == "question sum math hard -\nprompt What is ½ + ½?\nanswer one"
+  expect room.send("QUESTIONS") == "question sum math hard -\nquestion tides-1 reading easy tides"
+  expect room.send("QUESTIONS math") == "question sum math hard -"
+}
+
+test "a bad passage or question is rejected" {
+  var room = classroom(["PASSAGE p text", "QUESTION q math easy - prompt answer"])
+  for (request, reason) in [
+    ("PASSAGE p other", "exists"),
+    ("PASSAGE p2", "bad"),
+    (`PASSAGE p2 " "`, "bad"),
+    (`PASSAGE p2 "open`, "bad"),
+    (`PASSAGE p2 $'one\nkey two'`, "bad"),
+    ("PASSAGE - text", "bad"),
+    ("PASSAGE {"p".repeat(41)} text", "bad"),
+    ("QUESTION q math easy - other answer", "exists"),
+    ("QUESTION q2 math easy lost prompt answer", "missing"),
+    ("QUESTION q2 math tricky - prompt answer", "bad"),
+    ("QUESTION q2 math easy - prompt", "bad"),
+    ("QUESTION q2 math easy - prompt A only", "bad"),
+    ("QUESTION q2 math easy - prompt C one two", "bad"),
+    ("QUESTION q2 math easy - prompt A{" x".repeat(27)}", "bad"),
+    ("READ q2", "missing"),
+  ] {
+    expect room.send(request).starts_with("ERR {reason} ")
+  }
+}
