@@ -5,17 +5,24 @@ import ./question { Passage, Question }
 import ./rejection { Rejection }
 import ./values { Name }
 
-// Opening a draft takes time and memory in proportion to this.
+// Opening a draft takes time and memory in proportion to these.
 const max_questions = 20_000
+const max_giveaways = 100_000
 
 pub data Entry {
   question: Question,
   position: Size,  // A passage's questions are asked in the order in which they were added.
+  is_retired: Bool = false,  // A retired question is left out of new tests.
 }
+
+data Mark {}
 
 pub type Bank {
   pub readonly passages: store.Table<Name, Passage> = store.Table(max_rows: max_questions),
   pub readonly entries: store.Table<Name, Entry> = store.Table(max_rows: max_questions),
+  // Each pair of questions that give each other away is here in both orders.
+  pub readonly giveaways: store.Table<(Name, Name), Mark> =
+    store.Table(max_rows: 2 * max_giveaways),
 }
 
 pub Bank is store.Tables
@@ -41,4 +48,34 @@ pub fn Bank.add_question(edit self, name: Name, take question: Question) {
   if @entries.size() >= max_questions { fail Rejection(:full, "there are too many questions") }
   if question.passage is some(passage) { _ = @passage(passage) }
   @entries.insert(name, Entry { question, position: @entries.size() })
+}
+
+pub fn Bank.set_retired(edit self, name: Name, is_retired: Bool) {
+  @entries.put(name, Entry { ..@entry(name), is_retired })
+}
+
+// ## Giveaways
+
+pub fn Bank.giveaways_of(self, name: Name) -> List<Name> {
+  @giveaways.all().under(name).map(row => row.key().1)
+}
+
+pub fn Bank.mark_giveaway(edit self, first: Name, second: Name) {
+  @check_pair(first, second)
+  if @giveaways.has((first, second)) { return }
+  if @giveaways.size() >= 2 * max_giveaways { fail Rejection(:full, "there are too many marks") }
+  @giveaways.put((first, second), Mark {})
+  @giveaways.put((second, first), Mark {})
+}
+
+pub fn Bank.unmark_giveaway(edit self, first: Name, second: Name) {
+  @check_pair(first, second)
+  @giveaways.remove((first, second))
+  @giveaways.remove((second, first))
+}
+
+fn Bank.check_pair(self, first: Name, second: Name) {
+  _ = @entry(first)
+  _ = @entry(second)
+  if first == second { fail Rejection(:bad, "name two different questions") }
 }

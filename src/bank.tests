@@ -42,3 +42,28 @@ test "a bad passage or question is rejected" {
     expect room.send(request).starts_with("ERR {reason} ")
   }
 }
+
+test "a giveaway is marked on both questions, until it's unmarked" {
+  var room = classroom(["QUESTION a math easy - p x", "QUESTION b math easy - p y"])
+  room.run(["GIVEAWAY a b", "GIVEAWAY b a"])
+  expect room.send("READ a").ends_with("answer x\ngiveaway b")
+  expect room.send("READ b").ends_with("answer y\ngiveaway a")
+  expect room.send("GIVEAWAY a a").starts_with("ERR bad ")
+  expect room.send("GIVEAWAY a c").starts_with("ERR missing ")
+
+  room.run(["UNMARK b a"])
+  expect room.send("READ a").ends_with("answer x") and room.send("READ b").ends_with("answer y")
+}
+
+test "a giveaway inside one passage gets a warning" {
+  var room = classroom(["PASSAGE p text", "QUESTION a art easy p ? x", "QUESTION b art easy p ? y"])
+  expect room.send("GIVEAWAY a b") == "warning passage p can only be used if a or b is retired"
+}
+
+test "a question can be retired and restored" {
+  var room = classroom(["QUESTION a math easy - p x", "RETIRE a"])
+  expect room.send("QUESTIONS") == "question a math easy - retired"
+  room.run(["RESTORE a"])
+  expect room.send("QUESTIONS") == "question a math easy -"
+  expect room.send("RETIRE b").starts_with("ERR missing ")
+}

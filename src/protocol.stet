@@ -10,7 +10,13 @@ pub type Request = query(Query) | command(Command) | help | quit
 pub type Query = students | questions(topic: Name?) | read(question: Name)
 
 // Each of these is one change to the stored data.
-pub type Command = enroll(student: Name) | add_passage(Name, Passage) | add_question(Name, Question)
+pub type Command =
+  | enroll(student: Name)
+  | add_passage(Name, Passage)
+  | add_question(Name, Question)
+  | set_retired(question: Name, is_retired: Bool)
+  | mark_giveaway(Name, Name)
+  | unmark_giveaway(Name, Name)
 
 // How to write each command, as HELP lists them.
 pub const usages: List<Text> = [
@@ -20,6 +26,10 @@ pub const usages: List<Text> = [
   "QUESTION name topic easy|medium|hard passage|- prompt answer [choice...]",
   "QUESTIONS [topic]",
   "READ question",
+  "RETIRE question",
+  "RESTORE question",
+  "GIVEAWAY question question",
+  "UNMARK question question",
   "HELP",
   "QUIT",
 ]
@@ -44,6 +54,10 @@ pub fn parse(line: [u8]) -> Request {
     ("QUESTIONS", []) => :query(:questions(none))
     ("QUESTIONS", [topic]) => :query(:questions(parse_name(topic)))
     ("READ", [name]) => :query(:read(parse_name(name)))
+    ("RETIRE", [name]) => :command(:set_retired(parse_name(name), true))
+    ("RESTORE", [name]) => :command(:set_retired(parse_name(name), false))
+    ("GIVEAWAY", [first, second]) => :command(:mark_giveaway(parse_name(first), parse_name(second)))
+    ("UNMARK", [first, second]) => :command(:unmark_giveaway(parse_name(first), parse_name(second)))
     ("HELP", []) => :help
     ("QUIT", []) => :quit
     else => fail wrong_usage(verb)

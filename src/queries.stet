@@ -13,7 +13,9 @@ pub fn run(state: State, query: Query) -> List<Text> {
   }
 }
 
-fn heading(name: Name, entry: Entry) -> Text { "question {name} {entry.question.summary()}" }
+fn heading(name: Name, entry: Entry) -> Text {
+  "question {name} {entry.question.summary()}{if entry.is_retired { " retired" } else { "" }}"
+}
 
 fn list_questions(bank: Bank, topic: Name?) -> List<Text> {
   var lines = List<Text>()
@@ -37,5 +39,7 @@ fn read_question(bank: Bank, name: Name) -> List<Text> {
   for choice in question.lettered_choices() { lines.push("choice {choice}") }
 
   lines.push("answer {question.answer}")
+  for other in bank.giveaways_of(name) { lines.push("giveaway {other}") }
+
   lines
 }
