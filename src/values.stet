@@ -2,6 +2,8 @@
 // they're checked where it's read from a request or from the disk.
 
 pub const max_name_size = 40
+pub const max_test_size = 200
+pub const max_group_size = 100
 
 // The teacher chooses the name of each student, topic, passage and question.
 pub type Name = Text where is_name(it)
@@ -16,3 +18,6 @@ fn is_name(text: Str) -> Bool {
 pub type Line = Text where not it.is_blank() and it.chars.all(c => not c.is_unsafe_to_print())
 
 pub type Difficulty = easy | medium | hard
+
+// A number of questions for each difficulty, from easy to hard.
+pub type Spread = [Int; 3]
