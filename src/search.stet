@@ -1,0 +1,194 @@
+// Chooses units that meet a puzzle's counts exactly, by branch and bound.
+//
+// The units are put in stages, and the search takes one unit or none from each stage in turn. A
+// Knapsack for each topic tells it the least that the remaining stages can cost. Those tables don't
+// know of rivals in different stages, or that a unit with several topics has to be taken in all of
+// them, so the search may have to backtrack. If that takes too long, it starts again in a new
+// order.
+import random
+import ./cost { Cost }
+import ./knapsack { Knapsack, Lot }
+import ./puzzle { Puzzle, Unit }
+
+const max_rounds = 12
+const steps_per_round = 200_000
+
+pub type Outcome = found(units: List<Size>) | impossible | gave_up
+
+// The seed decides among equally good selections. If the steps run out, the result is the best that
+// was found.
+pub fn solve(puzzle: Puzzle, seed: Int) -> Outcome {
+  var rng = random.new(seed), stages = group_rivals(puzzle.units), best: Selection? = none
+  var is_complete = false
+  for _ in 0..max_rounds {
+    rng.shuffle(edit stages)
+    for edit stage in stages { rng.shuffle(edit stage.units) }
+
+    stages.sort_by(stage => (-stage.setbacks, stage.topics.size == 1, stage.has_repeats))
+    var round = Round(puzzle, stages, best)
+    is_complete = round.run(puzzle, stages)
+    best = round.best
+    if is_complete { break }
+
+    for at, has_setback in round.setbacks {
+      if has_setback { stages[at].setbacks += 1 }
+    }
+  }
+
+  if best is some(selection) { return :found(selection.units) }
+  if is_complete { :impossible } else { :gave_up }
+}
+
+data Selection { units: List<Size>, score: Int }
+
+// A stage's units are all rivals of each other, and all have the same topics.
+data Stage {
+  units: List<Size>,
+  topics: List<Size>,
+  has_repeats: Bool,
+  setbacks: Size = 0,  // The rounds in which it was needed, but an earlier choice ruled it out.
+}
+
+fn group_rivals(units: [Unit]) -> List<Stage> {
+  var stages = List<Stage>(), is_placed = List.filled(units.size, false)
+  for first, unit in units {
+    if is_placed[first] { continue }
+    var stage = Stage { units: [first], topics: unit.topics(), has_repeats: unit.has_repeats }
+    is_placed[first] = true
+    for rival in unit.rivals {
+      if is_placed[rival] or units[rival].topics() != stage.topics { continue }
+      if not stage.units[1..].all(member => units[member].rivals.has(rival)) { continue }
+      stage.units.push(rival)
+      is_placed[rival] = true
+    }
+
+    stages.push(stage)
+  }
+
+  stages
+}
+
+// A way to go on, after the stages before `stage` have been decided.
+data Branch {
+  stage: Size,
+  kept: Size,   // How many of the chosen units it keeps.
+  adds: Size?,  // The unit that it takes from the previous stage.
+  floor: Cost,  // The least that a selection down this branch can cost.
+}
+
+// One search, through the stages in one order.
+type Round {
+  knapsacks: List<Knapsack>,  // One for each topic.
+  rows: List<List<Size>>,     // Each stage's row in the knapsack of each of its topics.
+  needed: List<Size>,         // What each topic still lacks.
+  chosen: List<Size> = [],
+  chosen_rivals: List<Size>,  // For each unit, how many of its rivals have been chosen.
+  setbacks: List<Bool>,
+  steps: Int = 0,
+  best: Selection?,
+}
+
+fn Round.new(puzzle: Puzzle, stages: [Stage], take best: Selection?) -> Round {
+  var lots = List.filled(puzzle.counts.size, List<List<Lot>>()), rows = List<List<Size>>()
+  for stage in stages {
+    rows.push(stage.topics.map(topic => lots[topic].size))
+    for at, topic in stage.topics {
+      lots[topic].push(stage.units.map(unit => {
+        share = puzzle.units[unit].shares[at]
+        Lot { size: share.size, cost: share.cost }
+      }))
+    }
+  }
+
+  Round {
+    knapsacks: List.filled_by(lots.size, topic => Knapsack(lots[topic], puzzle.counts[topic])),
+    rows,
+    needed: puzzle.counts,
+    chosen_rivals: List.filled(puzzle.units.size, Size(0)),
+    setbacks: List.filled(stages.size, false),
+    best,
+  }
+}
+
+// Returns true if it has ruled out anything better than `best`, and false if its steps ran out.
+fn Round.run(edit self, puzzle: Puzzle, stages: [Stage]) -> Bool {
+  var floor = cost.zero.minus(cost.of_spread(puzzle.spread))
+  for topic, count in puzzle.counts {
+    floor = floor.plus(@knapsacks[topic].least(0, count) else return true)
+  }
+
+  var branches: List<Branch> = [Branch { stage: 0, kept: 0, adds: none, floor }]
+  while branches.pop() is some(branch) {
+    score = branch.floor.score()
+    if @best is some(best) and best.score <= score { continue }
+    if @steps >= steps_per_round { return false }
+
+    while @chosen.size > branch.kept { @put_back(puzzle) }
+
+    if branch.adds is some(unit) { @choose(puzzle, unit) }
+    if @needed.all(count => count == 0) {
+      @best = Selection { units: @chosen, score }
+    } else {
+      branches.append(@branches_after(puzzle, stages[branch.stage], branch))
+    }
+  }
+
+  true
+}
+
+// Returns the ways to decide a stage, with the most promising last.
+fn Round.branches_after(edit self, puzzle: Puzzle, stage: Stage, parent: Branch) -> List<Branch> {
+  var options: List<Size?> = [none], branches = List<Branch>()
+  for unit in stage.units {
+    if @chosen_rivals[unit] == 0 { options.push(unit) }
+  }
+
+  for adds in options {
+    floor = @floor_after(puzzle, stage, parent, adds) else continue
+    branches.push(Branch { stage: parent.stage + 1, kept: @chosen.size, adds, floor })
+  }
+
+  @steps += stage.units.size + stage.topics.size
+  if branches.all(branch => branch.floor.score() > parent.floor.score()) {
+    @setbacks[parent.stage] = true
+  }
+
+  branches.sort_by(branch => -branch.floor.score())
+  branches
+}
+
+// Returns none if the counts can't be met after this decision.
+fn Round.floor_after(self, puzzle: Puzzle, stage: Stage, parent: Branch, adds: Size?) -> Cost? {
+  var floor = parent.floor
+  for at, topic in stage.topics {
+    knapsack = @knapsacks[topic]
+    row = @rows[parent.stage][at]
+    var needed = @needed[topic]
+    floor = floor.minus(knapsack.least(row, needed) else panic("the parent has a floor"))
+    if adds is some(unit) {
+      share = puzzle.units[unit].shares[at]
+      needed = try Size.of(needed - share.size)
+      floor = floor.plus(share.cost)
+    }
+
+    floor = floor.plus(try knapsack.least(row + 1, needed))
+  }
+
+  floor
+}
+
+fn Round.choose(edit self, puzzle: Puzzle, unit: Size) {
+  @chosen.push(unit)
+  for share in puzzle.units[unit].shares { @needed[share.topic] -= share.size }
+
+  for rival in puzzle.units[unit].rivals { @chosen_rivals[rival] += 1 }
+
+  @steps += puzzle.units[unit].rivals.size
+}
+
+fn Round.put_back(edit self, puzzle: Puzzle) {
+  unit = @chosen.pop() else panic("nothing has been chosen")
+  for share in puzzle.units[unit].shares { @needed[share.topic] += share.size }
+
+  for rival in puzzle.units[unit].rivals { @chosen_rivals[rival] -= 1 }
+}
