@@ -3,7 +3,7 @@
 import server/store
 import ./question { Passage, Question }
 import ./rejection { Rejection }
-import ./values { Name }
+import ./values { Name, Spread }
 
 // Opening a draft takes time and memory in proportion to these.
 const max_questions = 20_000
@@ -35,6 +35,13 @@ pub fn Bank.passage(self, name: Name) -> Passage {
 
 pub fn Bank.entry(self, name: Name) -> Entry {
   @entries.get(name) else fail Rejection(:missing, "there's no question {name}")
+}
+
+pub fn Bank.spread_of(self, names: [Name]) -> Spread {
+  var spread = [0; 3]
+  for name in names { spread[Int(@entry(name).question.difficulty)] += 1 }
+
+  spread
 }
 
 pub fn Bank.add_passage(edit self, name: Name, take passage: Passage) {

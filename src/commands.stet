@@ -1,7 +1,10 @@
 // The commands that write. Each edits a copy of the State, which is discarded if the command is
 // rejected, so a command doesn't have to undo its earlier edits.
+import ./assembly
 import ./bank { Bank }
+import ./drafts { Draft, Number }
 import ./protocol { Command }
+import ./queries
 import ./state { State }
 import ./values { Name }
 
@@ -17,6 +20,11 @@ pub fn run(edit state: State, command: Command, now: Moment) -> List<Text> {
       return warn_of_shared_passage(state.bank, first, second)
     }
     :unmark_giveaway(first, second) => state.bank.unmark_giveaway(first, second)
+    :open_draft(students, mix) => {
+      number = open_draft(edit state, Draft { students, mix })
+      return queries.show_draft(state, number)
+    }
+    :abandon(number) => state.drafts.close(number)
   }
 
   []
@@ -26,4 +34,14 @@ fn warn_of_shared_passage(bank: Bank, first: Name, second: Name) -> List<Text> {
   passage = bank.entry(first).question.passage else return []
   if bank.entry(second).question.passage != passage { return [] }
   ["warning passage {passage} can only be used if {first} or {second} is retired"]
+}
+
+// The number seeds the search, so that asking again gives a different draft.
+fn open_draft(edit state: State, take draft: Draft) -> Number {
+  for student in draft.students { state.roster.check_enrolled(student) }
+
+  number = state.drafts.next_number()
+  draft.questions = assembly.pick_questions(state.bank, draft, Int(number))
+  state.drafts.save(number, draft)
+  number
 }

@@ -33,3 +33,21 @@ fn Classroom.respond(edit self, request: Str) -> List<Text> {
     :help | :quit => panic("only a connection can do that")
   }
 }
+
+// Adds a medium question for each name. Its prompt and its answer are made from the name.
+pub fn Classroom.add_questions(edit self, topic: Str, passage: Str, names: Str) {
+  if passage != "-" { _ = @send("PASSAGE {passage} 'The text of {passage}.'") }
+  for name in names.words() {
+    @run(["QUESTION {name} {topic} medium {passage} {name}? {name}!"])
+  }
+}
+
+// Returns the rest of each line that begins with this word.
+pub fn tagged(reply: Str, tag: Str) -> List<Text> {
+  reply.lines().filter_map(line => line.strip_prefix("{tag} ").map(rest => copy rest))
+}
+
+// Returns the names of the questions that a reply lists, in its order.
+pub fn questions_in(reply: Str) -> List<Text> {
+  tagged(reply, "question").map(line => copy line.cut(' ').0)
+}

@@ -1,13 +1,15 @@
 // Parses a line into a request. README.md lists the commands.
 import shlex
+import ./drafts { Number }
+import ./mix { Count, Mix }
 import ./question { Passage, Question }
 import ./rejection { Rejection }
-import ./values { Difficulty, Line, Name }
+import ./values { Difficulty, Line, Name, Spread }
 
 pub type Request = query(Query) | command(Command) | help | quit
 
 // These only read the stored data.
-pub type Query = students | questions(topic: Name?) | read(question: Name)
+pub type Query = students | questions(topic: Name?) | read(question: Name) | drafts | show(Number)
 
 // Each of these is one change to the stored data.
 pub type Command =
@@ -17,6 +19,8 @@ pub type Command =
   | set_retired(question: Name, is_retired: Bool)
   | mark_giveaway(Name, Name)
   | unmark_giveaway(Name, Name)
+  | open_draft(students: List<Name>, mix: Mix)
+  | abandon(Number)
 
 // How to write each command, as HELP lists them.
 pub const usages: List<Text> = [
@@ -30,6 +34,10 @@ pub const usages: List<Text> = [
   "RESTORE question",
   "GIVEAWAY question question",
   "UNMARK question question",
+  "DRAFT student,... topic=count,... [easy=count,medium=count,hard=count]",
+  "DRAFTS",
+  "SHOW draft",
+  "ABANDON draft",
   "HELP",
   "QUIT",
 ]
@@ -58,6 +66,13 @@ pub fn parse(line: [u8]) -> Request {
     ("RESTORE", [name]) => :command(:set_retired(parse_name(name), false))
     ("GIVEAWAY", [first, second]) => :command(:mark_giveaway(parse_name(first), parse_name(second)))
     ("UNMARK", [first, second]) => :command(:unmark_giveaway(parse_name(first), parse_name(second)))
+    ("DRAFT", [students, topics]) =>
+      :command(:open_draft(parse_group(students), parse_mix(topics, none)))
+    ("DRAFT", [students, topics, spread]) =>
+      :command(:open_draft(parse_group(students), parse_mix(topics, parse_spread(spread))))
+    ("DRAFTS", []) => :query(:drafts)
+    ("SHOW", [number]) => :query(:show(parse_draft(number)))
+    ("ABANDON", [number]) => :command(:abandon(parse_draft(number)))
     ("HELP", []) => :help
     ("QUIT", []) => :quit
     else => fail wrong_usage(verb)
@@ -108,4 +123,57 @@ fn parse_question(words: [Text]) -> Question {
     choices,
     answer,
   }
+}
+
+fn parse_number(word: Str) -> Int {
+  word.parse_digits(10) else fail Rejection(:bad, "a number is malformed or too large")
+}
+
+fn parse_draft(word: Str) -> Number { Number(parse_number(word)) }
+
+fn parse_group(word: Str) -> List<Name> {
+  students = word.split(',').map(name => parse_name(name))
+  if students.size > values.max_group_size {
+    fail Rejection(:bad, "a test is for at most {values.max_group_size} students")
+  }
+
+  if Set.of(students).size < students.size { fail Rejection(:bad, "a student is named twice") }
+  students
+}
+
+fn parse_mix(word: Str, spread: Spread?) -> Mix {
+  var topics = parse_counts(word)
+  topics.retain((_, count) => count > 0)
+  total = Count.of(topics.values().sum()) else fail wrong_test_size()
+  if total == 0 { fail wrong_test_size() }
+  if spread is some(given) and given.sum() != total {
+    fail Rejection(:bad, "the difficulties add up to {given.sum()}, and the topics to {total}")
+  }
+
+  Mix { topics, spread: spread else mix.even_spread(total) }
+}
+
+fn parse_spread(word: Str) -> Spread {
+  var spread = [0; 3]
+  for name, count in parse_counts(word) { spread[Int(parse_difficulty(name))] = count }
+
+  spread
+}
+
+// Reads a word such as "algebra=3,reading=4".
+fn parse_counts(word: Str) -> Map<Name, Count> {
+  var counts = Map<Name, Count>()
+  for part in word.split(',') {
+    (label, digits) = part.cut('=')
+    name = parse_name(label)
+    if counts.has(name) { fail Rejection(:bad, "{name} is named twice") }
+    count = parse_number(digits else fail Rejection(:bad, "write {name}=count"))
+    counts[name] = Count.of(count) else fail wrong_test_size()
+  }
+
+  counts
+}
+
+fn wrong_test_size() -> Rejection {
+  Rejection(:bad, "a test has 1 to {values.max_test_size} questions")
 }

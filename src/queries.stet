@@ -1,5 +1,7 @@
 // The commands that only read.
 import ./bank { Bank, Entry }
+import ./drafts { Draft, Number }
+import ./mix
 import ./protocol { Query }
 import ./state { State }
 import ./values { Name }
@@ -10,6 +12,8 @@ pub fn run(state: State, query: Query) -> List<Text> {
     :students => state.roster.students.all().map(row => "student {row.key()}")
     :questions(topic) => list_questions(state.bank, topic)
     :read(name) => read_question(state.bank, name)
+    :drafts => state.drafts.open.all().map(row => draft_heading(row.key(), row.value()))
+    :show(number) => show_draft(state, number)
   }
 }
 
@@ -42,4 +46,25 @@ fn read_question(bank: Bank, name: Name) -> List<Text> {
   for other in bank.giveaways_of(name) { lines.push("giveaway {other}") }
 
   lines
+}
+
+fn draft_heading(number: Number, draft: Draft) -> Text {
+  "draft {number} {draft.students.join(",")} {draft.mix.topics_text()}"
+}
+
+pub fn show_draft(state: State, number: Number) -> List<Text> {
+  draft = state.drafts.get(number)
+  spread = state.bank.spread_of(draft.questions)
+  var lines: List<Text> = [
+    draft_heading(number, draft),
+    "difficulty {mix.spread_text(spread)} wanted {mix.spread_text(draft.mix.spread)}",
+  ]
+  for name in draft.questions { lines.push(preview(state.bank, name)) }
+
+  lines
+}
+
+fn preview(bank: Bank, name: Name) -> Text {
+  question = bank.entry(name).question
+  "question {name} {question.summary()} {question.prompt}"
 }

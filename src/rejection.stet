@@ -6,6 +6,8 @@ pub type Reason =
   | bad      // The arguments are malformed or out of range.
   | missing  // Nothing has that name or number.
   | exists   // The name is in use.
+  | short    // The bank can't supply what was asked for.
+  | gave_up  // The search ran out of steps, so it isn't known whether the bank can.
   | full     // One of the server's limits has been reached.
 
 pub fn Rejection.new(reason: Reason, take detail: Text) -> Rejection {

@@ -21,3 +21,7 @@ pub fn Roster.enroll(edit self, name: Name, now: Moment) {
   if @students.size() >= max_students { fail Rejection(:full, "there are too many students") }
   @students.insert(name, Student { joined: now })
 }
+
+pub fn Roster.check_enrolled(self, name: Name) {
+  if not @students.has(name) { fail Rejection(:missing, "there's no student {name}") }
+}

@@ -2,9 +2,10 @@
 import server/saved_state
 import server/store
 import ./bank { Bank }
+import ./drafts { Drafts }
 import ./roster { Roster }
 
-pub data State { roster: Roster = Roster(), bank: Bank = Bank() }
+pub data State { roster: Roster = Roster(), bank: Bank = Bank(), drafts: Drafts = Drafts() }
 
 pub State is store.Tables
 

@@ -1,0 +1,99 @@
+// Picks a draft's questions, by turning the bank into a puzzle for the search.
+import ./bank { Bank }
+import ./drafts { Draft }
+import ./puzzle { Puzzle, Unit }
+import ./rejection { Rejection }
+import ./search
+import ./values { Difficulty, Name }
+
+// Returns the questions in the paper's order.
+pub fn pick_questions(bank: Bank, draft: Draft, seed: Int) -> List<Name> {
+  topics = draft.mix.topics.keys()
+  groups = usable_groups(bank, topics)
+  puzzle = Puzzle {
+    units: units_of(bank, groups, topics),
+    counts: draft.mix.topics.values().map(count => Size(count)),
+    spread: draft.mix.spread,
+  }
+
+  match search.solve(puzzle, seed) {
+    :found(units) => units
+      .sorted_by(unit => puzzle.units[unit].shares[0].topic)
+      .flat_map(unit => groups[unit].map(candidate => candidate.name))
+    :impossible => fail Rejection(:short, explain_shortage(puzzle, topics))
+    :gave_up => fail Rejection(:gave_up, "no way to meet the counts was found in time")
+  }
+}
+
+data Candidate { name: Name, topic: Name, difficulty: Difficulty, position: Size }
+
+// The questions that have to be taken together, in the order in which they're asked.
+type Group = List<Candidate>
+
+fn usable_groups(bank: Bank, topics: [Name]) -> List<Group> {
+  var groups = List<Group>(), passages = Map<Name, Group>()
+  for row in bank.entries.all() {
+    entry = row.value()
+    if entry.is_retired { continue }
+    candidate = Candidate {
+      name: row.key(),
+      topic: entry.question.topic,
+      difficulty: entry.question.difficulty,
+      position: entry.position,
+    }
+
+    match entry.question.passage {
+      some(passage) => passages.get_or_insert(passage, []).push(candidate)
+      none => groups.push([candidate])
+    }
+  }
+
+  for _, group in passages {
+    groups.push(group.sorted_by(candidate => candidate.position))
+  }
+
+  groups.filter(
+    group => group.all(candidate => topics.has(candidate.topic)) and not has_giveaway(bank, group)
+  )
+}
+
+fn has_giveaway(bank: Bank, group: Group) -> Bool {
+  if group.size == 1 { return false }
+  names = Set.of(group.map(candidate => candidate.name))
+  group.any(candidate => bank.giveaways_of(candidate.name).any(other => names.has(other)))
+}
+
+fn units_of(bank: Bank, groups: [Group], topics: [Name]) -> List<Unit> {
+  var units = List.filled(groups.size, Unit {}), unit_of = Map<Name, Size>()
+  for at, group in groups {
+    for candidate in group {
+      topic = topics.find(candidate.topic) else panic("a usable group has only the mix's topics")
+      units[at].add_question(topic, candidate.difficulty, 0)
+      unit_of[candidate.name] = at
+    }
+  }
+
+  for row in bank.giveaways.all() {
+    (first, second) = row.key()
+    if unit_of.get(first) is some(unit) and unit_of.get(second) is some(rival) {
+      units[unit].rivals.push(rival)
+    }
+  }
+
+  // Two passages may be rivals through several of their questions.
+  for edit unit in units { unit.rivals = Set.of(unit.rivals).keys() }
+
+  units
+}
+
+fn explain_shortage(puzzle: Puzzle, topics: [Name]) -> Text {
+  for topic, count in puzzle.counts {
+    usable =
+      puzzle.units.sum(unit => unit.shares.first_where(share => share.topic == topic)?.size else 0)
+    if usable < count {
+      return "{topics[topic]} has {usable.with_noun("usable question")}"
+    }
+  }
+
+  "those counts can't be met with passages kept whole and giveaways kept apart"
+}

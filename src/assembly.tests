@@ -1,0 +1,89 @@
+import ./helpers { classroom, questions_in }
+
+test "a draft has the counts and the difficulties that were asked for, topic by topic" {
+  var room = classroom([
+    "STUDENT ann",
+    "STUDENT bo",
+    "QUESTION m1 math easy - 1+1? 2",
+    "QUESTION m2 math hard - 17*19? 323",
+    "QUESTION s1 science easy - H2O? water",
+    "QUESTION h1 history hard - 1066? Hastings",
+  ])
+  shown = """
+    draft 1 ann,bo science=1,math=1
+    difficulty easy=1,medium=0,hard=1 wanted easy=1,medium=0,hard=1
+    question s1 science easy - H2O?
+    question m2 math hard - 17*19?
+    """
+  expect room.send("DRAFT ann,bo science=1,history=0,math=1") == shown
+  expect room.send("SHOW 1") == shown
+  expect questions_in(room.send("DRAFT ann math=1,science=1 easy=2")) == ["m1", "s1"]
+
+  // The difficulties give way when the bank lacks them.
+  expect room.send("DRAFT ann history=1 easy=1")
+    .contains("difficulty easy=0,medium=0,hard=1 wanted easy=1,medium=0,hard=0")
+}
+
+test "a passage's questions are taken whole and in order, without the retired ones" {
+  var room = classroom(["STUDENT ann"])
+  room.add_questions("reading", "tides", "t9 t10 t11")
+  room.add_questions("reading", "bees", "b1 b2")
+  expect questions_in(room.send("DRAFT ann reading=3")) == ["t9", "t10", "t11"]
+  expect questions_in(room.send("DRAFT ann reading=2")) == ["b1", "b2"]
+  expect room.send("DRAFT ann reading=4")
+    == "ERR short those counts can't be met with passages kept whole and giveaways kept apart"
+  expect room.send("DRAFT ann reading=6") == "ERR short reading has 5 usable questions"
+
+  room.run(["RETIRE b1"])
+  expect questions_in(room.send("DRAFT ann reading=1")) == ["b2"]
+}
+
+test "a passage with several topics counts in each, and is unusable if one isn't wanted" {
+  var room = classroom(["STUDENT ann"])
+  room.add_questions("science", "graph", "g1 g2")
+  room.add_questions("math", "graph", "g3")
+  room.add_questions("math", "-", "m1")
+  expect questions_in(room.send("DRAFT ann math=1,science=2")) == ["g1", "g2", "g3"]
+  expect room.send("DRAFT ann science=2") == "ERR short science has 0 usable questions"
+}
+
+test "giveaways are kept apart, across topics and inside a passage" {
+  var room = classroom(["STUDENT ann"])
+  room.add_questions("math", "-", "m1 m2")
+  room.add_questions("reading", "tides", "t1 t2")
+  room.run(["GIVEAWAY t2 m1"])
+  for _ in 0..5 {
+    expect questions_in(room.send("DRAFT ann math=1,reading=2")) == ["m2", "t1", "t2"]
+  }
+
+  room.run(["GIVEAWAY t1 t2"])
+  expect room.send("DRAFT ann reading=2").starts_with("ERR short ")
+}
+
+test "an abandoned draft is gone, and its number isn't used again" {
+  var room = classroom(["STUDENT ann", "QUESTION m1 math easy - 1+1? 2"])
+  room.run(["DRAFT ann math=1", "DRAFT ann math=1", "ABANDON 2", "DRAFT ann math=1"])
+  expect room.send("DRAFTS") == "draft 1 ann math=1\ndraft 3 ann math=1"
+  expect room.send(each("SHOW 2", "ABANDON 2")) == "ERR missing there's no open draft 2"
+}
+
+test "a bad request for a draft is rejected" {
+  var room = classroom(["STUDENT ann", "QUESTION m1 math easy - 1+1? 2"])
+  for (arguments, reason) in [
+    ("anne math=1", "missing"),
+    ("ann,Ann math=1", "bad"),
+    ("ann, math=1", "bad"),
+    ("{List.filled_by(101, i => "s{i}").join(",")} math=1", "bad"),
+    ("ann math", "bad"),
+    ("ann math=0", "bad"),
+    ("ann math=-1", "bad"),
+    ("ann math=99999999999999999999", "bad"),
+    ("ann math=1,math=1", "bad"),
+    ("ann math=200,art=1", "bad"),
+    ("ann math=1 easy=2", "bad"),
+    ("ann math=1 tricky=1", "bad"),
+    ("ann maths=1", "short"),
+  ] {
+    expect room.send("DRAFT {arguments}").starts_with("ERR {reason} ")
+  }
+}

@@ -1,0 +1,42 @@
+// The drafts that are open. They're stored, so a draft outlasts its connection and the server.
+import server/store
+import ./mix { Mix }
+import ./rejection { Rejection }
+import ./values { Name }
+
+const max_open_drafts = 1_000
+
+// A draft's number is never used again, and becomes its test's if it's committed.
+pub type Number = distinct Int
+
+pub data Draft {
+  students: List<Name>,
+  mix: Mix,
+  questions: List<Name> = [],  // These are in the paper's order.
+}
+
+pub type Drafts {
+  pub readonly open: store.Table<Number, Draft> = store.Table(max_rows: max_open_drafts),
+  opened_count: Int = 0,
+}
+
+pub Drafts is store.Tables
+
+pub fn Drafts.new() -> Drafts { Drafts {} }
+
+pub fn Drafts.get(self, number: Number) -> Draft {
+  @open.get(number) else fail Rejection(:missing, "there's no open draft {number}")
+}
+
+pub fn Drafts.next_number(edit self) -> Number {
+  if @open.size() >= max_open_drafts { fail Rejection(:full, "too many drafts are open") }
+  @opened_count += 1
+  Number(@opened_count)
+}
+
+pub fn Drafts.save(edit self, number: Number, take draft: Draft) { @open.put(number, draft) }
+
+pub fn Drafts.close(edit self, number: Number) {
+  _ = @get(number)
+  @open.remove(number)
+}
