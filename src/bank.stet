@@ -37,9 +37,23 @@ pub fn Bank.entry(self, name: Name) -> Entry {
   @entries.get(name) else fail Rejection(:missing, "there's no question {name}")
 }
 
+// This is for a name that was stored, and not one from a request.
+pub fn Bank.known(self, name: Name) -> Entry {
+  @entries.get(name) else panic("a question is never removed")
+}
+
+pub fn Bank.passages_of(self, names: [Name]) -> Set<Name> {
+  var passages = Set<Name>()
+  for name in names {
+    if @known(name).question.passage is some(passage) { passages.add(passage) }
+  }
+
+  passages
+}
+
 pub fn Bank.spread_of(self, names: [Name]) -> Spread {
   var spread = [0; 3]
-  for name in names { spread[Int(@entry(name).question.difficulty)] += 1 }
+  for name in names { spread[Int(@known(name).question.difficulty)] += 1 }
 
   spread
 }

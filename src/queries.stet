@@ -3,6 +3,7 @@ import ./bank { Bank, Entry }
 import ./drafts { Draft, Number }
 import ./mix
 import ./protocol { Query }
+import ./review
 import ./state { State }
 import ./values { Name }
 
@@ -61,10 +62,14 @@ pub fn show_draft(state: State, number: Number) -> List<Text> {
   ]
   for name in draft.questions { lines.push(preview(state.bank, name)) }
 
+  for problem in review.problems_with(state.bank, draft.questions) {
+    lines.push("problem {problem.describe()}")
+  }
+
   lines
 }
 
 fn preview(bank: Bank, name: Name) -> Text {
-  question = bank.entry(name).question
+  question = bank.known(name).question
   "question {name} {question.summary()} {question.prompt}"
 }

@@ -1,0 +1,55 @@
+// Finds what the teacher has to settle before a draft can be committed. The bank may have changed
+// since the draft was picked, so this is worked out afresh each time, and never stored.
+import ./bank { Bank }
+import ./values { Name }
+
+pub type Problem =
+  | retired(question: Name)
+  | giveaway(first: Name, second: Name)
+  | left_out(question: Name, passage: Name)  // The draft has the passage, but not this question.
+
+pub fn Problem.describe(self) -> Text {
+  match self {
+    :retired(question) => "retired {question}"
+    :giveaway(first, second) => "giveaway {first} {second}"
+    :left_out(question, passage) => "incomplete {passage} lacks {question}"
+  }
+}
+
+pub fn problems_with(bank: Bank, questions: [Name]) -> List<Problem> {
+  retired(bank, questions) + giveaways(bank, questions) + left_out(bank, questions)
+}
+
+fn retired(bank: Bank, questions: [Name]) -> List<Problem> {
+  var problems = List<Problem>()
+  for name in questions {
+    if bank.known(name).is_retired { problems.push(:retired(name)) }
+  }
+
+  problems
+}
+
+fn giveaways(bank: Bank, questions: [Name]) -> List<Problem> {
+  var problems = List<Problem>()
+  for at, second in questions {
+    for first in questions[..at] {
+      if bank.giveaways.has((first, second)) { problems.push(:giveaway(first, second)) }
+    }
+  }
+
+  problems
+}
+
+fn left_out(bank: Bank, questions: [Name]) -> List<Problem> {
+  var problems = List<Problem>()
+  passages = bank.passages_of(questions)
+  for row in bank.entries.all() {
+    entry = row.value()
+    passage = entry.question.passage else continue
+    if not entry.is_retired and passages.has(passage) and not questions.has(row.key()) {
+      problems.push(:left_out(row.key(), passage))
+    }
+  }
+
+  problems
+}
