@@ -25,6 +25,10 @@ pub fn run(edit state: State, command: Command, now: Moment) -> List<Text> {
       return queries.show_draft(state, number)
     }
     :abandon(number) => state.drafts.close(number)
+    :commit(number) => {
+      commit(edit state, number)
+      return state.history.paper(number).lines(number)
+    }
   }
 
   []
@@ -44,4 +48,11 @@ fn open_draft(edit state: State, take draft: Draft) -> Number {
   draft.questions = assembly.pick_questions(state.bank, draft, Int(number))
   state.drafts.save(number, draft)
   number
+}
+
+// Committing again changes nothing, so a client that lost the reply can safely retry.
+fn commit(edit state: State, number: Number) {
+  if state.history.papers.has(number) { return }
+  state.history.commit(state.bank, number, state.drafts.get(number))
+  state.drafts.close(number)
 }

@@ -9,7 +9,15 @@ import ./values { Difficulty, Line, Name, Spread }
 pub type Request = query(Query) | command(Command) | help | quit
 
 // These only read the stored data.
-pub type Query = students | questions(topic: Name?) | read(question: Name) | drafts | show(Number)
+pub type Query =
+  | students
+  | questions(topic: Name?)
+  | read(question: Name)
+  | drafts
+  | show(Number)
+  | tests
+  | paper(Number)
+  | seen(student: Name)
 
 // Each of these is one change to the stored data.
 pub type Command =
@@ -21,6 +29,7 @@ pub type Command =
   | unmark_giveaway(Name, Name)
   | open_draft(students: List<Name>, mix: Mix)
   | abandon(Number)
+  | commit(Number)
 
 // How to write each command, as HELP lists them.
 pub const usages: List<Text> = [
@@ -38,6 +47,10 @@ pub const usages: List<Text> = [
   "DRAFTS",
   "SHOW draft",
   "ABANDON draft",
+  "COMMIT draft",
+  "TESTS",
+  "PAPER test",
+  "SEEN student",
   "HELP",
   "QUIT",
 ]
@@ -73,6 +86,10 @@ pub fn parse(line: [u8]) -> Request {
     ("DRAFTS", []) => :query(:drafts)
     ("SHOW", [number]) => :query(:show(parse_draft(number)))
     ("ABANDON", [number]) => :command(:abandon(parse_draft(number)))
+    ("COMMIT", [number]) => :command(:commit(parse_draft(number)))
+    ("TESTS", []) => :query(:tests)
+    ("PAPER", [number]) => :query(:paper(parse_draft(number)))
+    ("SEEN", [name]) => :query(:seen(parse_name(name)))
     ("HELP", []) => :help
     ("QUIT", []) => :quit
     else => fail wrong_usage(verb)

@@ -15,6 +15,14 @@ pub fn run(state: State, query: Query) -> List<Text> {
     :read(name) => read_question(state.bank, name)
     :drafts => state.drafts.open.all().map(row => draft_heading(row.key(), row.value()))
     :show(number) => show_draft(state, number)
+    :tests => state.history.papers.all().map(row => row.value().heading(row.key()))
+    :paper(number) => state.history.paper(number).lines(number)
+    :seen(student) => {
+      state.roster.check_enrolled(student)
+      state.history.seen.all()
+        .under(student)
+        .map(row => "seen {row.key().1} {row.value().latest_test}")
+    }
   }
 }
 
@@ -62,7 +70,7 @@ pub fn show_draft(state: State, number: Number) -> List<Text> {
   ]
   for name in draft.questions { lines.push(preview(state.bank, name)) }
 
-  for problem in review.problems_with(state.bank, draft.questions) {
+  for problem in review.problems_with(state.bank, state.history, draft) {
     lines.push("problem {problem.describe()}")
   }
 

@@ -2,13 +2,14 @@
 pub data Rejection { reason: Reason, detail: Text }
 
 pub type Reason =
-  | unknown  // There's no such command.
-  | bad      // The arguments are malformed or out of range.
-  | missing  // Nothing has that name or number.
-  | exists   // The name is in use.
-  | short    // The bank can't supply what was asked for.
-  | gave_up  // The search ran out of steps, so it isn't known whether the bank can.
-  | full     // One of the server's limits has been reached.
+  | unknown    // There's no such command.
+  | bad        // The arguments are malformed or out of range.
+  | missing    // Nothing has that name or number.
+  | exists     // The name is in use.
+  | short      // The bank can't supply what was asked for.
+  | gave_up    // The search ran out of steps, so it isn't known whether the bank can.
+  | not_ready  // The draft has problems that the teacher has to settle first.
+  | full       // One of the server's limits has been reached.
 
 pub fn Rejection.new(reason: Reason, take detail: Text) -> Rejection {
   Rejection { reason, detail }

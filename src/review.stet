@@ -1,23 +1,30 @@
-// Finds what the teacher has to settle before a draft can be committed. The bank may have changed
-// since the draft was picked, so this is worked out afresh each time, and never stored.
+// Finds what the teacher has to settle before a draft can be committed. The bank and the history
+// may have changed since the draft was picked, so this is worked out afresh each time.
 import ./bank { Bank }
+import ./drafts { Draft }
+import ./history { History }
 import ./values { Name }
 
 pub type Problem =
   | retired(question: Name)
   | giveaway(first: Name, second: Name)
   | left_out(question: Name, passage: Name)  // The draft has the passage, but not this question.
+  | repeat(question: Name, students: List<Name>)
 
 pub fn Problem.describe(self) -> Text {
   match self {
     :retired(question) => "retired {question}"
     :giveaway(first, second) => "giveaway {first} {second}"
     :left_out(question, passage) => "incomplete {passage} lacks {question}"
+    :repeat(question, students) => "repeat {question} {students.join(",")}"
   }
 }
 
-pub fn problems_with(bank: Bank, questions: [Name]) -> List<Problem> {
-  retired(bank, questions) + giveaways(bank, questions) + left_out(bank, questions)
+pub fn problems_with(bank: Bank, history: History, draft: Draft) -> List<Problem> {
+  retired(bank, draft.questions)
+    + giveaways(bank, draft.questions)
+    + left_out(bank, draft.questions)
+    + repeats(history, draft)
 }
 
 fn retired(bank: Bank, questions: [Name]) -> List<Problem> {
@@ -49,6 +56,16 @@ fn left_out(bank: Bank, questions: [Name]) -> List<Problem> {
     if not entry.is_retired and passages.has(passage) and not questions.has(row.key()) {
       problems.push(:left_out(row.key(), passage))
     }
+  }
+
+  problems
+}
+
+fn repeats(history: History, draft: Draft) -> List<Problem> {
+  var problems = List<Problem>()
+  for question in draft.questions {
+    students = draft.students.filter(student => history.seen.has((student, question)))
+    if not students.is_empty() { problems.push(:repeat(question, students)) }
   }
 
   problems

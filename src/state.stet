@@ -3,9 +3,15 @@ import server/saved_state
 import server/store
 import ./bank { Bank }
 import ./drafts { Drafts }
+import ./history { History }
 import ./roster { Roster }
 
-pub data State { roster: Roster = Roster(), bank: Bank = Bank(), drafts: Drafts = Drafts() }
+pub data State {
+  roster: Roster = Roster(),
+  bank: Bank = Bank(),
+  drafts: Drafts = Drafts(),
+  history: History = History(),
+}
 
 pub State is store.Tables
 

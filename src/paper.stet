@@ -1,0 +1,85 @@
+// A committed test, and how it's printed. It has its own copy of its questions and passages, so
+// that nothing done to the bank afterward can change it.
+import ./bank { Bank }
+import ./drafts { Draft, Number }
+import ./mix
+import ./question { Passage, Question }
+import ./values { Name }
+
+pub data Item { name: Name, question: Question }
+
+pub data Paper { students: List<Name>, items: List<Item>, passages: Map<Name, Passage> }
+
+pub fn Paper.of(bank: Bank, draft: Draft) -> Paper {
+  var passages = Map<Name, Passage>()
+  for name in bank.passages_of(draft.questions) {
+    passages[name] = bank.passages.get(name) else panic("a passage is never removed")
+  }
+
+  items = draft.questions.map(name => Item { name, question: bank.known(name).question })
+  Paper { students: draft.students, items, passages }
+}
+
+// Whether there are exactly this many different questions in each topic, and none in any other.
+pub fn Paper.meets_counts(self, counts: Map<Name, mix.Count>) -> Bool {
+  @items.all(item => counts.has(item.question.topic))
+    and counts.all((topic, count) => @items.count(item => item.question.topic == topic) == count)
+    and @items.all(item => @items.count(other => other.name == item.name) == 1)
+}
+
+// Whether nothing comes between the questions of a passage.
+pub fn Paper.keeps_passages_adjacent(self) -> Bool {
+  for at in 1..@items.size {
+    passage = @items[at].question.passage
+    if passage is none or passage == @items[at - 1].question.passage { continue }
+    if @items[..at].any(item => item.question.passage == passage) { return false }
+  }
+
+  true
+}
+
+pub fn Paper.heading(self, number: Number) -> Text {
+  "test {number} {@students.join(",")} {@items.size.with_noun("question")}"
+}
+
+// Each line begins with "paper" or "key", so that the students' part is easily cut out.
+pub fn Paper.lines(self, number: Number) -> List<Text> {
+  var lines: List<Text> = [@heading(number)]
+  for line in @student_lines(number) {
+    lines.push(if line.is_empty() { "paper" } else { "paper {line}" })
+  }
+
+  for at, item in @items {
+    lines.push("key {at + 1}. {item.question.answer} ({item.name})")
+  }
+
+  lines
+}
+
+fn Paper.student_lines(self, number: Number) -> List<Text> {
+  var lines: List<Text> = ["Practice test {number}"]
+  for at, item in @items {
+    if item.question.passage is some(passage) and @items.get(at - 1)?.question.passage != passage {
+      lines.append(@passage_lines(passage, first: at + 1))
+    }
+
+    lines.push("")
+    lines.push("{at + 1}. {item.question.prompt}")
+    for choice in item.question.lettered_choices() { lines.push("   {choice}") }
+
+    if item.question.choices.is_empty() { lines.push("   Answer: ____________________") }
+  }
+
+  lines
+}
+
+// `first` is the number of the passage's first question.
+fn Paper.passage_lines(self, name: Name, first: Int) -> List<Text> {
+  last = first + @items.count(item => item.question.passage == name) - 1
+  questions = if last == first { "question {first}" } else { "questions {first} to {last}" }
+  passage = @passages.get(name) else panic("a paper has its questions' passages")
+  var lines: List<Text> = ["", "Read this passage, and then answer {questions}."]
+  for paragraph in passage.paragraphs { lines.append(["", paragraph]) }
+
+  lines
+}
