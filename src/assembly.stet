@@ -1,17 +1,18 @@
 // Picks a draft's questions, by turning the bank into a puzzle for the search.
 import ./bank { Bank }
 import ./drafts { Draft }
+import ./history { History }
 import ./puzzle { Puzzle, Unit }
 import ./rejection { Rejection }
 import ./search
 import ./values { Difficulty, Name }
 
 // Returns the questions in the paper's order.
-pub fn pick_questions(bank: Bank, draft: Draft, seed: Int) -> List<Name> {
+pub fn pick_questions(bank: Bank, history: History, draft: Draft, seed: Int) -> List<Name> {
   topics = draft.mix.topics.keys()
   groups = usable_groups(bank, topics)
   puzzle = Puzzle {
-    units: units_of(bank, groups, topics),
+    units: units_of(bank, groups, topics, history.count_sightings(draft.students)),
     counts: draft.mix.topics.values().map(count => Size(count)),
     spread: draft.mix.spread,
   }
@@ -63,12 +64,12 @@ fn has_giveaway(bank: Bank, group: Group) -> Bool {
   group.any(candidate => bank.giveaways_of(candidate.name).any(other => names.has(other)))
 }
 
-fn units_of(bank: Bank, groups: [Group], topics: [Name]) -> List<Unit> {
+fn units_of(bank: Bank, groups: [Group], topics: [Name], sightings: Map<Name, Size>) -> List<Unit> {
   var units = List.filled(groups.size, Unit {}), unit_of = Map<Name, Size>()
   for at, group in groups {
     for candidate in group {
       topic = topics.find(candidate.topic) else panic("a usable group has only the mix's topics")
-      units[at].add_question(topic, candidate.difficulty, 0)
+      units[at].add_question(topic, candidate.difficulty, sightings.get(candidate.name) else 0)
       unit_of[candidate.name] = at
     }
   }

@@ -1,4 +1,4 @@
-import ./helpers { classroom, questions_in }
+import ./helpers { classroom, questions_in, tagged }
 
 test "a draft has the counts and the difficulties that were asked for, topic by topic" {
   var room = classroom([
@@ -85,5 +85,30 @@ test "a bad request for a draft is rejected" {
     ("ann maths=1", "short"),
   ] {
     expect room.send("DRAFT {arguments}").starts_with("ERR {reason} ")
+  }
+}
+
+test "no question comes again until the bank runs out, even for a better difficulty" {
+  var room = classroom(["STUDENT ann", "QUESTION easy math easy - 1+1? 2"])
+  room.add_questions("math", "-", "m1 m2 m3 m4")
+  var given = List<Text>()
+  for number in 1..=5 {
+    given.append(questions_in(room.send("DRAFT ann math=1 easy=1")))
+    room.run(["COMMIT {number}"])
+  }
+
+  expect given.sorted() == ["easy", "m1", "m2", "m3", "m4"]
+  expect tagged(room.send("DRAFT ann math=1 easy=1"), "problem") == ["repeat easy ann"]
+}
+
+test "a newcomer has a history of their own, and a needed repeat falls on the fewest students" {
+  var room = classroom(["STUDENT ann", "STUDENT bo"])
+  room.add_questions("math", "-", "m1")
+  room.run(["DRAFT ann,bo math=1", "COMMIT 1", "STUDENT cy"])
+  room.add_questions("math", "-", "m2")
+  room.run(["DRAFT bo math=1", "COMMIT 2"])
+  expect tagged(room.send("DRAFT cy math=2"), "problem").is_empty()
+  for _ in 0..5 {
+    expect tagged(room.send("DRAFT ann,bo,cy math=1"), "problem") == ["repeat m2 bo"]
   }
 }

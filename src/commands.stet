@@ -45,7 +45,7 @@ fn open_draft(edit state: State, take draft: Draft) -> Number {
   for student in draft.students { state.roster.check_enrolled(student) }
 
   number = state.drafts.next_number()
-  draft.questions = assembly.pick_questions(state.bank, draft, Int(number))
+  draft.questions = assembly.pick_questions(state.bank, state.history, draft, Int(number))
   state.drafts.save(number, draft)
   number
 }

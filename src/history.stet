@@ -24,6 +24,16 @@ pub fn History.paper(self, number: Number) -> Paper {
   @papers.get(number) else fail Rejection(:missing, "there's no committed test {number}")
 }
 
+// Returns how many of these students have seen each question, leaving out those that none has.
+pub fn History.count_sightings(self, students: [Name]) -> Map<Name, Size> {
+  var counts = Map<Name, Size>()
+  for student in students {
+    for row in @seen.all().under(student) { counts.get_or_insert(row.key().1, 0) += 1 }
+  }
+
+  counts
+}
+
 pub fn History.commit(edit self, bank: Bank, number: Number, draft: Draft) {
   problems = review.problems_with(bank, self, draft)
   if problems.first() is some(first) {
