@@ -5,6 +5,7 @@ import ./bank { Bank }
 import ./drafts { Draft, Number }
 import ./protocol { Command }
 import ./queries
+import ./review
 import ./state { State }
 import ./values { Name }
 
@@ -22,6 +23,12 @@ pub fn run(edit state: State, command: Command, now: Moment) -> List<Text> {
     :unmark_giveaway(first, second) => state.bank.unmark_giveaway(first, second)
     :open_draft(students, mix) => {
       number = open_draft(edit state, Draft { students, mix })
+      return queries.show_draft(state, number)
+    }
+    :approve(number, questions, students) => {
+      var draft = state.drafts.get(number)
+      review.approve(state.history, edit draft, questions, students)
+      state.drafts.save(number, draft)
       return queries.show_draft(state, number)
     }
     :abandon(number) => state.drafts.close(number)

@@ -13,6 +13,16 @@ pub data Draft {
   students: List<Name>,
   mix: Mix,
   questions: List<Name> = [],  // These are in the paper's order.
+
+  // The repeats that the teacher has approved, by student and question. Each names the latest test
+  // in which the student had seen the question, so it lapses if they see it yet again.
+  approvals: Map<(Name, Name), Number> = Map(),
+}
+
+pub fn Draft.check_has(self, question: Name) {
+  if not @questions.has(question) {
+    fail Rejection(:missing, "the draft has no question {question}")
+  }
 }
 
 pub type Drafts {

@@ -28,6 +28,7 @@ pub type Command =
   | mark_giveaway(Name, Name)
   | unmark_giveaway(Name, Name)
   | open_draft(students: List<Name>, mix: Mix)
+  | approve(Number, questions: List<Name>, students: List<Name>)
   | abandon(Number)
   | commit(Number)
 
@@ -46,6 +47,7 @@ pub const usages: List<Text> = [
   "DRAFT student,... topic=count,... [easy=count,medium=count,hard=count]",
   "DRAFTS",
   "SHOW draft",
+  "APPROVE draft question,... student,...",
   "ABANDON draft",
   "COMMIT draft",
   "TESTS",
@@ -85,6 +87,8 @@ pub fn parse(line: [u8]) -> Request {
       :command(:open_draft(parse_group(students), parse_mix(topics, parse_spread(spread))))
     ("DRAFTS", []) => :query(:drafts)
     ("SHOW", [number]) => :query(:show(parse_draft(number)))
+    ("APPROVE", [number, questions, students]) =>
+      :command(:approve(parse_draft(number), parse_names(questions), parse_names(students)))
     ("ABANDON", [number]) => :command(:abandon(parse_draft(number)))
     ("COMMIT", [number]) => :command(:commit(parse_draft(number)))
     ("TESTS", []) => :query(:tests)
@@ -148,13 +152,18 @@ fn parse_number(word: Str) -> Int {
 
 fn parse_draft(word: Str) -> Number { Number(parse_number(word)) }
 
+fn parse_names(word: Str) -> List<Name> {
+  names = word.split(',').map(name => parse_name(name))
+  if Set.of(names).size < names.size { fail Rejection(:bad, "a name is given twice") }
+  names
+}
+
 fn parse_group(word: Str) -> List<Name> {
-  students = word.split(',').map(name => parse_name(name))
+  students = parse_names(word)
   if students.size > values.max_group_size {
     fail Rejection(:bad, "a test is for at most {values.max_group_size} students")
   }
 
-  if Set.of(students).size < students.size { fail Rejection(:bad, "a student is named twice") }
   students
 }
 

@@ -70,6 +70,13 @@ pub fn show_draft(state: State, number: Number) -> List<Text> {
   ]
   for name in draft.questions { lines.push(preview(state.bank, name)) }
 
+  for question in draft.questions {
+    students = draft.students.filter(
+      student => review.standing(state.history, draft, student, question) is :approved
+    )
+    if not students.is_empty() { lines.push("approved {question} {students.join(",")}") }
+  }
+
   for problem in review.problems_with(state.bank, state.history, draft) {
     lines.push("problem {problem.describe()}")
   }

@@ -3,6 +3,7 @@
 import ./bank { Bank }
 import ./drafts { Draft }
 import ./history { History }
+import ./rejection { Rejection }
 import ./values { Name }
 
 pub type Problem =
@@ -64,9 +65,41 @@ fn left_out(bank: Bank, questions: [Name]) -> List<Problem> {
 fn repeats(history: History, draft: Draft) -> List<Problem> {
   var problems = List<Problem>()
   for question in draft.questions {
-    students = draft.students.filter(student => history.seen.has((student, question)))
+    students =
+      draft.students.filter(student => standing(history, draft, student, question) is :unapproved)
     if not students.is_empty() { problems.push(:repeat(question, students)) }
   }
 
   problems
+}
+
+// ## Approvals
+
+pub type Standing = fresh | approved | unapproved
+
+pub fn standing(history: History, draft: Draft, student: Name, question: Name) -> Standing {
+  sighting = history.seen.get((student, question)) else return :fresh
+  if draft.approvals.get((student, question)) == sighting.latest_test {
+    :approved
+  } else {
+    :unapproved
+  }
+}
+
+// Approves each of these questions for those of the students who have seen it. Nothing is approved
+// in advance, for a student who only sees it later.
+pub fn approve(history: History, edit draft: Draft, questions: [Name], students: [Name]) {
+  for student in students {
+    if not draft.students.has(student) {
+      fail Rejection(:missing, "the draft has no student {student}")
+    }
+  }
+
+  for question in questions {
+    draft.check_has(question)
+    for student in students {
+      sighting = history.seen.get((student, question)) else continue
+      draft.approvals[(student, question)] = sighting.latest_test
+    }
+  }
 }

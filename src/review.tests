@@ -15,3 +15,40 @@ test "a draft shows the problems that later changes to the bank have given it" {
   room.run(["RESTORE t1", "UNMARK m1 t2", "RETIRE t3"])
   expect tagged(room.send("SHOW 1"), "problem").is_empty()
 }
+
+// Everyone but Cy has seen the only two questions, and draft 2 has both.
+fn with_repeats() -> helpers.Classroom {
+  var room = classroom(["STUDENT ann", "STUDENT bo", "STUDENT cy"])
+  room.add_questions("reading", "tides", "t1 t2")
+  room.run(["DRAFT ann,bo reading=2", "COMMIT 1", "DRAFT ann,bo,cy reading=2"])
+  room
+}
+
+test "each repeat needs approval for each student" {
+  var room = with_repeats()
+  shown = room.send("APPROVE 2 t1,t2 ann")
+  expect tagged(shown, "approved") == ["t1 ann", "t2 ann"]
+  expect tagged(shown, "problem") == ["repeat t1 bo", "repeat t2 bo"]
+
+  room.run(["APPROVE 2 t1 bo"])
+  expect room.send("COMMIT 2") == "ERR not_ready 1 problem, first: repeat t2 bo"
+  room.run(["APPROVE 2 t2 bo", "COMMIT 2"])
+  expect room.send("SEEN ann") == "seen t1 2\nseen t2 2"
+}
+
+test "an approval doesn't cover another draft, or what a student sees afterward" {
+  var room = with_repeats()
+  room.run(["APPROVE 2 t1,t2 ann,bo,cy", "DRAFT bo,cy reading=2"])
+  expect room.send("COMMIT 3").starts_with("ERR not_ready ")
+
+  room.run(["APPROVE 3 t1,t2 bo", "COMMIT 3"])
+  expect tagged(room.send("SHOW 2"), "problem") == ["repeat t1 bo,cy", "repeat t2 bo,cy"]
+  expect room.send("COMMIT 2").starts_with("ERR not_ready ")
+}
+
+test "an approval of something that isn't in the draft is rejected whole" {
+  var room = with_repeats()
+  request = each("APPROVE 2 t1,t3 ann", "APPROVE 2 t1 ann,dee", "APPROVE 1 t1 ann")
+  expect room.send(request).starts_with("ERR missing ")
+  expect tagged(room.send("SHOW 2"), "approved").is_empty()
+}
