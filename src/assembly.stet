@@ -1,20 +1,40 @@
 // Picks a draft's questions, by turning the bank into a puzzle for the search.
 import ./bank { Bank }
-import ./drafts { Draft }
 import ./history { History }
+import ./mix { Count }
 import ./puzzle { Puzzle, Unit }
 import ./rejection { Rejection }
 import ./search
-import ./values { Difficulty, Name }
+import ./values { Difficulty, Name, Spread }
 
-// Returns the questions in the paper's order.
-pub fn pick_questions(bank: Bank, history: History, draft: Draft, seed: Int) -> List<Name> {
-  topics = draft.mix.topics.keys()
-  groups = usable_groups(bank, topics)
+// A part of a draft that has to be filled, and the questions that stay around it. The spread is
+// below zero for a difficulty that those already have too much of.
+pub data Gap {
+  students: List<Name>,
+  kept: List<Name> = [],
+  topics: Map<Name, Count>,
+  spread: Spread,
+}
+
+// Returns the questions for a gap, in the paper's order.
+pub fn fill(
+  bank: Bank,
+  history: History,
+  gap: Gap,
+  seed: Int,
+  is_allowed: fn(Name) -> Bool,
+) -> List<Name> {
+  topics = gap.topics.keys()
+  clashing = Set.of(gap.kept + gap.kept.flat_map(name => bank.giveaways_of(name)))
+  groups = active_groups(bank, except: bank.passages_of(gap.kept)).filter(group => {
+    group.all(it => gap.topics.has(it.topic) and is_allowed(it.name) and not clashing.has(it.name))
+      and not has_giveaway(bank, group)
+  })
+
   puzzle = Puzzle {
-    units: units_of(bank, groups, topics, history.count_sightings(draft.students)),
-    counts: draft.mix.topics.values().map(count => Size(count)),
-    spread: draft.mix.spread,
+    units: units_of(bank, groups, topics, history.count_sightings(gap.students)),
+    counts: gap.topics.values().map(count => Size(count)),
+    spread: gap.spread,
   }
 
   match search.solve(puzzle, seed) {
@@ -31,7 +51,8 @@ data Candidate { name: Name, topic: Name, difficulty: Difficulty, position: Size
 // The questions that have to be taken together, in the order in which they're asked.
 type Group = List<Candidate>
 
-fn usable_groups(bank: Bank, topics: [Name]) -> List<Group> {
+// Groups the questions that aren't retired, apart from those of some passages.
+fn active_groups(bank: Bank, except: Set<Name>) -> List<Group> {
   var groups = List<Group>(), passages = Map<Name, Group>()
   for row in bank.entries.all() {
     entry = row.value()
@@ -49,13 +70,13 @@ fn usable_groups(bank: Bank, topics: [Name]) -> List<Group> {
     }
   }
 
-  for _, group in passages {
-    groups.push(group.sorted_by(candidate => candidate.position))
+  for passage, group in passages {
+    if not except.has(passage) {
+      groups.push(group.sorted_by(candidate => candidate.position))
+    }
   }
 
-  groups.filter(
-    group => group.all(candidate => topics.has(candidate.topic)) and not has_giveaway(bank, group)
-  )
+  groups
 }
 
 fn has_giveaway(bank: Bank, group: Group) -> Bool {

@@ -5,6 +5,7 @@ import ./bank { Bank }
 import ./drafts { Draft, Number }
 import ./protocol { Command }
 import ./queries
+import ./replacement { Swap }
 import ./review
 import ./state { State }
 import ./values { Name }
@@ -41,6 +42,11 @@ pub fn run(edit state: State, command: Command, now: Moment) -> List<Text> {
   []
 }
 
+pub fn take_offer(edit state: State, swap: Swap) -> List<Text> {
+  state.drafts.save(swap.target.draft, replacement.after_swap(state, swap))
+  queries.show_draft(state, swap.target.draft)
+}
+
 fn warn_of_shared_passage(bank: Bank, first: Name, second: Name) -> List<Text> {
   passage = bank.entry(first).question.passage else return []
   if bank.entry(second).question.passage != passage { return [] }
@@ -52,7 +58,13 @@ fn open_draft(edit state: State, take draft: Draft) -> Number {
   for student in draft.students { state.roster.check_enrolled(student) }
 
   number = state.drafts.next_number()
-  draft.questions = assembly.pick_questions(state.bank, state.history, draft, Int(number))
+  gap = assembly.Gap {
+    students: draft.students,
+    topics: draft.mix.topics,
+    spread: draft.mix.spread,
+  }
+
+  draft.questions = assembly.fill(state.bank, state.history, gap, Int(number), _ => true)
   state.drafts.save(number, draft)
   number
 }

@@ -1,10 +1,12 @@
 // Runs requests as talk.stet does, but without a network or a disk.
+import ./browsing
 import ./commands
 import ./protocol
 import ./queries
+import ./replacement { Cursor }
 import ./state { State }
 
-pub data Classroom { state: State = State {} }
+pub data Classroom { state: State = State {}, cursor: Cursor? = none }
 
 // Returns a classroom in which these requests have all succeeded.
 pub fn classroom(requests: [Str]) -> Classroom {
@@ -30,6 +32,12 @@ fn Classroom.respond(edit self, request: Str) -> List<Text> {
   match protocol.parse(request) {
     :query(query) => queries.run(@state, query)
     :command(command) => commands.run(edit @state, command, Moment.epoch())
+    :browse(browse) => browsing.run(@state, edit @cursor, browse)
+    :take_offer(offer) => {
+      shown = commands.take_offer(edit @state, browsing.swap_for(@cursor, offer))
+      @cursor = none
+      shown
+    }
     :help | :quit => panic("only a connection can do that")
   }
 }

@@ -6,7 +6,7 @@ import ./question { Passage, Question }
 import ./rejection { Rejection }
 import ./values { Difficulty, Line, Name, Spread }
 
-pub type Request = query(Query) | command(Command) | help | quit
+pub type Request = query(Query) | command(Command) | browse(Browse) | take_offer(Int) | help | quit
 
 // These only read the stored data.
 pub type Query =
@@ -18,6 +18,9 @@ pub type Query =
   | tests
   | paper(Number)
   | seen(student: Name)
+
+// These only read it too, but they change the connection's cursor.
+pub type Browse = replace(Number, question: Name) | next
 
 // Each of these is one change to the stored data.
 pub type Command =
@@ -47,6 +50,9 @@ pub const usages: List<Text> = [
   "DRAFT student,... topic=count,... [easy=count,medium=count,hard=count]",
   "DRAFTS",
   "SHOW draft",
+  "REPLACE draft question",
+  "NEXT",
+  "TAKE offer",
   "APPROVE draft question,... student,...",
   "ABANDON draft",
   "COMMIT draft",
@@ -87,6 +93,9 @@ pub fn parse(line: [u8]) -> Request {
       :command(:open_draft(parse_group(students), parse_mix(topics, parse_spread(spread))))
     ("DRAFTS", []) => :query(:drafts)
     ("SHOW", [number]) => :query(:show(parse_draft(number)))
+    ("REPLACE", [number, name]) => :browse(:replace(parse_draft(number), parse_name(name)))
+    ("NEXT", []) => :browse(:next)
+    ("TAKE", [offer]) => :take_offer(parse_number(offer))
     ("APPROVE", [number, questions, students]) =>
       :command(:approve(parse_draft(number), parse_names(questions), parse_names(students)))
     ("ABANDON", [number]) => :command(:abandon(parse_draft(number)))

@@ -84,7 +84,7 @@ pub fn show_draft(state: State, number: Number) -> List<Text> {
   lines
 }
 
-fn preview(bank: Bank, name: Name) -> Text {
+pub fn preview(bank: Bank, name: Name) -> Text {
   question = bank.known(name).question
   "question {name} {question.summary()} {question.prompt}"
 }

@@ -6,10 +6,12 @@ import server/auth_throttle
 import server/config
 import server/listener
 import server/rules
+import ./browsing
 import ./commands
 import ./protocol
 import ./queries
 import ./rejection { Rejection }
+import ./replacement { Cursor }
 import ./state { database }
 
 const max_sign_in_size = 512
@@ -41,12 +43,13 @@ fn sign_in(edit connection: listener.Connection, tokens: config.Tokens) -> Bool 
 }
 
 fn serve_teacher(edit connection: listener.Connection) {
+  var cursor: Cursor? = none
   loop {
     connection.mark_idle()  // A shutdown doesn't wait for a connection that is between requests.
     line = connection.read_line(max_line_size)
     if line.trim().is_empty() { continue }
 
-    match respond(line) {
+    match respond(edit cursor, line) {
       :reply(text) => connection.send(text)
       :last_reply(text) => return connection.send(text)
     }
@@ -55,8 +58,8 @@ fn serve_teacher(edit connection: listener.Connection) {
 
 type Response = reply(Text) | last_reply(Text)
 
-fn respond(line: [u8]) -> Response {
-  carry_out(protocol.parse(line)) catch e {
+fn respond(edit cursor: Cursor?, line: [u8]) -> Response {
+  carry_out(edit cursor, protocol.parse(line)) catch e {
     match e {
       Rejection(rejection) => :reply("ERR {rejection.reason.name} {rejection.detail}\n")
       error.Error(failure) => {
@@ -68,11 +71,19 @@ fn respond(line: [u8]) -> Response {
   }
 }
 
-fn carry_out(request: protocol.Request) -> Response {
+fn carry_out(edit cursor: Cursor?, request: protocol.Request) -> Response {
   lines = match request {
     :query(query) => queries.run(database.state(), query)
     :command(command) =>
       database.change(rules.no_caller(), (state, tx) => commands.run(edit state, command, tx.now))
+    :browse(browse) => browsing.run(database.state(), edit cursor, browse)
+    :take_offer(offer) => {
+      swap = browsing.swap_for(cursor, offer)
+      shown =
+        database.change(rules.no_caller(), (state, _) => commands.take_offer(edit state, swap))
+      cursor = none
+      shown
+    }
     :help => protocol.usages
     :quit => return :last_reply(success([]))
   }

@@ -1,0 +1,45 @@
+// The commands that open and move a connection's cursor.
+import ./protocol { Browse }
+import ./queries
+import ./rejection { Rejection }
+import ./replacement { Cursor, Swap }
+import ./state { State }
+
+// Returns the lines of the reply.
+pub fn run(state: State, edit cursor: Cursor?, request: Browse) -> List<Text> {
+  match request {
+    :replace(number, question) => {
+      // If this is rejected, a TAKE that follows mustn't apply to the previous cursor.
+      cursor = none
+      var opened = Cursor(state, number, question)
+      lines = ["replacing {opened.target.outgoing.join(",")}"] + next_offer(state, edit opened)
+      cursor = opened
+      lines
+    }
+    :next => {
+      if edit cursor is some(open) { next_offer(state, edit open) } else { fail no_cursor() }
+    }
+  }
+}
+
+pub fn swap_for(cursor: Cursor?, offer: Int) -> Swap {
+  (cursor else fail no_cursor()).swap_for(offer)
+}
+
+fn no_cursor() -> Rejection {
+  Rejection(:missing, "there's no cursor, so begin with REPLACE")
+}
+
+fn next_offer(state: State, edit cursor: Cursor) -> List<Text> {
+  offer = cursor.next(state) else return ["end"]
+  students = state.drafts.get(cursor.target.draft).students
+  var lines: List<Text> = ["offer {cursor.offers.size}"]
+  for question in offer { lines.push(queries.preview(state.bank, question)) }
+
+  for question in offer {
+    seen_by = students.filter(student => state.history.seen.has((student, question)))
+    if not seen_by.is_empty() { lines.push("repeat {question} {seen_by.join(",")}") }
+  }
+
+  lines
+}

@@ -1,0 +1,102 @@
+// Replaces part of a draft. A Cursor belongs to one connection, and browsing with it only reads the
+// State. Each offer is worked out when it's asked for, and again when it's taken.
+import ./assembly { Gap }
+import ./bank { Bank }
+import ./drafts { Draft, Number }
+import ./mix { Count }
+import ./rejection { Rejection }
+import ./state { State }
+import ./values { Name }
+
+// The question that the teacher doesn't want, and all that leaves the draft with it.
+pub data Target { draft: Number, question: Name, outgoing: List<Name> }
+
+pub data Swap { target: Target, incoming: List<Name> }
+
+pub type Cursor { pub readonly target: Target, pub readonly offers: List<List<Name>> = [] }
+
+pub fn Cursor.new(state: State, number: Number, question: Name) -> Cursor {
+  draft = state.drafts.get(number)
+  draft.check_has(question)
+  Cursor {
+    target: Target { draft: number, question, outgoing: leaves_with(state.bank, draft, question) },
+  }
+}
+
+// Returns the best replacement that has no question from an earlier offer, or none at the end.
+pub fn Cursor.next(edit self, state: State) -> List<Name>? {
+  gap = gap_left_by(state.bank, current_draft(state, @target), @target)
+  var excluded = Set.of(@offers.flat_map(offer => copy offer))
+  excluded.add(@target.question)
+  offer = assembly.fill(
+    state.bank,
+    state.history,
+    gap,
+    Int(@target.draft),
+    name => not excluded.has(name),
+  ) catch Rejection { reason: :short, .. } {
+    return none
+  }
+
+  @offers.push(offer)
+  offer
+}
+
+// Offers count from 1.
+pub fn Cursor.swap_for(self, offer: Int) -> Swap {
+  incoming = @offers.get(offer - 1) else fail Rejection(:missing, "there's been no offer {offer}")
+  Swap { target: @target, incoming }
+}
+
+// Returns the draft as the swap leaves it.
+pub fn after_swap(state: State, swap: Swap) -> Draft {
+  var draft = current_draft(state, swap.target)
+  gap = gap_left_by(state.bank, draft, swap.target)
+
+  // Filling the gap from the offer alone applies every rule again, to the bank as it is now.
+  incoming = assembly.fill(
+    state.bank,
+    state.history,
+    gap,
+    0,
+    name => swap.incoming.has(name),
+  ) catch Rejection { reason: :short, .. } {
+    fail Rejection(:stale, "that offer no longer fits")
+  }
+
+  at = draft.questions.find_where(name => swap.target.outgoing.has(name))
+    else panic("the draft has the target")
+  questions = gap.kept[..at] + incoming + gap.kept[at..]
+  draft.approvals.retain((key, _) => questions.has(key.1))
+  draft.questions = questions
+  draft
+}
+
+// Another connection may have changed the draft since the cursor was opened.
+fn current_draft(state: State, target: Target) -> Draft {
+  draft = state.drafts.get(target.draft)
+  if not draft.questions.has(target.question)
+      or leaves_with(state.bank, draft, target.question) != target.outgoing {
+    fail Rejection(:stale, "that part of the draft has changed")
+  }
+
+  draft
+}
+
+fn leaves_with(bank: Bank, draft: Draft, question: Name) -> List<Name> {
+  passage = bank.known(question).question.passage else return [question]
+  draft.questions.filter(name => bank.known(name).question.passage == passage)
+}
+
+fn gap_left_by(bank: Bank, draft: Draft, target: Target) -> Gap {
+  kept = draft.questions.filter(name => not target.outgoing.has(name))
+  var topics = Map<Name, Count>()
+  for name in target.outgoing {
+    topics.get_or_insert(bank.known(name).question.topic, 0) += 1
+  }
+
+  var spread = draft.mix.spread
+  for difficulty, count in bank.spread_of(kept) { spread[difficulty] -= count }
+
+  Gap { students: draft.students, kept, topics, spread }
+}
