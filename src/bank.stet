@@ -71,6 +71,17 @@ pub fn Bank.add_question(edit self, name: Name, take question: Question) {
   @entries.insert(name, Entry { question, position: @entries.size() })
 }
 
+pub fn Bank.correct_passage(edit self, name: Name, take passage: Passage) {
+  _ = @passage(name)
+  @passages.put(name, passage)
+}
+
+// The question keeps its name, so it's still a repeat for those who saw it before the correction.
+pub fn Bank.correct_question(edit self, name: Name, take question: Question) {
+  if question.passage is some(passage) { _ = @passage(passage) }
+  @entries.put(name, Entry { ..@entry(name), question })
+}
+
 pub fn Bank.set_retired(edit self, name: Name, is_retired: Bool) {
   @entries.put(name, Entry { ..@entry(name), is_retired })
 }

@@ -37,6 +37,11 @@ test "a bad passage or question is rejected" {
     ("QUESTION q2 math easy - prompt A only", "bad"),
     ("QUESTION q2 math easy - prompt C one two", "bad"),
     ("QUESTION q2 math easy - prompt A{" x".repeat(27)}", "bad"),
+    ("CORRECT PASSAGE p2 text", "missing"),
+    ("CORRECT QUESTION q2 math easy - prompt answer", "missing"),
+    ("CORRECT QUESTION q math easy lost prompt answer", "missing"),
+    ("CORRECT QUESTION q math", "bad"),
+    ("CORRECT STUDENT q text", "bad"),
     ("READ q2", "missing"),
   ] {
     expect room.send(request).starts_with("ERR {reason} ")
@@ -66,4 +71,32 @@ test "a question can be retired and restored" {
   room.run(["RESTORE a"])
   expect room.send("QUESTIONS") == "question a math easy -"
   expect room.send("RETIRE b").starts_with("ERR missing ")
+}
+
+test "a correction reaches later papers but not committed ones, and isn't a fresh question" {
+  var room = classroom([
+    "STUDENT ann",
+    "STUDENT bo",
+    "PASSAGE p 'Teh moon'",
+    "QUESTION q art easy p Waht? sun",
+    "DRAFT ann art=1",
+    "DRAFT bo art=1",
+  ])
+  first = room.send("COMMIT 1")
+  room.run(["CORRECT PASSAGE p 'The moon'", "CORRECT QUESTION q art hard p What? moon"])
+  expect room.send("PAPER 1") == first
+
+  second = room.send("COMMIT 2")
+  expect second.contains("The moon") and second.contains("1. What?")
+  expect second.ends_with("key 1. moon (q)")
+  expect room.send("DRAFT ann art=1").ends_with("problem repeat q ann")
+}
+
+test "a question can't move to another topic or passage while a draft has it" {
+  var room = classroom(["STUDENT ann", "PASSAGE p text", "QUESTION q art easy - ? !"])
+  room.run(["DRAFT ann art=1", "RETIRE q"])
+  place = each("math easy -", "art easy p")
+  expect room.send("CORRECT QUESTION q {place} ? !").starts_with("ERR in_use draft 1 has q")
+  room.run(["ABANDON 1", "CORRECT QUESTION q {place} ? !"])
+  expect room.send("QUESTIONS") == "question q {place} retired"
 }

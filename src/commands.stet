@@ -5,6 +5,8 @@ import ./bank { Bank }
 import ./drafts { Draft, Number }
 import ./protocol { Command }
 import ./queries
+import ./question { Question }
+import ./rejection { Rejection }
 import ./replacement { Swap }
 import ./review
 import ./state { State }
@@ -16,6 +18,8 @@ pub fn run(edit state: State, command: Command, now: Moment) -> List<Text> {
     :enroll(student) => state.roster.enroll(student, now)
     :add_passage(name, passage) => state.bank.add_passage(name, passage)
     :add_question(name, question) => state.bank.add_question(name, question)
+    :correct_passage(name, passage) => state.bank.correct_passage(name, passage)
+    :correct_question(name, question) => correct_question(edit state, name, question)
     :set_retired(name, is_retired) => state.bank.set_retired(name, is_retired)
     :mark_giveaway(first, second) => {
       state.bank.mark_giveaway(first, second)
@@ -45,6 +49,17 @@ pub fn run(edit state: State, command: Command, now: Moment) -> List<Text> {
 pub fn take_offer(edit state: State, swap: Swap) -> List<Text> {
   state.drafts.save(swap.target.draft, replacement.after_swap(state, swap))
   queries.show_draft(state, swap.target.draft)
+}
+
+// A draft's counts and order rest on each of its questions' topic and passage.
+fn correct_question(edit state: State, name: Name, take corrected: Question) {
+  current = state.bank.entry(name).question
+  is_moved = corrected.topic != current.topic or corrected.passage != current.passage
+  if is_moved and state.drafts.first_with(name) is some(number) {
+    fail Rejection(:in_use, "draft {number} has {name}, so its topic and passage can't change")
+  }
+
+  state.bank.correct_question(name, corrected)
 }
 
 fn warn_of_shared_passage(bank: Bank, first: Name, second: Name) -> List<Text> {

@@ -38,6 +38,14 @@ pub fn Drafts.get(self, number: Number) -> Draft {
   @open.get(number) else fail Rejection(:missing, "there's no open draft {number}")
 }
 
+pub fn Drafts.first_with(self, question: Name) -> Number? {
+  for row in @open.all() {
+    if row.read(draft => draft.questions.has(question)) { return row.key() }
+  }
+
+  none
+}
+
 pub fn Drafts.next_number(edit self) -> Number {
   if @open.size() >= max_open_drafts { fail Rejection(:full, "too many drafts are open") }
   @opened_count += 1

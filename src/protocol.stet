@@ -27,6 +27,8 @@ pub type Command =
   | enroll(student: Name)
   | add_passage(Name, Passage)
   | add_question(Name, Question)
+  | correct_passage(Name, Passage)
+  | correct_question(Name, Question)
   | set_retired(question: Name, is_retired: Bool)
   | mark_giveaway(Name, Name)
   | unmark_giveaway(Name, Name)
@@ -41,6 +43,8 @@ pub const usages: List<Text> = [
   "STUDENTS",
   "PASSAGE name paragraph...",
   "QUESTION name topic easy|medium|hard passage|- prompt answer [choice...]",
+  "CORRECT PASSAGE name paragraph...",
+  "CORRECT QUESTION name topic easy|medium|hard passage|- prompt answer [choice...]",
   "QUESTIONS [topic]",
   "READ question",
   "RETIRE question",
@@ -79,7 +83,11 @@ pub fn parse(line: [u8]) -> Request {
     ("PASSAGE", [name, _, ..]) =>
       :command(:add_passage(parse_name(name), parse_passage(words[2..])))
     ("QUESTION", [name, ..]) =>
-      :command(:add_question(parse_name(name), parse_question(words[2..])))
+      :command(:add_question(parse_name(name), parse_question(verb, words[2..])))
+    ("CORRECT", [kind, name, _, ..]) if kind.upper_ascii() == "PASSAGE" =>
+      :command(:correct_passage(parse_name(name), parse_passage(words[3..])))
+    ("CORRECT", [kind, name, ..]) if kind.upper_ascii() == "QUESTION" =>
+      :command(:correct_question(parse_name(name), parse_question(verb, words[3..])))
     ("QUESTIONS", []) => :query(:questions(none))
     ("QUESTIONS", [topic]) => :query(:questions(parse_name(topic)))
     ("READ", [name]) => :query(:read(parse_name(name)))
@@ -137,8 +145,8 @@ fn parse_passage(words: [Text]) -> Passage {
   Passage { paragraphs: words.map(word => parse_text(word)) }
 }
 
-fn parse_question(words: [Text]) -> Question {
-  [topic, difficulty, passage, prompt, given, ..] = words else fail wrong_usage("QUESTION")
+fn parse_question(verb: Str, words: [Text]) -> Question {
+  [topic, difficulty, passage, prompt, given, ..] = words else fail wrong_usage(verb)
   choices = words[5..].map(word => parse_text(word))
   answer = parse_text(if choices.is_empty() { given } else { given.upper_ascii() })
   if not question.answer_fits(answer, choices.size) {
