@@ -1,3 +1,4 @@
+import server/saved_state
 import ./helpers { classroom, tagged }
 
 test "committing returns the paper and its key, and records who saw it" {
@@ -74,4 +75,29 @@ test "showing and abandoning a draft marks nothing" {
   room.run(["DRAFT ann math=1", "SHOW 1", "READ m1", "ABANDON 1"])
   expect room.send("COMMIT 1") == "ERR missing there's no open draft 1"
   expect room.send("SEEN ann") == ""
+}
+
+// Returns whether the store's rules allow this edit, once Ann has had test 1 with m1.
+fn is_allowed(make_edit: fn(edit History)) -> Bool {
+  var room =
+    classroom(["STUDENT ann", "QUESTION m1 math easy - ? !", "DRAFT ann math=1", "COMMIT 1"])
+  var after = copy room.state, tx = saved_state.fake_tx("", Moment.epoch())
+  make_edit(edit after.history)
+  saved_state.run_rules(room.state, after, edit tx)
+  tx.broken_rule is none
+}
+
+// Adds a test 2 that's the same as test 1, and a sighting.
+fn add_test(edit history: History, student: Name, question: Name, latest_test: Int) {
+  history.papers.insert(Number(2), history.papers.get(Number(1)) else panic("there's a test 1"))
+  history.seen.put((student, question), Sighting { latest_test: Number(latest_test) })
+}
+
+test "the store refuses a sighting that no new test explains, and any change to the past" {
+  expect is_allowed(history => add_test(edit history, "ann", "m1", 2))
+  expect not is_allowed(history => add_test(edit history, "bo", "m1", 2))
+  expect not is_allowed(history => add_test(edit history, "ann", "m2", 2))
+  expect not is_allowed(history => add_test(edit history, "ann", "m1", 3))
+  expect not is_allowed(history => history.seen.remove(("ann", "m1")))
+  expect not is_allowed(history => history.papers.remove(Number(1)))
 }

@@ -1,4 +1,5 @@
 // These tests run the real main on a simulated network, disk and clock.
+import tasks
 import server/scenarios { close, power_loss, set_disk_fault, start, wait, write_bytes }
 
 with scenarios
@@ -75,5 +76,97 @@ test "a confirmed write survives a power failure, and one that wasn't saved isn'
     expect send("after", "STUDENT bo") == "ERR down that couldn't be saved"
     sign_in("reader")
     expect send("reader", "STUDENTS") == "OK 1\nstudent ann"
+  })
+}
+
+// Ann and Bo, and two questions in one topic.
+fn set_up_class() {
+  sign_in("teacher")
+  for request in [
+    "STUDENT ann",
+    "STUDENT bo",
+    "QUESTION m1 math easy - 1+1? 2",
+    "QUESTION m2 math hard - 17*19? 323",
+  ] {
+    expect send("teacher", request) == "OK 0"
+  }
+}
+
+test "a draft outlasts its connection and the server, but its cursor doesn't, and nothing is seen" {
+  with_server(() => {
+    set_up_class()
+    shown = send("teacher", "DRAFT ann math=1 easy=1")
+    expect send("teacher", "REPLACE 1 m1")
+      == "OK 3\nreplacing m1\noffer 1\nquestion m2 math hard - 17*19?"
+    close("teacher")
+    power_loss()
+    start([])
+
+    sign_in("later")
+    expect send("later", "TAKE 1").starts_with("ERR missing there's no cursor")
+    expect send("later", "SHOW 1") == shown
+    expect send("later", "SEEN ann") == "OK 0"
+  })
+}
+
+test "when two drafts with the same question are committed at once, only one goes through" {
+  with_server(() => {
+    set_up_class()
+    for name in ["0", "1"] {
+      sign_in(name)
+      expect send(name, "DRAFT ann math=1 easy=1").contains("question m1 ")
+    }
+
+    replies = simulate(only: [], () => tasks.map_index(2, i => send("{i}", "COMMIT {i + 1}")))
+    expect replies.count(reply => reply.ends_with("key 1. 2 (m1)")) == 1
+    expect replies.has("ERR not_ready 1 problem, first: repeat m1 ann")
+  })
+}
+
+test "when a commit races a swap or an abandonment, what's seen is what's on the paper" {
+  with_server(() => {
+    set_up_class()
+    sign_in("other")
+    for request in ["DRAFT ann math=1 easy=1", "REPLACE 1 m1"] {
+      expect send("other", request).starts_with("OK")
+    }
+
+    rival = each("TAKE 1", "ABANDON 1")
+    (paper, answer) = simulate(
+      only: [],
+      () => tasks.all(() => send("teacher", "COMMIT 1"), () => send("other", rival)),
+    )
+    seen = send("teacher", "SEEN ann")
+    if answer == "ERR missing there's no open draft 1" {
+      expect paper.ends_with("(m1)") and seen == "OK 1\nseen m1 1"
+    } else if rival == "TAKE 1" {
+      expect paper.ends_with("(m2)") and seen == "OK 1\nseen m2 1"
+      expect send("other", "NEXT").starts_with("ERR missing there's no cursor")
+    } else {
+      expect paper == "ERR missing there's no open draft 1" and seen == "OK 0"
+    }
+  })
+}
+
+// This runs many times, each with a different fault inside `simulate`: a crash, a power loss, a
+// full disk or a failed sync, at each write and sync in turn.
+test "whatever fails, a commit happens whole or not at all, and a confirmed one is kept" {
+  with_server(() => {
+    set_up_class()
+    expect send("teacher", "DRAFT ann,bo math=2").starts_with("OK")
+    reply = simulate(() => send("teacher", "COMMIT 1"))
+
+    sign_in("later")
+    was_saved = send("later", "PAPER 1").starts_with("OK")
+    if reply.starts_with("OK") { expect send("later", "PAPER 1") == reply }
+    if reply == "ERR down that couldn't be saved" { expect not was_saved }
+    expect (send("later", "DRAFTS") == "OK 0") == was_saved
+    for student in ["ann", "bo"] {
+      expect send("later", "SEEN {student}")
+        == if was_saved { "OK 2\nseen m1 1\nseen m2 1" } else { "OK 0" }
+    }
+
+    expect send("later", "COMMIT 1").starts_with("OK")
+    expect send("later", "TESTS") == "OK 1\ntest 1 ann,bo 2 questions"
   })
 }

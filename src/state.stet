@@ -18,5 +18,24 @@ pub State is store.Tables
 pub const database = saved_state.Database<State>.new()
 
 pub State is saved_state.Stored {
-  fn rules(_before: State, _after: State, edit _tx: saved_state.Tx) {}
+  // This runs after every change, and nothing is saved if a rule is broken.
+  fn rules(before: State, after: State, edit tx: saved_state.Tx) {
+    papers_are_fixed = after.history.papers.all_old_rows(before.history.papers, _ => false)
+    tx.guard_rule("a committed test is never changed or removed", papers_are_fixed)
+    tx.guard_rule(
+      "only a commit marks a question as seen",
+      sightings_have_new_papers(before.history, after.history),
+    )
+  }
+}
+
+fn sightings_have_new_papers(before: History, after: History) -> Bool {
+  after.seen.all_changes(before.seen, ((student, question), _, sighting) => {
+    number = sighting?.latest_test else return false
+    has_both = after.papers.read(number, paper => {
+      paper.students.has(student) and paper.items.any(item => item.name == question)
+    })
+
+    has_both == true and not before.papers.has(number)
+  })
 }
