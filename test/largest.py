@@ -1,0 +1,115 @@
+#!/usr/bin/env python3
+"""Runs the built server at its limits: a full bank, and the largest test for the largest group.
+
+The test runner sets PROGRAM and PORT, and starts this in an empty folder.
+"""
+import os
+import random
+import socket
+import subprocess
+import time
+from concurrent.futures import ThreadPoolExecutor
+
+TOKEN = os.urandom(16).hex()
+PORT = int(os.environ["PORT"])
+BANK_SIZE, TEST_SIZE, GROUP_SIZE, MARKS = 20_000, 200, 100, 5_000
+LOADERS = 32  # Writes from several connections share a sync, so the bank loads quickly.
+
+
+def start_server():
+    server = subprocess.Popen(
+        [os.environ["PROGRAM"], "--listen", f"127.0.0.1:{PORT}"],
+        env={**os.environ, "TEACHER_TOKEN": TOKEN},
+        stdout=subprocess.PIPE,
+    )
+    assert server.stdout.readline().startswith(b"listening"), "the server didn't start"
+    return server
+
+
+class Teacher:
+    def __init__(self):
+        self.stream = socket.create_connection(("127.0.0.1", PORT), timeout=60).makefile("rwb")
+        self.ask(f"AUTH {TOKEN}")
+
+    def status_of(self, request):
+        self.stream.write(f"{request}\n".encode())
+        self.stream.flush()
+        return self.stream.readline().decode()
+
+    def ask(self, request):
+        status = self.status_of(request)
+        assert status.startswith("OK "), f"{request[:60]} gave {status!r}"
+        return [self.stream.readline().decode().rstrip("\n") for _ in range(int(status[3:]))]
+
+    def timed(self, request):
+        began = time.monotonic()
+        lines = self.ask(request)
+        print(f"{time.monotonic() - began:.2f} s for {request[:12]}")
+        return lines
+
+
+def load(requests):
+    def load_share(first):
+        teacher = Teacher()
+        for request in requests[first::LOADERS]:
+            teacher.ask(request)
+
+    with ThreadPoolExecutor(LOADERS) as pool:
+        list(pool.map(load_share, range(LOADERS)))
+
+
+def names_in(lines, tag):
+    return [line.split()[1] for line in lines if line.startswith(f"{tag} ")]
+
+
+def question(number, rng):
+    # One topic for the whole bank gives the search its largest table.
+    passage = f"p{number // 5}" if number < 1_000 else "-"
+    difficulty = rng.choice(["easy", "medium", "hard"])
+    return f"QUESTION q{number} all {difficulty} {passage} '{'word ' * 40}?' B one two three four"
+
+
+def check_limits():
+    rng = random.Random(1)
+    students = [f"student-{number}" for number in range(GROUP_SIZE)]
+    group = ",".join(students)
+    marks = [[f"q{number}" for number in rng.sample(range(BANK_SIZE), 2)] for _ in range(MARKS)]
+    load([f"STUDENT {name}" for name in students])
+    load([f"PASSAGE p{number} {'x' * 65_000}" for number in range(200)])
+    load([question(number, rng) for number in range(BANK_SIZE)])
+    load([f"GIVEAWAY {first} {second}" for first, second in marks])
+
+    teacher = Teacher()
+    assert teacher.status_of("QUESTION extra all easy - ? !").startswith("ERR full ")
+    assert len(teacher.timed("QUESTIONS")) == BANK_SIZE
+
+    given = set()
+    for number in (1, 2, 3):
+        draft = teacher.timed(f"DRAFT {group} all={TEST_SIZE} easy=20,medium=80,hard=100")
+        assert draft[1] == "difficulty easy=20,medium=80,hard=100 wanted easy=20,medium=80,hard=100"
+        teacher.timed(f"REPLACE {number} {names_in(draft, 'question')[0]}")
+        teacher.timed("NEXT")
+        picked = set(names_in(teacher.timed("TAKE 2"), "question"))
+        assert len(picked) == TEST_SIZE and not picked & given
+        assert not any(first in picked and second in picked for first, second in marks)
+        teacher.timed(f"APPROVE {number} {','.join(picked)} {group}")
+        paper = teacher.timed(f"COMMIT {number}")
+        assert len(names_in(paper, "key")) == TEST_SIZE
+        given |= picked
+
+    return paper, given
+
+
+server = start_server()
+try:
+    last_paper, all_given = check_limits()
+    server.kill()
+    server.wait()
+
+    server = start_server()
+    assert Teacher().ask("PAPER 3") == last_paper
+    assert set(names_in(Teacher().ask("SEEN student-99"), "seen")) == all_given
+    server.terminate()
+    assert server.wait(timeout=30) == 0, "the server didn't stop cleanly"
+finally:
+    server.kill()
