@@ -28,6 +28,7 @@ test "a bad passage or question is rejected" {
     (`PASSAGE p2 " "`, "bad"),
     (`PASSAGE p2 "open`, "bad"),
     (`PASSAGE p2 $'one\nkey two'`, "bad"),
+    ("PASSAGE p2{" x".repeat(501)}", "bad"),
     ("PASSAGE - text", "bad"),
     ("PASSAGE {"p".repeat(41)} text", "bad"),
     ("QUESTION q math easy - other answer", "exists"),

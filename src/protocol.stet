@@ -6,6 +6,9 @@ import ./question { Passage, Question }
 import ./rejection { Rejection }
 import ./values { Difficulty, Line, Name, Spread }
 
+// Without this, passages of one-letter paragraphs could make a paper of millions of lines.
+const max_paragraphs = 500
+
 pub type Request = query(Query) | command(Command) | browse(Browse) | take_offer(Int) | help | quit
 
 // These only read the stored data.
@@ -142,6 +145,10 @@ fn parse_difficulty(word: Str) -> Difficulty {
 }
 
 fn parse_passage(words: [Text]) -> Passage {
+  if words.size > max_paragraphs {
+    fail Rejection(:bad, "a passage has at most {max_paragraphs} paragraphs")
+  }
+
   Passage { paragraphs: words.map(word => parse_text(word)) }
 }
 
