@@ -42,7 +42,13 @@ pub fn Bank.known(self, name: Name) -> Entry {
   @entries.get(name) else panic("a question is never removed")
 }
 
+pub spec fn Bank.uses_passage(self, names: [Name], passage: Name) -> Bool {
+  any name in names { @entries.row(name)?.question.passage == passage }
+}
+
 pub fn Bank.passages_of(self, names: [Name]) -> Set<Name> {
+  claim every passage: Name { result.has(passage) == @uses_passage(names, passage) }
+
   var passages = Set<Name>()
   for name in names {
     if @known(name).question.passage is some(passage) { passages.add(passage) }
@@ -88,11 +94,17 @@ pub fn Bank.set_retired(edit self, name: Name, is_retired: Bool) {
 
 // ## Giveaways
 
+pub fn Bank.are_giveaways(self, first: Name, second: Name) -> Bool {
+  @giveaways.has((first, second)) or @giveaways.has((second, first))
+}
+
 pub fn Bank.giveaways_of(self, name: Name) -> List<Name> {
   @giveaways.all().under(name).map(row => row.key().1)
 }
 
 pub fn Bank.mark_giveaway(edit self, first: Name, second: Name) {
+  claim if succeeds { @giveaways.row((first, second)) is not none }
+
   @check_pair(first, second)
   if @giveaways.has((first, second)) { return }
   if @giveaways.size() >= 2 * max_giveaways { fail Rejection(:full, "there are too many marks") }

@@ -14,6 +14,9 @@ import ./values { Name }
 
 // Returns the lines of the reply.
 pub fn run(edit state: State, command: Command, now: Moment) -> List<Text> {
+  // No other command changes what anyone has seen.
+  claim if command is not :commit(_) { identical(state.history, old state.history) }
+
   match command {
     :enroll(student) => state.roster.enroll(student, now)
     :add_passage(name, passage) => state.bank.add_passage(name, passage)
@@ -47,6 +50,8 @@ pub fn run(edit state: State, command: Command, now: Moment) -> List<Text> {
 }
 
 pub fn take_offer(edit state: State, swap: Swap) -> List<Text> {
+  claim identical(state.history, old state.history)
+
   state.drafts.save(swap.target.draft, replacement.after_swap(state, swap))
   queries.show_draft(state, swap.target.draft)
 }

@@ -10,10 +10,12 @@ import ./values { Name }
 
 pub data Sighting { latest_test: Number }
 
+// The key is a student and a question.
+pub type Sightings = store.Table<(Name, Name), Sighting>
+
 pub type History {
   pub readonly papers: store.Table<Number, Paper> = store.Table(),
-  // The key is a student and a question.
-  pub readonly seen: store.Table<(Name, Name), Sighting> = store.Table(),
+  pub readonly seen: Sightings = store.Table(),
 }
 
 pub History is store.Tables
@@ -35,6 +37,29 @@ pub fn History.count_sightings(self, students: [Name]) -> Map<Name, Size> {
 }
 
 pub fn History.commit(edit self, bank: Bank, number: Number, draft: Draft) {
+  // The saved paper has the draft's questions as the bank has them, in exactly the wanted numbers.
+  claim if succeeds {
+    @papers.row(number) is some(saved)
+      and saved.is_copy_of(bank, draft)
+      and every topic, count in draft.mix.topics {
+        saved.items.count(item => item.question.topic == topic) == count
+      }
+      and every item in saved.items { draft.mix.topics.has(item.question.topic) }
+  }
+
+  // It goes through exactly when the draft has none of these faults.
+  claim succeeds
+    == (review.has_none_retired(bank, draft.questions)
+      and review.has_no_giveaway(bank, draft.questions)
+      and review.has_whole_passages(bank, draft.questions)
+      and review.has_repeats_approved(old self, draft))
+
+  claim if succeeds {
+    marks_just(@seen, old @seen, draft.students, draft.questions, number)
+  }
+
+  claim if fails { identical(self, old self) }
+
   problems = review.problems_with(bank, self, draft)
   if problems.first() is some(first) {
     fail Rejection(:not_ready, "{problems.size.with_noun("problem")}, first: {first.describe()}")
@@ -46,9 +71,36 @@ pub fn History.commit(edit self, bank: Bank, number: Number, draft: Draft) {
   if not paper.keeps_passages_adjacent() { panic("a draft scatters a passage") }
 
   @papers.insert(number, paper)
-  for student in draft.students {
-    for question in draft.questions {
-      @seen.put((student, question), Sighting { latest_test: number })
+  for done, student in draft.students {
+    invariant marks_just(@seen, old @seen, draft.students[..done], draft.questions, number)
+
+    mark_seen(edit @seen, student, draft.questions, number)
+  }
+}
+
+fn mark_seen(edit seen: Sightings, student: Name, questions: [Name], number: Number) {
+  claim marks_just(seen, old seen, [student], questions, number)
+
+  for done, question in questions {
+    invariant marks_just(seen, old seen, [student], questions[..done], number)
+
+    seen.put((student, question), Sighting { latest_test: number })
+  }
+}
+
+// Each of these students has now seen each of these questions, and nothing else is different.
+spec fn marks_just(
+  after: Sightings,
+  before: Sightings,
+  students: [Name],
+  questions: [Name],
+  number: Number,
+) -> Bool {
+  every key: (Name, Name) {
+    if students.has(key.0) and questions.has(key.1) {
+      after.row(key)?.latest_test == number
+    } else {
+      after.row(key) == before.row(key)
     }
   }
 }

@@ -10,7 +10,15 @@ pub data Item { name: Name, question: Question }
 
 pub data Paper { students: List<Name>, items: List<Item>, passages: Map<Name, Passage> }
 
+pub spec fn Paper.is_copy_of(self, bank: Bank, draft: Draft) -> Bool {
+  @students == draft.students and @items.size == draft.questions.size and every at, item in @items {
+    item.name == draft.questions[at] and bank.entries.row(item.name)?.question == item.question
+  }
+}
+
 pub fn Paper.of(bank: Bank, draft: Draft) -> Paper {
+  claim result.is_copy_of(bank, draft)
+
   var passages = Map<Name, Passage>()
   for name in bank.passages_of(draft.questions) {
     passages[name] = bank.passages.get(name) else panic("a passage is never removed")

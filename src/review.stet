@@ -21,6 +21,42 @@ pub fn Problem.describe(self) -> Text {
   }
 }
 
+// ## What a draft has to be, for the claims
+
+pub spec fn has_none_retired(bank: Bank, questions: [Name]) -> Bool {
+  every name in questions { bank.entries.row(name)?.is_retired != true }
+}
+
+pub spec fn has_no_giveaway(bank: Bank, questions: [Name]) -> Bool {
+  every first in questions {
+    every second in questions { bank.giveaways.row((first, second)) is none }
+  }
+}
+
+pub spec fn has_whole_passages(bank: Bank, questions: [Name]) -> Bool {
+  every name: Name { not is_left_out(bank, questions, name) }
+}
+
+spec fn is_left_out(bank: Bank, questions: [Name], name: Name) -> Bool {
+  bank.entries.row(name) is some(entry)
+    and not entry.is_retired
+    and entry.question.passage is some(passage)
+    and bank.uses_passage(questions, passage)
+    and not questions.has(name)
+}
+
+pub spec fn has_repeats_approved(history: History, draft: Draft) -> Bool {
+  every question in draft.questions {
+    every student in draft.students {
+      if history.seen.row((student, question)) is some(sighting) {
+        draft.approvals.get((student, question)) == sighting.latest_test
+      }
+    }
+  }
+}
+
+// ## Finding the problems
+
 pub fn problems_with(bank: Bank, history: History, draft: Draft) -> List<Problem> {
   retired(bank, draft.questions)
     + giveaways(bank, draft.questions)
@@ -29,6 +65,8 @@ pub fn problems_with(bank: Bank, history: History, draft: Draft) -> List<Problem
 }
 
 fn retired(bank: Bank, questions: [Name]) -> List<Problem> {
+  claim result.is_empty() == has_none_retired(bank, questions)
+
   var problems = List<Problem>()
   for name in questions {
     if bank.known(name).is_retired { problems.push(:retired(name)) }
@@ -38,24 +76,33 @@ fn retired(bank: Bank, questions: [Name]) -> List<Problem> {
 }
 
 fn giveaways(bank: Bank, questions: [Name]) -> List<Problem> {
+  claim result.is_empty() == has_no_giveaway(bank, questions)
+
   var problems = List<Problem>()
   for at, second in questions {
-    for first in questions[..at] {
-      if bank.giveaways.has((first, second)) { problems.push(:giveaway(first, second)) }
-    }
+    invariant problems.is_empty() == has_no_giveaway(bank, questions[..at])
+
+    rivals = questions[..at + 1].filter(first => bank.are_giveaways(first, second))
+    problems.append(rivals.map(first => Problem.giveaway(first, second)))
   }
 
   problems
 }
 
 fn left_out(bank: Bank, questions: [Name]) -> List<Problem> {
+  claim result.is_empty() == has_whole_passages(bank, questions)
+
   var problems = List<Problem>()
   passages = bank.passages_of(questions)
-  for row in bank.entries.all() {
-    entry = row.value()
+  names = bank.entries.all().keys()
+  for at, name in names {
+    invariant problems.is_empty()
+      == every earlier in names[..at] { not is_left_out(bank, questions, earlier) }
+
+    entry = bank.known(name)
     passage = entry.question.passage else continue
-    if not entry.is_retired and passages.has(passage) and not questions.has(row.key()) {
-      problems.push(:left_out(row.key(), passage))
+    if not entry.is_retired and passages.has(passage) and not questions.has(name) {
+      problems.push(:left_out(name, passage))
     }
   }
 
@@ -63,6 +110,8 @@ fn left_out(bank: Bank, questions: [Name]) -> List<Problem> {
 }
 
 fn repeats(history: History, draft: Draft) -> List<Problem> {
+  claim result.is_empty() == has_repeats_approved(history, draft)
+
   var problems = List<Problem>()
   for question in draft.questions {
     students =
@@ -89,6 +138,11 @@ pub fn standing(history: History, draft: Draft, student: Name, question: Name) -
 // Approves each of these questions for those of the students who have seen it. Nothing is approved
 // in advance, for a student who only sees it later.
 pub fn approve(history: History, edit draft: Draft, questions: [Name], students: [Name]) {
+  claim every key: (Name, Name) {
+    (students.has(key.0) and questions.has(key.1))
+      or draft.approvals.get(key) == (old draft.approvals).get(key)
+  }
+
   for student in students {
     if not draft.students.has(student) {
       fail Rejection(:missing, "the draft has no student {student}")
