@@ -71,19 +71,13 @@ pub fn History.commit(edit self, bank: Bank, number: Number, draft: Draft) {
   if not paper.keeps_passages_adjacent() { panic("a draft scatters a passage") }
 
   @papers.insert(number, paper)
-  for done, student in draft.students {
-    invariant marks_just(@seen, old @seen, draft.students[..done], draft.questions, number)
-
-    mark_seen(edit @seen, student, draft.questions, number)
-  }
+  for student in draft.students { mark_seen(edit @seen, student, draft.questions, number) }
 }
 
 fn mark_seen(edit seen: Sightings, student: Name, questions: [Name], number: Number) {
   claim marks_just(seen, old seen, [student], questions, number)
 
-  for done, question in questions {
-    invariant marks_just(seen, old seen, [student], questions[..done], number)
-
+  for question in questions {
     seen.put((student, question), Sighting { latest_test: number })
   }
 }

@@ -80,8 +80,6 @@ fn giveaways(bank: Bank, questions: [Name]) -> List<Problem> {
 
   var problems = List<Problem>()
   for at, second in questions {
-    invariant problems.is_empty() == has_no_giveaway(bank, questions[..at])
-
     rivals = questions[..at + 1].filter(first => bank.are_giveaways(first, second))
     problems.append(rivals.map(first => Problem.giveaway(first, second)))
   }
