@@ -112,3 +112,22 @@ test "a newcomer has a history of their own, and a needed repeat falls on the fe
     expect tagged(room.send("DRAFT ann,bo,cy math=1"), "problem") == ["repeat m2 bo"]
   }
 }
+
+test "there's a limit on open drafts, and abandoning one makes room" {
+  var room = classroom(["STUDENT ann", "QUESTION m1 math easy - 1+1? 2"])
+  for _ in 0..1_000 { room.run(["DRAFT ann math=1"]) }
+
+  expect room.send("DRAFT ann math=1") == "ERR full too many drafts are open"
+  room.run(["ABANDON 7", "DRAFT ann math=1"])
+}
+
+test "the teacher is told when the search gave up, and no draft is opened" {
+  var room = classroom(["STUDENT ann"])
+  for passage in 0..40 {
+    room.add_questions("math", "p{passage}", "m{passage}")
+    room.add_questions("art", "p{passage}", "a{passage}")
+  }
+
+  expect room.send("DRAFT ann math=20,art=19").starts_with("ERR gave_up ")
+  expect room.send("DRAFTS") == ""
+}
