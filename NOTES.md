@@ -13,3 +13,18 @@
 5. Questions that share a passage come together, under that passage.
 6. Once I have a paper, the server never forgets or changes it, its key or who saw it.
 7. Nobody without my token can read or change anything.
+
+## Other rules that a user would notice
+- A draft can only name enrolled students, so a misspelled name is refused and isn't taken for a newcomer. Students, questions and tests are never removed.
+- Repeats are counted by student, so a question that one student has seen is preferred to one that ten have.
+- A repeat is the same question name. The same words under a new name, or a new question on a passage that a student has read, count as fresh.
+- An approval belongs to one draft. It lapses if the student sees the question again meanwhile, or if the question is swapped out. Naming a student who hasn't seen the question approves nothing.
+- Open drafts reserve nothing. If two have the same question for a student, it's a repeat in the one that's committed second.
+- A draft stays open, across disconnections and restarts, until it's committed or abandoned. Its students and counts can't be changed.
+- A cursor ends with its connection, or at the next well-formed REPLACE. It never offers a question twice, and only refills the gap that's left, so it may have no offer even though a different draft exists.
+- An offer is checked again when it's taken, and gets `ERR stale` if it no longer fits.
+- A passage's questions may have different topics. It's then only used in a test that wants all of them.
+- A new draft has its topics in the order asked for, and a passage's questions in the order that they were added. A replacement goes where the questions that it replaces were.
+- A question's topic or passage can't be corrected while an open draft has it. Other corrections reach open drafts, but never a committed test.
+- A giveaway that's marked after a test was committed doesn't affect that test.
+- A connection is closed if its first line isn't the right AUTH, after a minute of silence before that, or after 30 minutes of silence once it's signed in. Blank lines after AUTH get no reply.
