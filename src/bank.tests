@@ -1,4 +1,4 @@
-import ./helpers { classroom }
+import ./helpers { classroom, tagged }
 
 test "a question reads back with its passage, choices and answer" {
   var room = classroom([
@@ -59,6 +59,22 @@ test "a giveaway is marked on both questions, until it's unmarked" {
 
   room.run(["UNMARK b a"])
   expect room.send("READ a").ends_with("answer x") and room.send("READ b").ends_with("answer y")
+}
+
+test "a mark outlasts corrections, retirement and the unmarking of other pairs" {
+  var room = classroom(["STUDENT ann", "PASSAGE p text"])
+  room.add_questions("math", "-", "a b")
+  room.add_questions("art", "-", "c")
+  room.run(["DRAFT ann math=2", "GIVEAWAY a b", "GIVEAWAY a c", "GIVEAWAY b c"])
+  room.run([each("UNMARK a c", "UNMARK c a", "UNMARK b c", "UNMARK c b")])
+  name = each("a", "b")
+  room.run(["CORRECT QUESTION {name} math hard - new words", "RETIRE {name}", "RESTORE {name}"])
+  room.run(["CORRECT PASSAGE p words", "CORRECT QUESTION c art easy p new words"])
+
+  expect tagged(room.send("READ a"), "giveaway").has("b")
+  expect tagged(room.send("READ b"), "giveaway").has("a")
+  expect room.send("COMMIT 1").starts_with("ERR not_ready 1 problem, first: giveaway ")
+  expect room.send("DRAFT ann math=2").starts_with("ERR short ")
 }
 
 test "a giveaway inside one passage gets a warning" {

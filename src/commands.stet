@@ -3,6 +3,7 @@
 import ./assembly
 import ./bank { Bank }
 import ./drafts { Draft, Number }
+import ./promises
 import ./protocol { Command }
 import ./queries
 import ./question { Question }
@@ -16,6 +17,19 @@ import ./values { Name }
 pub fn run(edit state: State, command: Command, now: Moment) -> List<Text> {
   // No other command changes what anyone has seen.
   claim if command is not :commit(_) { identical(state.history, old state.history) }
+
+  claim if succeeds { promises.marks_follow(old state.bank, state.bank, command) }
+  claim if succeeds {
+    promises.questions_follow(old state.bank, state.bank, command)
+  }
+
+  claim if succeeds {
+    promises.passages_follow(old state.bank, state.bank, command)
+  }
+
+  claim if succeeds {
+    promises.retirements_follow(old state.bank, state.bank, command)
+  }
 
   match command {
     :enroll(student) => state.roster.enroll(student, now)
@@ -51,6 +65,7 @@ pub fn run(edit state: State, command: Command, now: Moment) -> List<Text> {
 
 pub fn take_offer(edit state: State, swap: Swap) -> List<Text> {
   claim identical(state.history, old state.history)
+  claim identical(state.bank, old state.bank)
 
   state.drafts.save(swap.target.draft, replacement.after_swap(state, swap))
   queries.show_draft(state, swap.target.draft)
