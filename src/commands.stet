@@ -31,6 +31,8 @@ pub fn run(edit state: State, command: Command, now: Moment) -> List<Text> {
     promises.retirements_follow(old state.bank, state.bank, command)
   }
 
+  claim if succeeds { promises.drafts_follow(old state, state, command) }
+
   match command {
     :enroll(student) => state.roster.enroll(student, now)
     :add_passage(name, passage) => state.bank.add_passage(name, passage)
@@ -66,6 +68,7 @@ pub fn run(edit state: State, command: Command, now: Moment) -> List<Text> {
 pub fn take_offer(edit state: State, swap: Swap) -> List<Text> {
   claim identical(state.history, old state.history)
   claim identical(state.bank, old state.bank)
+  claim if succeeds { promises.only_swaps(old state, state, swap.target.draft) }
 
   state.drafts.save(swap.target.draft, replacement.after_swap(state, swap))
   queries.show_draft(state, swap.target.draft)

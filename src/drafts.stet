@@ -19,6 +19,10 @@ pub data Draft {
   approvals: Map<(Name, Name), Number> = Map(),
 }
 
+pub spec fn Draft.has_same_request(self, other: Draft) -> Bool {
+  @students == other.students and identical(@mix, other.mix)
+}
+
 pub fn Draft.check_has(self, question: Name) {
   if not @questions.has(question) {
     fail Rejection(:missing, "the draft has no question {question}")
@@ -27,7 +31,7 @@ pub fn Draft.check_has(self, question: Name) {
 
 pub type Drafts {
   pub readonly open: store.Table<Number, Draft> = store.Table(max_rows: max_open_drafts),
-  opened_count: Int = 0,
+  pub readonly opened_count: Int = 0,
 }
 
 pub Drafts is store.Tables

@@ -58,6 +58,7 @@ pub fn History.commit(edit self, bank: Bank, number: Number, draft: Draft) {
     marks_just(@seen, old @seen, draft.students, draft.questions, number)
   }
 
+  claim @papers.differs_only_at(old @papers, number)
   claim if fails { identical(self, old self) }
 
   problems = review.problems_with(bank, self, draft)

@@ -1,7 +1,10 @@
 // What each command may do to the stored data, in the words of NOTES.md. commands.run is proved to
 // keep these. They call none of the code that they judge.
 import ./bank { Bank }
+import ./drafts { Draft, Number }
 import ./protocol { Command }
+import ./review
+import ./state { State }
 import ./values { Name }
 
 // ## The bank
@@ -55,4 +58,40 @@ pub spec fn retirements_follow(before: Bank, after: Bank, command: Command) -> B
       else => before.entries.row(name)?.is_retired == true
     }
   }
+}
+
+// ## The drafts
+
+// A command leaves every draft alone but the one that it opens or names.
+pub spec fn drafts_follow(before: State, after: State, command: Command) -> Bool {
+  every number: Number {
+    was = before.drafts.open.row(number)
+    now = after.drafts.open.row(number)
+    match command {
+      :open_draft(students, mix) if Int(number) == before.drafts.opened_count + 1 => now
+          is some(draft)
+        and draft.students == students
+        and identical(draft.mix, mix)
+        and draft.approvals.is_empty()
+      :approve(named, questions, students) if named == number => was is some(earlier)
+        and now is some(draft)
+        and identical(draft, Draft { ..earlier, approvals: draft.approvals })
+        and review.approves_just(before.history, earlier, draft, questions, students)
+      :abandon(named) if named == number => now is none
+      :commit(named) if named == number and before.history.papers.row(number) is none => now is none
+      else => identical(now, was)
+    }
+  }
+}
+
+// TAKE changes the questions of its cursor's draft, and nothing else. It may drop an approval, but
+// never gives one.
+pub spec fn only_swaps(before: State, after: State, swapped: Number) -> Bool {
+  after.drafts.open.differs_only_at(before.drafts.open, swapped)
+    and before.drafts.open.row(swapped) is some(earlier)
+    and after.drafts.open.row(swapped) is some(draft)
+    and draft.has_same_request(earlier)
+    and every key, test_number in draft.approvals {
+      draft.questions.has(key.1) and earlier.approvals.get(key) == test_number
+    }
 }

@@ -55,6 +55,24 @@ pub spec fn has_repeats_approved(history: History, draft: Draft) -> Bool {
   }
 }
 
+// Those of these students who have seen these questions now have an approval for them, as of their
+// latest sighting. No other approval is different.
+pub spec fn approves_just(
+  history: History,
+  before: Draft,
+  after: Draft,
+  questions: [Name],
+  students: [Name],
+) -> Bool {
+  every key: (Name, Name) {
+    if students.has(key.0) and questions.has(key.1) and history.seen.row(key) is some(sighting) {
+      after.approvals.get(key) == sighting.latest_test
+    } else {
+      after.approvals.get(key) == before.approvals.get(key)
+    }
+  }
+}
+
 // ## Finding the problems
 
 pub fn problems_with(bank: Bank, history: History, draft: Draft) -> List<Problem> {
@@ -141,15 +159,29 @@ pub fn approve(history: History, edit draft: Draft, questions: [Name], students:
       or draft.approvals.get(key) == (old draft.approvals).get(key)
   }
 
+  claim if succeeds {
+    approves_just(history, old draft, draft, questions, students)
+  }
+
+  claim identical(draft, Draft { ..old draft, approvals: draft.approvals })
+  claim succeeds
+    == ((every student in students { draft.students.has(student) })
+      and every question in questions { draft.questions.has(question) })
+
   for student in students {
     if not draft.students.has(student) {
       fail Rejection(:missing, "the draft has no student {student}")
     }
   }
 
-  for question in questions {
+  for at, question in questions {
+    invariant approves_just(history, old draft, draft, questions[..at], students)
+
     draft.check_has(question)
-    for student in students {
+    spec before = draft
+    for done, student in students {
+      invariant approves_just(history, before, draft, [question], students[..done])
+
       sighting = history.seen.get((student, question)) else continue
       draft.approvals[(student, question)] = sighting.latest_test
     }

@@ -52,3 +52,17 @@ test "an approval of something that isn't in the draft is rejected whole" {
   expect room.send(request).starts_with("ERR missing ")
   expect tagged(room.send("SHOW 2"), "approved").is_empty()
 }
+
+test "a request about one draft leaves the others as they were" {
+  var room = with_repeats()
+  room.run(["DRAFT ann reading=2", "APPROVE 3 t1 ann", "DRAFT bo reading=2", "STUDENT dee"])
+  room.add_questions("reading", "-", "r1 r2")
+  room.run(["DRAFT dee reading=1", "REPLACE 2 t1"])
+  others = ["SHOW 3", "SHOW 4"]
+  before = others.map(request => room.send(request))
+
+  room.run([
+    each("APPROVE 2 t1,t2 ann,bo", "TAKE 1", "ABANDON 2", "COMMIT 5", "DRAFT cy reading=2"),
+  ])
+  expect others.map(request => room.send(request)) == before
+}

@@ -2,7 +2,7 @@
 import server/saved_state
 import server/store
 import ./bank { Bank }
-import ./drafts { Drafts }
+import ./drafts { Drafts, Number }
 import ./history { History }
 import ./roster { Roster }
 
@@ -26,6 +26,11 @@ pub State is saved_state.Stored {
       "only a commit marks a question as seen",
       sightings_have_new_papers(before.history, after.history),
     )
+
+    if not tx.skips_proof {
+      proved require if before.is_valid() { after.is_valid() }
+      proved require if before.is_valid() { keeps_requests(before.drafts, after.drafts) }
+    }
   }
 }
 
@@ -38,4 +43,29 @@ fn sightings_have_new_papers(before: History, after: History) -> Bool {
 
     has_both == true and not before.papers.has(number)
   })
+}
+
+// ## What's proved of every change, including those that are added later
+
+pub spec fn State.is_valid(self) -> Bool { has_distinct_numbers(@drafts, @history) }
+
+pub proof fn new_state_is_valid() { claim State {}.is_valid() }
+
+// A number is an open draft's or a test's but never both, and the next one is neither's.
+spec fn has_distinct_numbers(drafts: Drafts, history: History) -> Bool {
+  every number: Number {
+    is_draft = drafts.open.row(number) is not none
+    is_test = history.papers.row(number) is not none
+    not (is_draft and is_test) and if is_draft or is_test { Int(number) <= drafts.opened_count }
+  }
+}
+
+// A draft keeps the students and the counts that it was opened with, and its number is never given
+// to another.
+spec fn keeps_requests(before: Drafts, after: Drafts) -> Bool {
+  after.opened_count >= before.opened_count and every number: Number {
+    if after.open.row(number) is some(draft) and Int(number) <= before.opened_count {
+      before.open.row(number) is some(earlier) and draft.has_same_request(earlier)
+    }
+  }
 }
