@@ -33,6 +33,16 @@ pub fn run(edit state: State, command: Command, now: Moment) -> List<Text> {
 
   claim if succeeds { promises.drafts_follow(old state, state, command) }
 
+  // COMMIT goes through exactly when the draft that it names is ready, and is safe to send again.
+  claim if command is :commit(number) {
+    if (old state).history.papers.row(number) is none {
+      succeeds == promises.may_commit(old state, number)
+        and if succeeds { promises.commits(old state, state, number) }
+    } else {
+      succeeds and identical(state, old state)
+    }
+  }
+
   match command {
     :enroll(student) => state.roster.enroll(student, now)
     :add_passage(name, passage) => state.bank.add_passage(name, passage)

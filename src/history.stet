@@ -39,20 +39,10 @@ pub fn History.count_sightings(self, students: [Name]) -> Map<Name, Size> {
 pub fn History.commit(edit self, bank: Bank, number: Number, draft: Draft) {
   // The saved paper has the draft's questions as the bank has them, in exactly the wanted numbers.
   claim if succeeds {
-    @papers.row(number) is some(saved)
-      and saved.is_copy_of(bank, draft)
-      and every topic, count in draft.mix.topics {
-        saved.items.count(item => item.question.topic == topic) == count
-      }
-      and every item in saved.items { draft.mix.topics.has(item.question.topic) }
+    @papers.row(number) is some(saved) and saved.is_made_from(bank, draft)
   }
 
-  // It goes through exactly when the draft has none of these faults.
-  claim succeeds
-    == (review.has_none_retired(bank, draft.questions)
-      and review.has_no_giveaway(bank, draft.questions)
-      and review.has_whole_passages(bank, draft.questions)
-      and review.has_repeats_approved(old self, draft))
+  claim succeeds == review.is_ready(bank, old self, draft)
 
   claim if succeeds {
     marks_just(@seen, old @seen, draft.students, draft.questions, number)
@@ -84,7 +74,7 @@ fn mark_seen(edit seen: Sightings, student: Name, questions: [Name], number: Num
 }
 
 // Each of these students has now seen each of these questions, and nothing else is different.
-spec fn marks_just(
+pub spec fn marks_just(
   after: Sightings,
   before: Sightings,
   students: [Name],

@@ -10,17 +10,64 @@ pub data Item { name: Name, question: Question }
 
 pub data Paper { students: List<Name>, items: List<Item>, passages: Map<Name, Passage> }
 
+// ## What a paper has to be, for the claims
+
+pub spec fn Paper.is_made_from(self, bank: Bank, draft: Draft) -> Bool {
+  @is_copy_of(bank, draft)
+    and @has_passages_from(bank)
+    and @has_exact_counts(draft.mix.topics)
+    and @has_no_question_twice()
+    and @has_passages_together()
+}
+
 pub spec fn Paper.is_copy_of(self, bank: Bank, draft: Draft) -> Bool {
   @students == draft.students and @items.size == draft.questions.size and every at, item in @items {
     item.name == draft.questions[at] and bank.entries.row(item.name)?.question == item.question
   }
 }
 
+// It has the text of each of its questions' passages, as the bank does.
+pub spec fn Paper.has_passages_from(self, bank: Bank) -> Bool {
+  every item in @items {
+    if item.question.passage is some(name) {
+      @passages.has(name) and @passages.get(name) == bank.passages.row(name)
+    }
+  }
+}
+
+pub spec fn Paper.has_exact_counts(self, counts: Map<Name, mix.Count>) -> Bool {
+  (every topic, count in counts { @items.count(item => item.question.topic == topic) == count })
+    and every item in @items { counts.has(item.question.topic) }
+}
+
+pub spec fn Paper.has_no_question_twice(self) -> Bool {
+  every later in 0..@items.size {
+    every earlier in 0..later { @items[earlier].name != @items[later].name }
+  }
+}
+
+// Whatever comes between two questions of a passage is of that passage too.
+pub spec fn Paper.has_passages_together(self) -> Bool {
+  every last in 0..@items.size {
+    every first in 0..last {
+      passage = @items[first].question.passage
+      if passage is not none and @items[last].question.passage == passage {
+        every between in first..last { @items[between].question.passage == passage }
+      }
+    }
+  }
+}
+
+// ## Making and checking one
+
 pub fn Paper.of(bank: Bank, draft: Draft) -> Paper {
   claim result.is_copy_of(bank, draft)
+  claim result.has_passages_from(bank)
 
   var passages = Map<Name, Passage>()
   for name in bank.passages_of(draft.questions) {
+    invariant every copied, passage in passages { bank.passages.row(copied) == passage }
+
     passages[name] = bank.passages.get(name) else panic("a passage is never removed")
   }
 
@@ -30,6 +77,8 @@ pub fn Paper.of(bank: Bank, draft: Draft) -> Paper {
 
 // Whether there are exactly this many different questions in each topic, and none in any other.
 pub fn Paper.meets_counts(self, counts: Map<Name, mix.Count>) -> Bool {
+  claim result == (@has_exact_counts(counts) and @has_no_question_twice())
+
   @items.all(item => counts.has(item.question.topic))
     and counts.all((topic, count) => @items.count(item => item.question.topic == topic) == count)
     and @items.all(item => @items.count(other => other.name == item.name) == 1)
@@ -37,6 +86,8 @@ pub fn Paper.meets_counts(self, counts: Map<Name, mix.Count>) -> Bool {
 
 // Whether nothing comes between the questions of a passage.
 pub fn Paper.keeps_passages_adjacent(self) -> Bool {
+  claim result == @has_passages_together()
+
   for at in 1..@items.size {
     passage = @items[at].question.passage
     if passage is none or passage == @items[at - 1].question.passage { continue }

@@ -2,6 +2,7 @@
 // keep these. They call none of the code that they judge.
 import ./bank { Bank }
 import ./drafts { Draft, Number }
+import ./history
 import ./protocol { Command }
 import ./review
 import ./state { State }
@@ -94,4 +95,22 @@ pub spec fn only_swaps(before: State, after: State, swapped: Number) -> Bool {
     and every key, test_number in draft.approvals {
       draft.questions.has(key.1) and earlier.approvals.get(key) == test_number
     }
+}
+
+// ## The tests
+
+// The test is made from the open draft with its number, and only that draft's students see
+// anything.
+pub spec fn commits(before: State, after: State, number: Number) -> Bool {
+  before.drafts.open.row(number) is some(draft)
+    and after.history.papers.row(number) is some(paper)
+    and paper.is_made_from(before.bank, draft)
+    and after.history.papers.differs_only_at(before.history.papers, number)
+    and history.marks_just(
+      after.history.seen, before.history.seen, draft.students, draft.questions, number,
+    )
+}
+
+pub spec fn may_commit(state: State, number: Number) -> Bool {
+  state.drafts.open.row(number) is some(draft) and review.is_ready(state.bank, state.history, draft)
 }

@@ -23,6 +23,13 @@ pub fn Problem.describe(self) -> Text {
 
 // ## What a draft has to be, for the claims
 
+pub spec fn is_ready(bank: Bank, history: History, draft: Draft) -> Bool {
+  has_none_retired(bank, draft.questions)
+    and has_no_giveaway(bank, draft.questions)
+    and has_whole_passages(bank, draft.questions)
+    and has_repeats_approved(history, draft)
+}
+
 pub spec fn has_none_retired(bank: Bank, questions: [Name]) -> Bool {
   every name in questions { bank.entries.row(name)?.is_retired != true }
 }
