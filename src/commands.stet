@@ -3,6 +3,7 @@
 import ./assembly
 import ./bank { Bank }
 import ./drafts { Draft, Number }
+import ./layout
 import ./promises
 import ./protocol { Command }
 import ./queries
@@ -41,6 +42,10 @@ pub fn run(edit state: State, command: Command, now: Moment) -> List<Text> {
     } else {
       succeeds and identical(state, old state)
     }
+  }
+
+  claim if succeeds and command is :commit(number) {
+    state.history.papers.row(number) is some(saved) and layout.is_printing_of(result, saved, number)
   }
 
   match command {

@@ -51,6 +51,29 @@ test "committing returns the paper and its key, and records who saw it" {
   expect room.send("COMMIT 1") == printed
 }
 
+test "neighboring passages each have their own text and numbers, and choices run to Z" {
+  var room = classroom(["STUDENT ann"])
+  room.add_questions("art", "red", "r1")
+  room.add_questions("reading", "bees", "b1 b2")
+  room.run(["QUESTION m1 math easy - Last? z {List.filled_by(26, i => "{i + 1}").join(" ")}"])
+  room.run(["DRAFT ann art=1,reading=2,math=1"])
+  reply = room.send("COMMIT 1")
+  printed = tagged(reply, "paper")
+  expect printed.filter(line => not line.starts_with(" ")) == [
+    "Practice test 1",
+    "Read this passage, and then answer question 1.",
+    "The text of red.",
+    "1. r1?",
+    "Read this passage, and then answer questions 2 to 3.",
+    "The text of bees.",
+    "2. b1?",
+    "3. b2?",
+    "4. Last?",
+  ]
+  expect printed.last() == "   Z. 26"
+  expect tagged(reply, "key") == ["1. r1! (r1)", "2. b1! (b1)", "3. b2! (b2)", "4. Z (m1)"]
+}
+
 test "a draft with a problem isn't committed, and marks nothing" {
   var room = classroom(["STUDENT ann"])
   room.add_questions("reading", "tides", "t1 t2")

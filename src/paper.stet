@@ -2,6 +2,7 @@
 // that nothing done to the bank afterward can change it.
 import ./bank { Bank }
 import ./drafts { Draft, Number }
+import ./layout
 import ./mix
 import ./question { Passage, Question }
 import ./values { Name }
@@ -97,12 +98,16 @@ pub fn Paper.keeps_passages_adjacent(self) -> Bool {
   true
 }
 
+// ## Printing one
+
 pub fn Paper.heading(self, number: Number) -> Text {
   "test {number} {@students.join(",")} {@items.size.with_noun("question")}"
 }
 
 // Each line begins with "paper" or "key", so that the students' part is easily cut out.
 pub fn Paper.lines(self, number: Number) -> List<Text> {
+  claim layout.is_printing_of(result, self, number)
+
   var lines: List<Text> = [@heading(number)]
   for line in @student_lines(number) {
     lines.push(if line.is_empty() { "paper" } else { "paper {line}" })
@@ -116,25 +121,38 @@ pub fn Paper.lines(self, number: Number) -> List<Text> {
 }
 
 fn Paper.student_lines(self, number: Number) -> List<Text> {
+  claim result == layout.students_copy(self, number, @items.size)
+
   var lines: List<Text> = ["Practice test {number}"]
   for at, item in @items {
-    if item.question.passage is some(passage) and @items.get(at - 1)?.question.passage != passage {
-      lines.append(@passage_lines(passage, first: at + 1))
-    }
+    invariant lines == layout.students_copy(self, number, at)
 
-    lines.push("")
-    lines.push("{at + 1}. {item.question.prompt}")
-    for choice in item.question.lettered_choices() { lines.push("   {choice}") }
-
-    if item.question.choices.is_empty() { lines.push("   Answer: ____________________") }
+    lines.append(@passage_lines(at))
+    lines.append(question_lines(item.question, at + 1))
   }
 
   lines
 }
 
-// `first` is the number of the passage's first question.
-fn Paper.passage_lines(self, name: Name, first: Int) -> List<Text> {
-  last = first + @items.count(item => item.question.passage == name) - 1
+fn question_lines(question: Question, number: Int) -> List<Text> {
+  claim result == layout.asking(question, number)
+
+  var lines: List<Text> = ["", "{number}. {question.prompt}"]
+  lines.append(question.lettered_choices().map(choice => "   {choice}"))
+  if question.choices.is_empty() { lines.push("   Answer: ____________________") }
+
+  lines
+}
+
+// Returns the passage that begins at this item, if one does.
+fn Paper.passage_lines(self, at: Size) -> List<Text> {
+  claim result == layout.reading_before(self, at)
+
+  name = @items[at].question.passage else return []
+  if @items.get(at - 1)?.question.passage == name { return [] }
+
+  first = at + 1
+  last = at + @items.count(item => item.question.passage == name)
   questions = if last == first { "question {first}" } else { "questions {first} to {last}" }
   passage = @passages.get(name) else panic("a paper has its questions' passages")
   var lines: List<Text> = ["", "Read this passage, and then answer {questions}."]

@@ -1,6 +1,7 @@
 // The commands that only read.
 import ./bank { Bank, Entry }
 import ./drafts { Draft, Number }
+import ./layout
 import ./mix
 import ./protocol { Query }
 import ./review
@@ -9,6 +10,15 @@ import ./values { Name }
 
 // Returns the lines of the reply.
 pub fn run(state: State, query: Query) -> List<Text> {
+  // A reprint comes from the saved test alone, whatever has happened to the bank since.
+  claim if query is :paper(number) {
+    if state.history.papers.row(number) is some(saved) {
+      succeeds and layout.is_printing_of(result, saved, number)
+    } else {
+      fails
+    }
+  }
+
   match query {
     :students => state.roster.students.all().map(row => "student {row.key()}")
     :questions(topic) => list_questions(state.bank, topic)
