@@ -123,4 +123,7 @@ test "the store refuses a sighting that no new test explains, and any change to 
   expect not is_allowed(history => add_test(edit history, "ann", "m1", 3))
   expect not is_allowed(history => history.seen.remove(("ann", "m1")))
   expect not is_allowed(history => history.papers.remove(Number(1)))
+  expect not is_allowed(history => {
+    _ = history.papers.update(Number(1), (edit paper) => paper.items[0].question.answer = "?")
+  })
 }

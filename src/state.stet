@@ -2,8 +2,9 @@
 import server/saved_state
 import server/store
 import ./bank { Bank }
-import ./drafts { Drafts, Number }
+import ./drafts { Drafts }
 import ./history { History }
+import ./invariants
 import ./roster { Roster }
 
 pub data State {
@@ -21,15 +22,22 @@ pub State is saved_state.Stored {
   // This runs after every change, and nothing is saved if a rule is broken.
   fn rules(before: State, after: State, edit tx: saved_state.Tx) {
     papers_are_fixed = after.history.papers.all_old_rows(before.history.papers, _ => false)
-    tx.guard_rule("a committed test is never changed or removed", papers_are_fixed)
-    tx.guard_rule(
+    kept_papers = tx.keeps_rule("a committed test is never changed or removed", papers_are_fixed)
+    proved require kept_papers
+
+    kept_sightings = tx.keeps_rule(
       "only a commit marks a question as seen",
       sightings_have_new_papers(before.history, after.history),
     )
+    proved require kept_sightings
 
     if not tx.skips_proof {
-      proved require if before.is_valid() { after.is_valid() }
-      proved require if before.is_valid() { keeps_requests(before.drafts, after.drafts) }
+      proved require if invariants.hold_in(before) { invariants.hold_in(after) }
+      proved require if invariants.hold_in(before) { invariants.keeps_requests(before, after) }
+      proved require invariants.tests_come_from_ready_drafts(before, after)
+      proved require if invariants.hold_in(before) {
+        invariants.repeats_were_approved(before, after)
+      }
     }
   }
 }
@@ -43,29 +51,4 @@ fn sightings_have_new_papers(before: History, after: History) -> Bool {
 
     has_both == true and not before.papers.has(number)
   })
-}
-
-// ## What's proved of every change, including those that are added later
-
-pub spec fn State.is_valid(self) -> Bool { has_distinct_numbers(@drafts, @history) }
-
-pub proof fn new_state_is_valid() { claim State {}.is_valid() }
-
-// A number is an open draft's or a test's but never both, and the next one is neither's.
-spec fn has_distinct_numbers(drafts: Drafts, history: History) -> Bool {
-  every number: Number {
-    is_draft = drafts.open.row(number) is not none
-    is_test = history.papers.row(number) is not none
-    not (is_draft and is_test) and if is_draft or is_test { Int(number) <= drafts.opened_count }
-  }
-}
-
-// A draft keeps the students and the counts that it was opened with, and its number is never given
-// to another.
-spec fn keeps_requests(before: Drafts, after: Drafts) -> Bool {
-  after.opened_count >= before.opened_count and every number: Number {
-    if after.open.row(number) is some(draft) and Int(number) <= before.opened_count {
-      before.open.row(number) is some(earlier) and draft.has_same_request(earlier)
-    }
-  }
 }
