@@ -6,9 +6,13 @@ import cli
 import net
 import system
 import tasks
+import server/auth_throttle
 import server/config
 import server/listener
 import server/saved_state
+import ./bank
+import ./commands
+import ./drafts
 import ./state { database }
 import ./talk
 
@@ -17,7 +21,24 @@ data Options is cli.Cli {
   data: cli.File?,      // the folder that holds the bank and its history (data by default)
 }
 
+// A token is only ever checked against the teacher's.
+claim before auth_throttle.verify_token_text(_, _, tokens) {
+  any config.token_from_env(name, _) returned teachers {
+    name == "TEACHER_TOKEN" and identical(tokens, teachers)
+  }
+}
+
+// There's no way to the stored data but a signed-in connection, and no way to a mark or a draft but
+// the two functions that are proved to treat them properly.
+claim never uses network except [run_listener]
+claim never uses saved_state.Database.change except [talk.carry_out]
+claim never uses talk.carry_out except [talk.handle_connection]
+claim never uses bank.Bank.unmark_giveaway except [commands.run]
+claim never uses drafts.Drafts.save except [commands.run, commands.take_offer]
+
 fn run_listener(address: net.Address, tokens: config.Tokens) {
+  claim never uses saved_state.Store except [talk.handle_connection]
+
   has_listened = listener.serve(
     address.host,
     address.port,

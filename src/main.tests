@@ -92,6 +92,38 @@ fn set_up_class() {
   }
 }
 
+test "a stranger gets the same refusal for every request, while the teacher is signed in" {
+  with_server(() => {
+    set_up_class()
+    for request in ["DRAFT ann math=1 easy=1", "COMMIT 1", "DRAFT bo math=2"] {
+      expect send("teacher", request).starts_with("OK")
+    }
+
+    views: List<Text> = ["STUDENTS", "READ m1", "DRAFTS", "TESTS", "SEEN bo"]
+    before = views.map(request => send("teacher", request))
+    near_misses: List<Text> = [
+      "AUTH {token[..31]}",
+      "AUTH {token[1..]}",
+      "AUTH {token.upper_ascii()}",
+      "AUTH {token} {token}",
+      "AUTH teacher",
+      `AUTH ""`,
+      "PAPER {token}",
+      "{token}",
+    ]
+    requests: List<Text> = [
+      "PAPER 1", "PAPER 9", "COMMIT 2", "ABANDON 2", "GIVEAWAY m1 m2", "HELP", "QUIT",
+    ]
+    for at, first_line in near_misses + requests + views {
+      reply = write_bytes("stranger {at}", "{first_line}\nPAPER 1\nCOMMIT 2\n", 1s)
+      expect reply.bytes() == "ERR auth begin with AUTH and the teacher's token\n"
+      expect reply.is_closed()
+    }
+
+    expect views.map(request => send("teacher", request)) == before
+  })
+}
+
 test "a draft outlasts its connection and the server, but its cursor doesn't, and nothing is seen" {
   with_server(() => {
     set_up_class()

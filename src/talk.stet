@@ -6,13 +6,14 @@ import server/auth_throttle
 import server/config
 import server/listener
 import server/rules
+import server/saved_state
 import ./browsing
 import ./commands
 import ./protocol
 import ./queries
 import ./rejection { Rejection }
 import ./replacement { Cursor }
-import ./state { database }
+import ./state { State, database }
 
 const max_sign_in_size = 512
 const max_line_size = 65_536
@@ -26,10 +27,20 @@ pub const options: listener.Options = listener.Options {
   shutdown_timeout: 10s,
 }
 
+const refusal = "ERR auth begin with AUTH and the teacher's token\n"
+
+spec fn is_signed_in() -> Bool { auth_throttle.verify_token_text returned :valid(_) }
+
 pub fn handle_connection(edit connection: listener.Connection, tokens: config.Tokens) {
-  if not sign_in(edit connection, tokens) {
-    return connection.send("ERR auth begin with AUTH and the teacher's token\n")
+  // Until the token is accepted, the stored data is out of reach and there's only one reply.
+  claim never uses saved_state.Store except [serve_teacher]
+  claim before serve_teacher(_) { is_signed_in() }
+  claim before listener.Connection.send(_, reply) { is_signed_in() or reply == refusal }
+  claim if succeeds {
+    after auth_throttle.verify_token_text(_, _, _) returned :valid(_) { serve_teacher called }
   }
+
+  if not sign_in(edit connection, tokens) { return connection.send(refusal) }
 
   connection.idle_timeout = teacher_idle_timeout
   connection.send(success([]))
@@ -37,6 +48,10 @@ pub fn handle_connection(edit connection: listener.Connection, tokens: config.To
 }
 
 fn sign_in(edit connection: listener.Connection, tokens: config.Tokens) -> Bool {
+  claim before auth_throttle.verify_token_text(_, token, _) {
+    last listener.Connection.read_line returned line and protocol.parse_sign_in(line) == token
+  }
+
   connection.mark_idle()
   token = protocol.parse_sign_in(connection.read_line(max_sign_in_size)) else return false
   auth_throttle.verify_token_text(connection.socket, token, tokens) is :valid(_)
@@ -59,6 +74,10 @@ fn serve_teacher(edit connection: listener.Connection) {
 type Response = reply(Text) | last_reply(Text)
 
 fn respond(edit cursor: Cursor?, line: [u8]) -> Response {
+  claim before carry_out(_, request) {
+    any protocol.parse(given) returned parsed { given == line and identical(parsed, request) }
+  }
+
   carry_out(edit cursor, protocol.parse(line)) catch e {
     match e {
       Rejection(rejection) => :reply("ERR {rejection.reason.name} {rejection.detail}\n")
@@ -72,6 +91,27 @@ fn respond(edit cursor: Cursor?, line: [u8]) -> Response {
 }
 
 fn carry_out(edit cursor: Cursor?, request: protocol.Request) -> Response {
+  // Only a command or a TAKE changes anything, and it's the one that was asked for.
+  claim if request is not :command(_) | :take_offer(_) { saved_state.Database.change never called }
+  claim saved_state.Database.change.calls.size <= 1
+  claim before commands.run(_, command, _) {
+    request is :command(asked) and identical(asked, command)
+  }
+
+  claim before commands.take_offer(_, swap) {
+    request is :take_offer(offer)
+      and old cursor is some(open)
+      and swap.target == open.target
+      and open.offers.get(offer - 1) == swap.incoming
+  }
+
+  // A command is only confirmed once the store has saved it.
+  claim if succeeds and request is :command(_) {
+    any saved_state.Database<State>.change<List<Text>>(_, _, _) returned lines {
+      result is :reply(text) and text == success(lines)
+    }
+  }
+
   lines = match request {
     :query(query) => queries.run(database.state(), query)
     :command(command) =>
@@ -92,6 +132,8 @@ fn carry_out(edit cursor: Cursor?, request: protocol.Request) -> Response {
 }
 
 fn success(lines: [Text]) -> Text {
+  claim result == "OK {lines.size}\n".bytes + lines.flat_map(line => "{line}\n".bytes)
+
   var reply = "OK {lines.size}\n"
   for line in lines { reply.add("{line}\n") }
   reply

@@ -1,6 +1,8 @@
 #!/usr/bin/env python3
 """Runs the built server at its limits: a full bank, and the largest test for the largest group.
 
+It also checks what only a real process shows: that it needs a token, and keeps its files private.
+
 The test runner sets PROGRAM and PORT, and starts this in an empty folder.
 """
 import os
@@ -9,16 +11,18 @@ import socket
 import subprocess
 import time
 from concurrent.futures import ThreadPoolExecutor
+from pathlib import Path
 
 TOKEN = os.urandom(16).hex()
 PORT = int(os.environ["PORT"])
+COMMAND = [os.environ["PROGRAM"], "--listen", f"127.0.0.1:{PORT}"]
 BANK_SIZE, TEST_SIZE, GROUP_SIZE, MARKS = 20_000, 200, 100, 5_000
 LOADERS = 32  # Writes from several connections share a sync, so the bank loads quickly.
 
 
 def start_server():
     server = subprocess.Popen(
-        [os.environ["PROGRAM"], "--listen", f"127.0.0.1:{PORT}"],
+        COMMAND,
         env={**os.environ, "TEACHER_TOKEN": TOKEN},
         stdout=subprocess.PIPE,
     )
@@ -100,6 +104,22 @@ def check_limits():
     return paper, given
 
 
+def check_data_is_private():
+    paths = [Path("data"), *Path("data").rglob("*")]
+    assert len(paths) > 1, "nothing was saved"
+    for path in paths:
+        assert path.stat().st_mode & 0o077 == 0, f"other users can get at {path}"
+
+
+def check_token_is_required():
+    without = {name: value for name, value in os.environ.items() if name != "TEACHER_TOKEN"}
+    for env in (without, {**without, "TEACHER_TOKEN": ""}):
+        ended = subprocess.run(COMMAND, env=env, capture_output=True, timeout=30)
+        assert ended.returncode == 2, "the server started without a token"
+
+
+os.umask(0)  # The server has to keep its files private by itself.
+check_token_is_required()
 server = start_server()
 try:
     last_paper, all_given = check_limits()
@@ -111,5 +131,6 @@ try:
     assert set(names_in(Teacher().ask("SEEN student-99"), "seen")) == all_given
     server.terminate()
     assert server.wait(timeout=30) == 0, "the server didn't stop cleanly"
+    check_data_is_private()
 finally:
     server.kill()
