@@ -1,12 +1,21 @@
 // Runs random requests against a plain model of SPEC.md, which knows the server only by its
 // replies.
 import random
-import ./helpers { Classroom, classroom, questions_in, tagged }
+import ./helpers { Classroom, questions_in, tagged }
 
 const students: List<Text> = ["ann", "bo", "cy"]
+const passages: List<Text> = ["p1", "p2"]
 const bank_size = 9
 
-data ModelQuestion { name: Text, topic: Text, passage: Text, is_retired: Bool = false }
+data ModelQuestion {
+  name: Text,
+  topic: Text,
+  passage: Text,
+  prompt: Text,
+  choices: List<Text>,
+  answer: Text,
+  is_retired: Bool = false,
+}
 
 data ModelDraft {
   students: List<Text>,
@@ -21,9 +30,20 @@ data Model {
   room: Classroom,
   rng: random.Rng,
   bank: List<ModelQuestion> = [],
+  texts: Map<Text, Text> = Map(),
   giveaways: List<(Text, Text)> = [],
   drafts: Map<Text, ModelDraft> = Map(),
+  papers: Map<Text, Text> = Map(),
   sightings: List<(Text, Text)> = [],
+  words_used: Int = 0,
+}
+
+fn Model.question(self, name: Text) -> ModelQuestion {
+  @bank.first_where(question => question.name == name) else panic("it's in the bank")
+}
+
+fn Model.are_marked(self, first: Text, second: Text) -> Bool {
+  @giveaways.has((first, second)) or @giveaways.has((second, first))
 }
 
 fn Model.times_seen(self, student: Text, question: Text) -> Int {
@@ -49,38 +69,96 @@ fn Model.is_sound(self, draft: ModelDraft, questions: [Text]) -> Bool {
     })
 }
 
+// ## Changing the bank
+
 fn Model.any_question(edit self) -> Text { "q{@rng.below(@bank.size)}" }
 
-fn Model.add_question(edit self) {
+// Every text is different, so one that's out of date or out of place is noticed.
+fn Model.new_word(edit self) -> Text {
+  @words_used += 1
+  "word-{@words_used}"
+}
+
+// Returns a question with new words, and the request that adds it.
+fn Model.compose(edit self, name: Text) -> (ModelQuestion, Text) {
+  var choices = List<Text>()
+  for _ in 0..[0, 2, 4][@rng.below(3)] { choices.push(@new_word()) }
+
   question = ModelQuestion {
-    name: "q{@bank.size}",
+    name,
     topic: ["math", "art"][@rng.below(2)],
     passage: ["-", "-", "-", "p1", "p2"][@rng.below(5)],
+    prompt: @new_word(),
+    answer: if choices.is_empty() { @new_word() } else { letter(@rng.below(choices.size)) },
+    choices,
   }
 
   difficulty = ["easy", "medium", "hard"][@rng.below(3)]
-  @room.run([
-    "QUESTION {question.name} {question.topic} {difficulty} {question.passage} ? {question.name}!",
-  ])
+  words = "{question.prompt} {question.answer} {question.choices.join(" ")}"
+  (question, "QUESTION {name} {question.topic} {difficulty} {question.passage} {words}")
+}
+
+fn letter(at: Int) -> Text { ["A", "B", "C", "D"][at] }
+
+fn Model.add_question(edit self) {
+  (question, request) = @compose("q{@bank.size}")
+  @room.run([request])
   @bank.push(question)
 }
 
+fn Model.correct_question(edit self, name: Text) {
+  current = @question(name)
+  (corrected, request) = @compose(name)
+  is_moved = corrected.topic != current.topic or corrected.passage != current.passage
+  reply = @room.send("CORRECT {request}")
+  if is_moved and @drafts.any((_, draft) => draft.questions.has(name)) {
+    expect reply.starts_with("ERR in_use ")
+  } else {
+    expect reply == ""
+    @put(ModelQuestion { ..corrected, is_retired: current.is_retired })
+  }
+}
+
+fn Model.put(edit self, question: ModelQuestion) {
+  for edit other in @bank {
+    if other.name == question.name { other = question }
+  }
+}
+
+fn Model.write_passage(edit self, verb: Str, name: Text) {
+  paragraphs = [@new_word(), @new_word()]
+  @room.run(["{verb} {name} {paragraphs.join(" ")}"])
+  @texts[name] = paragraphs.join("\n")
+}
+
 fn Model.change_bank(edit self) {
-  match @rng.below(3) {
+  (name, other) = (@any_question(), @any_question())
+  match @rng.below(10) {
     0 => if @bank.size < bank_size { @add_question() }
-    1 => {
-      edit question = @bank[@rng.below(@bank.size)]
-      question.is_retired = not question.is_retired
-      @room.run(["{if question.is_retired { "RETIRE" } else { "RESTORE" }} {question.name}"])
+    1..=2 => @correct_question(name)
+    3 => @write_passage("CORRECT PASSAGE", passages[@rng.below(2)])
+    4..=5 => {
+      // More are restored than retired, or there would soon be too few for a test.
+      is_retired = @rng.below(3) == 0
+      @room.run(["{if is_retired { "RETIRE" } else { "RESTORE" }} {name}"])
+      @put(ModelQuestion { ..@question(name), is_retired })
+    }
+    6..=8 => if name != other {
+      @room.run(["GIVEAWAY {name} {other}"])
+      @giveaways.push((name, other))
     }
     else => {
-      pair = (@any_question(), @any_question())
-      if pair.0 == pair.1 { return }
-      @room.run(["GIVEAWAY {pair.0} {pair.1}"])
-      @giveaways.push(pair)
+      // This is usually a pair that's marked, in either order.
+      pair = @giveaways.get(@rng.below(@giveaways.size + 1)) else (name, other)
+      (first, second) = if @rng.below(2) == 0 { pair } else { (pair.1, pair.0) }
+      if first == second { return }
+      @room.run(["UNMARK {first} {second}"])
+      @giveaways.retain(marked => marked != (first, second) and marked != (second, first))
     }
   }
 }
+
+// ## Drafting
 
 fn Model.some_students(edit self, among: [Text]) -> List<Text> {
   var shuffled = copy among
@@ -149,27 +227,33 @@ fn Model.approve(edit self, number: Text, take draft: ModelDraft) {
   @drafts[number] = draft
 }
 
-fn Model.commit(edit self, number: Text, draft: ModelDraft) {
-  is_approved = draft.students.all(student => draft.questions.all(name => {
+// ## Committing
+
+fn Model.is_ready(self, draft: ModelDraft) -> Bool {
+  @is_sound(draft, draft.questions) and draft.students.all(student => draft.questions.all(name => {
     times = @times_seen(student, name)
     times == 0 or draft.approvals.has((student, name, times))
   }))
+}
 
+fn Model.commit(edit self, number: Text, draft: ModelDraft) {
   reply = @room.send("COMMIT {number}")
-  if not (is_approved and @is_sound(draft, draft.questions)) {
+  if not @is_ready(draft) {
     expect reply.starts_with("ERR not_ready ")
     return
   }
 
   names = draft.questions
+  expect tagged(reply, "test")[0].starts_with("{number} {draft.students.join(",")} {names.size} ")
   expect tagged(reply, "key")
-    == List.filled_by(names.size, i => "{i + 1}. {names[i]}! ({names[i]})")
-  for passage in ["p1", "p2"] {
+    == List.filled_by(names.size, i => "{i + 1}. {@question(names[i]).answer} ({names[i]})")
+  expect tagged(reply, "paper").join("\n") == @students_copy(number, names)
+  for passage in passages {
     places = @bank.filter(it => it.passage == passage).filter_map(it => names.find(it.name))
-    expect reply.count("text-of-{passage}") == min(places.size, 1)
     for at in 1..places.size { expect places[at] == places[at - 1] + 1 }
   }
 
+  @papers[number] = reply
   for student in draft.students {
     for name in names { @sightings.push((student, name)) }
   }
@@ -177,9 +261,32 @@ fn Model.commit(edit self, number: Text, draft: ModelDraft) {
   @drafts.swap_remove(number)
 }
 
+// Returns the lines that aren't blank.
+fn Model.students_copy(self, number: Text, names: [Text]) -> Text {
+  var text = "Practice test {number}", printed: List<Text> = ["-"]
+  for at, name in names {
+    question = @question(name)
+    if not printed.has(question.passage) {
+      last = at + names.count(other => @question(other).passage == question.passage)
+      range = if last == at + 1 { "question {last}" } else { "questions {at + 1} to {last}" }
+      text.add("\nRead this passage, and then answer {range}.\n{@texts[question.passage]}")
+      printed.push(question.passage)
+    }
+
+    text.add("\n{at + 1}. {question.prompt}")
+    for i, choice in question.choices { text.add("\n   {letter(i)}. {choice}") }
+
+    if question.choices.is_empty() { text.add("\n   Answer: ____________________") }
+  }
+
+  text
+}
+
+// ## A session
+
 fn Model.step(edit self) {
-  action = @rng.below(12)
-  if action == 0 { return @change_bank() }
+  action = @rng.below(14)
+  if action == 0 or action >= 12 { return @change_bank() }
   if action <= 2 or @drafts.is_empty() { return @open_draft() }
 
   number = @drafts.keys()[@rng.below(@drafts.size)]
@@ -195,19 +302,45 @@ fn Model.step(edit self) {
   }
 }
 
-test "the server agrees with a plain model" (seed: Int) {
-  var room = classroom(["PASSAGE p1 text-of-p1", "PASSAGE p2 text-of-p2"])
-  for student in students { room.run(["STUDENT {student}"]) }
+// Whatever the last step was, the server still has all that the model does.
+fn Model.compare(edit self) {
+  for student in students {
+    listed = tagged(@room.send("SEEN {student}"), "seen").map(line => copy line.cut(' ').0)
+    seen = @bank.filter(question => @times_seen(student, question.name) > 0)
+    expect listed == seen.map(question => question.name)
+  }
 
-  var model = Model { room, rng: random.new(seed) }
+  names = @bank.map(question => question.name)
+  for name in names {
+    expect tagged(@room.send("READ {name}"), "giveaway")
+      == names.filter(other => @are_marked(name, other))
+  }
+
+  for number, draft in copy @drafts {
+    shown = @room.send("SHOW {number}")
+    counts = "math={draft.math}{if draft.art > 0 { ",art={draft.art}" } else { "" }}"
+    expect tagged(shown, "draft") == ["{number} {draft.students.join(",")} {counts}"]
+    expect questions_in(shown) == draft.questions
+    expect tagged(shown, "problem").is_empty() == @is_ready(draft)
+  }
+
+  expect tagged(@room.send("DRAFTS"), "draft").size == @drafts.size
+  if not @papers.is_empty() {
+    number = @papers.keys()[@rng.below(@papers.size)]
+    expect @room.send("{["PAPER", "COMMIT"][@rng.below(2)]} {number}") == @papers[number]
+  }
+}
+
+test "the server agrees with a plain model" (seed: Int) {
+  var model = Model { room: Classroom {}, rng: random.new(seed) }
+  for student in students { model.room.run(["STUDENT {student}"]) }
+
+  for passage in passages { model.write_passage("PASSAGE", passage) }
+
   for _ in 0..bank_size - 2 { model.add_question() }
 
-  for _ in 0..60 {
+  for _ in 0..70 {
     model.step()
-    for student in students {
-      listed = tagged(model.room.send("SEEN {student}"), "seen").map(line => copy line.cut(' ').0)
-      seen = model.bank.filter(question => model.times_seen(student, question.name) > 0)
-      expect listed == seen.map(question => question.name)
-    }
+    model.compare()
   }
 }
