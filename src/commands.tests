@@ -2,6 +2,7 @@
 // replies.
 import random
 import ./helpers { Classroom, questions_in, tagged }
+import ./replacement { Cursor }
 
 const students: List<Text> = ["ann", "bo", "cy"]
 const passages: List<Text> = ["p1", "p2"]
@@ -26,6 +27,13 @@ data ModelDraft {
   approvals: List<(Text, Text, Int)> = [],
 }
 
+data ModelCursor {
+  number: Text,
+  unwanted: Text,
+  outgoing: List<Text>,
+  offers: List<List<Text>> = [],
+}
+
 data Model {
   room: Classroom,
   rng: random.Rng,
@@ -33,6 +41,9 @@ data Model {
   texts: Map<Text, Text> = Map(),
   giveaways: List<(Text, Text)> = [],
   drafts: Map<Text, ModelDraft> = Map(),
+  cursor: ModelCursor? = none,
+  // The cursor of the teacher's other connection, as the server has it and as the model does.
+  other_cursor: (Cursor?, ModelCursor?) = (none, none),
   papers: Map<Text, Text> = Map(),
   sightings: List<(Text, Text)> = [],
   words_used: Int = 0,
@@ -54,12 +65,20 @@ fn Model.repeats(self, draft: ModelDraft, questions: [Text]) -> Int {
   draft.students.sum(student => questions.count(name => @times_seen(student, name) > 0))
 }
 
+fn Model.count_in(self, topic: Str, questions: [Text]) -> Int {
+  @bank.count(question => question.topic == topic and questions.has(question.name))
+}
+
 fn Model.is_sound(self, draft: ModelDraft, questions: [Text]) -> Bool {
+  questions.size == draft.math + draft.art
+    and @count_in("math", questions) == draft.math
+    and @count_in("art", questions) == draft.art
+    and @can_go_together(questions)
+}
+
+fn Model.can_go_together(self, questions: [Text]) -> Bool {
   picked = @bank.filter(question => questions.has(question.name))
-  picked.size == questions.size
-    and picked.count(question => question.topic == "math") == draft.math
-    and picked.count(question => question.topic == "art") == draft.art
-    and picked.all(question => not question.is_retired)
+  picked.all(question => not question.is_retired)
     and @giveaways.all(((first, second)) => not (questions.has(first) and questions.has(second)))
     and @bank.all(other => {
       other.passage == "-"
@@ -69,9 +88,36 @@ fn Model.is_sound(self, draft: ModelDraft, questions: [Text]) -> Bool {
     })
 }
 
+// Tries every selection of this size, and returns the fewest repeats in one that's allowed.
+fn Model.fewest_repeats(
+  self,
+  draft: ModelDraft,
+  size: Int,
+  is_allowed: fn([Text]) -> Bool,
+) -> Int? {
+  var fewest: Int? = none
+  for bits in 0..(1 << @bank.size) {
+    if u64(bits).count_ones() != size { continue }
+    var questions = List<Text>()
+    for at, question in @bank {
+      if ((bits >> at) & 1) == 1 { questions.push(question.name) }
+    }
+
+    if not is_allowed(questions) { continue }
+    repeats = @repeats(draft, questions)
+    fewest = min(repeats, fewest else repeats)
+  }
+
+  fewest
+}
+
 // ## Changing the bank
 
-fn Model.any_question(edit self) -> Text { "q{@rng.below(@bank.size)}" }
+// This is often one that's on offer, so that offers go stale.
+fn Model.any_question(edit self) -> Text {
+  if @cursor?.offers.last() is some(offer) and @rng.below(3) == 0 { return offer[0] }
+  "q{@rng.below(@bank.size)}"
+}
 
 // Every text is different, so one that's out of date or out of place is noticed.
 fn Model.new_word(edit self) -> Text {
@@ -173,18 +219,7 @@ fn Model.open_draft(edit self) {
     art: @rng.below(3),
   }
 
-  var fewest: Int? = none
-  for bits in 0..(1 << @bank.size) {
-    var questions = List<Text>()
-    for at, question in @bank {
-      if ((bits >> at) & 1) == 1 { questions.push(question.name) }
-    }
-
-    if questions.size != draft.math + draft.art or not @is_sound(draft, questions) { continue }
-    repeats = @repeats(draft, questions)
-    fewest = min(repeats, fewest else repeats)
-  }
-
+  fewest = @fewest_repeats(draft, draft.math + draft.art, names => @is_sound(draft, names))
   reply = @room.send("DRAFT {draft.students.join(",")} math={draft.math},art={draft.art}")
   if fewest is none {
     expect reply.starts_with("ERR short ")
@@ -196,23 +231,110 @@ fn Model.open_draft(edit self) {
   @drafts[tagged(reply, "draft")[0].cut(' ').0] = draft
 }
 
-fn Model.replace(edit self, number: Text, take draft: ModelDraft) {
-  unwanted = draft.questions[@rng.below(draft.questions.size)]
-  var reply = @room.send("REPLACE {number} {unwanted}"), offer = 1
-  if @rng.below(2) == 0 {
-    reply = @room.send("NEXT")
-    offer = 2
+// ## Replacing
+
+fn Model.leaves_with(self, draft: ModelDraft, unwanted: Text) -> List<Text> {
+  passage = @question(unwanted).passage
+  draft.questions.filter(
+    name => name == unwanted or (passage != "-" and @question(name).passage == passage)
+  )
+}
+
+// Whether these questions could take the place of those that are leaving.
+fn Model.fits(self, draft: ModelDraft, cursor: ModelCursor, incoming: [Text]) -> Bool {
+  kept = draft.questions.filter(name => not cursor.outgoing.has(name))
+  ["math", "art"].all(topic => @count_in(topic, incoming) == @count_in(topic, cursor.outgoing))
+    and @can_go_together(incoming)
+    and incoming.all(name => kept.all(other => {
+      name != other
+        and not @are_marked(name, other)
+        and (@question(name).passage == "-" or @question(name).passage != @question(other).passage)
+    }))
+}
+
+// Returns the cursor's draft, or none if the reply was rightly a refusal.
+fn Model.browsed_draft(self, cursor: ModelCursor, reply: Str) -> ModelDraft? {
+  draft = @drafts.get(cursor.number) else {
+    expect reply.starts_with("ERR missing there's no open draft ")
+    return none
   }
 
-  if reply.ends_with("end") or @rng.below(4) == 0 { return }
-  was_sound = @is_sound(draft, draft.questions)
-  draft.questions = questions_in(@room.send("TAKE {offer}"))
-  expect not draft.questions.has(unwanted)
-  expect questions_in(reply).all(name => draft.questions.has(name))
-  if was_sound { expect @is_sound(draft, draft.questions) }
-  draft.approvals.retain(approval => draft.questions.has(approval.1))
-  @drafts[number] = draft
+  if @leaves_with(draft, cursor.unwanted) == cursor.outgoing
+      and draft.questions.has(cursor.unwanted) {
+    return draft
+  }
+
+  expect reply == "ERR stale that part of the draft has changed"
+  none
 }
+
+fn Model.open_cursor(edit self, number: Text, draft: ModelDraft) {
+  unwanted = draft.questions[@rng.below(draft.questions.size)]
+  outgoing = @leaves_with(draft, unwanted)
+  reply = @room.send("REPLACE {number} {unwanted}")
+  expect tagged(reply, "replacing") == [outgoing.join(",")]
+  @read_offer(ModelCursor { number, unwanted, outgoing }, reply)
+}
+
+fn Model.read_offer(edit self, take cursor: ModelCursor, reply: Str) {
+  draft = @browsed_draft(cursor, reply) else return
+  spent = [cursor.unwanted][..] + cursor.offers.flat_map(offer => copy offer)
+  fewest = @fewest_repeats(
+    draft,
+    cursor.outgoing.size,
+    names => names.all(name => not spent.has(name)) and @fits(draft, cursor, names),
+  )
+  if fewest is none {
+    expect reply.lines().last() == "end"
+  } else {
+    offer = questions_in(reply)
+    expect offer.all(name => not spent.has(name)) and @fits(draft, cursor, offer)
+    expect @repeats(draft, offer) == fewest
+    cursor.offers.push(offer)
+  }
+
+  @cursor = cursor
+}
+
+fn Model.take_offer(edit self, cursor: ModelCursor) {
+  chosen = @rng.below(cursor.offers.size)
+  offer = cursor.offers[chosen]
+  reply = @room.send("TAKE {chosen + 1}")
+  var draft = @browsed_draft(cursor, reply) else return
+  if not @fits(draft, cursor, offer) {
+    expect reply == "ERR stale that offer no longer fits"
+    return
+  }
+
+  // The offer goes just where the questions that it replaces were.
+  was_sound = @is_sound(draft, draft.questions)
+  at = draft.questions.find(cursor.outgoing[0]) else panic("the draft has it")
+  incoming = copy questions_in(reply)[at..at + offer.size]
+  expect incoming.sorted() == offer.sorted()
+  draft.questions = draft.questions[..at] + incoming + draft.questions[at + offer.size..]
+  expect questions_in(reply) == draft.questions and not draft.questions.has(cursor.unwanted)
+  if was_sound { expect @is_sound(draft, draft.questions) }
+
+  draft.approvals.retain(approval => draft.questions.has(approval.1))
+  @drafts[cursor.number] = draft
+  @cursor = none
+}
+
+// Anything may have happened since the cursor was opened.
+fn Model.use_cursor(edit self, cursor: ModelCursor) {
+  if cursor.offers.is_empty() or @rng.below(3) == 0 {
+    @read_offer(cursor, @room.send("NEXT"))
+  } else {
+    @take_offer(cursor)
+  }
+}
+
+fn Model.switch_connection(edit self) {
+  swap(edit @room.cursor, edit @other_cursor.0)
+  swap(edit @cursor, edit @other_cursor.1)
+}
+
+// ## Approving and committing
 
 fn Model.approve(edit self, number: Text, take draft: ModelDraft) {
   group = @some_students(draft.students)
@@ -226,8 +348,6 @@ fn Model.approve(edit self, number: Text, take draft: ModelDraft) {
 
   @drafts[number] = draft
 }
-
-// ## Committing
 
 fn Model.is_ready(self, draft: ModelDraft) -> Bool {
   @is_sound(draft, draft.questions) and draft.students.all(student => draft.questions.all(name => {
@@ -285,16 +405,18 @@ fn Model.students_copy(self, number: Text, names: [Text]) -> Text {
 // ## A session
 
 fn Model.step(edit self) {
-  action = @rng.below(14)
-  if action == 0 or action >= 12 { return @change_bank() }
-  if action <= 2 or @drafts.is_empty() { return @open_draft() }
+  action = @rng.below(24)
+  if action <= 4 { return @change_bank() }
+  if action == 5 { return @switch_connection() }
+  if action <= 10 and copy @cursor is some(cursor) { return @use_cursor(cursor) }
+  if action is 11..=13 or @drafts.is_empty() { return @open_draft() }
 
   number = @drafts.keys()[@rng.below(@drafts.size)]
   draft = @drafts.get(number) else panic("it's one of the keys")
   match action {
-    3..=4 => @replace(number, draft)
-    5..=7 => @approve(number, draft)
-    8..=10 => @commit(number, draft)
+    6..=16 => @open_cursor(number, draft)
+    17..=19 => @approve(number, draft)
+    20..=22 => @commit(number, draft)
     else => {
       @room.run(["ABANDON {number}"])
       @drafts.swap_remove(number)
@@ -339,7 +461,7 @@ test "the server agrees with a plain model" (seed: Int) {
 
   for _ in 0..bank_size - 2 { model.add_question() }
 
-  for _ in 0..70 {
+  for _ in 0..120 {
     model.step()
     model.compare()
   }
