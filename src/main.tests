@@ -1,6 +1,7 @@
 // These tests run the real main on a simulated network, disk and clock.
 import tasks
 import server/scenarios { close, power_loss, set_disk_fault, start, wait, write_bytes }
+import ./model
 
 with scenarios
 
@@ -201,4 +202,32 @@ test "whatever fails, a commit happens whole or not at all, and a confirmed one 
     expect send("later", "COMMIT 1").starts_with("OK")
     expect send("later", "TESTS") == "OK 1\ntest 1 ann,bo 2 questions"
   })
+}
+
+// The Classroom stands in for talk.stet and the store, so this checks that they really act alike.
+test "the real server agrees with the model, on two connections and through power losses" (
+  seed: Int,
+) {
+  events = model.run_session(seed, steps: 40)
+  with_server(() => {
+    var restarts = 0
+    for connection in ["0", "1"] { sign_in("{restarts}-{connection}") }
+
+    for event in events {
+      match event {
+        :exchange(connection, request, reply) =>
+          expect send("{restarts}-{connection}", request) == with_status(reply)
+        :restart => {
+          power_loss()
+          start([])
+          restarts += 1
+          for connection in ["0", "1"] { sign_in("{restarts}-{connection}") }
+        }
+      }
+    }
+  })
+}
+
+fn with_status(reply: Str) -> Text {
+  if reply.starts_with("ERR ") { reply } else { "OK {reply.lines().size}\n{reply}".trim_end() }
 }

@@ -34,6 +34,9 @@ data ModelCursor {
   offers: List<List<Text>> = [],
 }
 
+// What happened in a session, so that it can be played to the real server.
+pub type Event = exchange(connection: Text, request: Text, reply: Text) | restart
+
 data Model {
   room: Classroom,
   rng: random.Rng,
@@ -47,7 +50,17 @@ data Model {
   papers: Map<Text, Text> = Map(),
   sightings: List<(Text, Text)> = [],
   words_used: Int = 0,
+  connection: Int = 0,
+  events: List<Event> = [],
 }
+
+fn Model.send(edit self, request: Str) -> Text {
+  reply = @room.send(request)
+  @events.push(:exchange("{@connection}", request, reply))
+  reply
+}
+
+fn Model.run(edit self, request: Str) { expect not @send(request).starts_with("ERR") }
 
 fn Model.question(self, name: Text) -> ModelQuestion {
   @bank.first_where(question => question.name == name) else panic("it's in the bank")
@@ -148,7 +161,7 @@ fn letter(at: Int) -> Text { ["A", "B", "C", "D"][at] }
 
 fn Model.add_question(edit self) {
   (question, request) = @compose("q{@bank.size}")
-  @room.run([request])
+  @run(request)
   @bank.push(question)
 }
 
@@ -156,7 +169,7 @@ fn Model.correct_question(edit self, name: Text) {
   current = @question(name)
   (corrected, request) = @compose(name)
   is_moved = corrected.topic != current.topic or corrected.passage != current.passage
-  reply = @room.send("CORRECT {request}")
+  reply = @send("CORRECT {request}")
   if is_moved and @drafts.any((_, draft) => draft.questions.has(name)) {
     expect reply.starts_with("ERR in_use ")
   } else {
@@ -173,7 +186,7 @@ fn Model.put(edit self, question: ModelQuestion) {
 
 fn Model.write_passage(edit self, verb: Str, name: Text) {
   paragraphs = [@new_word(), @new_word()]
-  @room.run(["{verb} {name} {paragraphs.join(" ")}"])
+  @run("{verb} {name} {paragraphs.join(" ")}")
   @texts[name] = paragraphs.join("\n")
 }
 
@@ -186,11 +199,11 @@ fn Model.change_bank(edit self) {
     4..=5 => {
       // More are restored than retired, or there would soon be too few for a test.
       is_retired = @rng.below(3) == 0
-      @room.run(["{if is_retired { "RETIRE" } else { "RESTORE" }} {name}"])
+      @run("{if is_retired { "RETIRE" } else { "RESTORE" }} {name}")
       @put(ModelQuestion { ..@question(name), is_retired })
     }
     6..=8 => if name != other {
-      @room.run(["GIVEAWAY {name} {other}"])
+      @run("GIVEAWAY {name} {other}")
       @giveaways.push((name, other))
     }
     else => {
@@ -198,7 +211,7 @@ fn Model.change_bank(edit self) {
       pair = @giveaways.get(@rng.below(@giveaways.size + 1)) else (name, other)
       (first, second) = if @rng.below(2) == 0 { pair } else { (pair.1, pair.0) }
       if first == second { return }
-      @room.run(["UNMARK {first} {second}"])
+      @run("UNMARK {first} {second}")
       @giveaways.retain(marked => marked != (first, second) and marked != (second, first))
     }
   }
@@ -220,7 +233,7 @@ fn Model.open_draft(edit self) {
   }
 
   fewest = @fewest_repeats(draft, draft.math + draft.art, names => @is_sound(draft, names))
-  reply = @room.send("DRAFT {draft.students.join(",")} math={draft.math},art={draft.art}")
+  reply = @send("DRAFT {draft.students.join(",")} math={draft.math},art={draft.art}")
   if fewest is none {
     expect reply.starts_with("ERR short ")
     return
@@ -271,7 +284,7 @@ fn Model.browsed_draft(self, cursor: ModelCursor, reply: Str) -> ModelDraft? {
 fn Model.open_cursor(edit self, number: Text, draft: ModelDraft) {
   unwanted = draft.questions[@rng.below(draft.questions.size)]
   outgoing = @leaves_with(draft, unwanted)
-  reply = @room.send("REPLACE {number} {unwanted}")
+  reply = @send("REPLACE {number} {unwanted}")
   expect tagged(reply, "replacing") == [outgoing.join(",")]
   @read_offer(ModelCursor { number, unwanted, outgoing }, reply)
 }
@@ -299,7 +312,7 @@ fn Model.read_offer(edit self, take cursor: ModelCursor, reply: Str) {
 fn Model.take_offer(edit self, cursor: ModelCursor) {
   chosen = @rng.below(cursor.offers.size)
   offer = cursor.offers[chosen]
-  reply = @room.send("TAKE {chosen + 1}")
+  reply = @send("TAKE {chosen + 1}")
   var draft = @browsed_draft(cursor, reply) else return
   if not @fits(draft, cursor, offer) {
     expect reply == "ERR stale that offer no longer fits"
@@ -323,13 +336,14 @@ fn Model.take_offer(edit self, cursor: ModelCursor) {
 // Anything may have happened since the cursor was opened.
 fn Model.use_cursor(edit self, cursor: ModelCursor) {
   if cursor.offers.is_empty() or @rng.below(3) == 0 {
-    @read_offer(cursor, @room.send("NEXT"))
+    @read_offer(cursor, @send("NEXT"))
   } else {
     @take_offer(cursor)
   }
 }
 
 fn Model.switch_connection(edit self) {
+  @connection = 1 - @connection
   swap(edit @room.cursor, edit @other_cursor.0)
   swap(edit @cursor, edit @other_cursor.1)
 }
@@ -339,7 +353,7 @@ fn Model.switch_connection(edit self) {
 fn Model.approve(edit self, number: Text, take draft: ModelDraft) {
   group = @some_students(draft.students)
   questions = draft.questions[@rng.below(min(2, draft.questions.size))..]
-  @room.run(["APPROVE {number} {questions.join(",")} {group.join(",")}"])
+  @run("APPROVE {number} {questions.join(",")} {group.join(",")}")
   for student in group {
     for name in questions {
       draft.approvals.push((student, name, @times_seen(student, name)))
@@ -357,7 +371,7 @@ fn Model.is_ready(self, draft: ModelDraft) -> Bool {
 }
 
 fn Model.commit(edit self, number: Text, draft: ModelDraft) {
-  reply = @room.send("COMMIT {number}")
+  reply = @send("COMMIT {number}")
   if not @is_ready(draft) {
     expect reply.starts_with("ERR not_ready ")
     return
@@ -404,8 +418,17 @@ fn Model.students_copy(self, number: Text, names: [Text]) -> Text {
 
 // ## A session
 
+// Only the cursors are lost.
+fn Model.restart(edit self) {
+  @room.cursor = none
+  @cursor = none
+  @other_cursor = (none, none)
+  @events.push(:restart)
+}
+
 fn Model.step(edit self) {
-  action = @rng.below(24)
+  action = @rng.below(25)
+  if action == 24 { return @restart() }
   if action <= 4 { return @change_bank() }
   if action == 5 { return @switch_connection() }
   if action <= 10 and copy @cursor is some(cursor) { return @use_cursor(cursor) }
@@ -418,7 +441,7 @@ fn Model.step(edit self) {
     17..=19 => @approve(number, draft)
     20..=22 => @commit(number, draft)
     else => {
-      @room.run(["ABANDON {number}"])
+      @run("ABANDON {number}")
       @drafts.swap_remove(number)
     }
   }
@@ -427,42 +450,46 @@ fn Model.step(edit self) {
 // Whatever the last step was, the server still has all that the model does.
 fn Model.compare(edit self) {
   for student in students {
-    listed = tagged(@room.send("SEEN {student}"), "seen").map(line => copy line.cut(' ').0)
+    listed = tagged(@send("SEEN {student}"), "seen").map(line => copy line.cut(' ').0)
     seen = @bank.filter(question => @times_seen(student, question.name) > 0)
     expect listed == seen.map(question => question.name)
   }
 
   names = @bank.map(question => question.name)
   for name in names {
-    expect tagged(@room.send("READ {name}"), "giveaway")
+    expect tagged(@send("READ {name}"), "giveaway")
       == names.filter(other => @are_marked(name, other))
   }
 
   for number, draft in copy @drafts {
-    shown = @room.send("SHOW {number}")
+    shown = @send("SHOW {number}")
     counts = "math={draft.math}{if draft.art > 0 { ",art={draft.art}" } else { "" }}"
     expect tagged(shown, "draft") == ["{number} {draft.students.join(",")} {counts}"]
     expect questions_in(shown) == draft.questions
     expect tagged(shown, "problem").is_empty() == @is_ready(draft)
   }
 
-  expect tagged(@room.send("DRAFTS"), "draft").size == @drafts.size
+  expect tagged(@send("DRAFTS"), "draft").size == @drafts.size
   if not @papers.is_empty() {
     number = @papers.keys()[@rng.below(@papers.size)]
-    expect @room.send("{["PAPER", "COMMIT"][@rng.below(2)]} {number}") == @papers[number]
+    expect @send("{["PAPER", "COMMIT"][@rng.below(2)]} {number}") == @papers[number]
   }
 }
 
-test "the server agrees with a plain model" (seed: Int) {
+pub fn run_session(seed: Int, steps: Int) -> List<Event> {
   var model = Model { room: Classroom {}, rng: random.new(seed) }
-  for student in students { model.room.run(["STUDENT {student}"]) }
+  for student in students { model.run("STUDENT {student}") }
 
   for passage in passages { model.write_passage("PASSAGE", passage) }
 
   for _ in 0..bank_size - 2 { model.add_question() }
 
-  for _ in 0..120 {
+  for _ in 0..steps {
     model.step()
     model.compare()
   }
+
+  model.events
 }
+
+test "the server agrees with a plain model" (seed: Int) { _ = run_session(seed, steps: 120) }
