@@ -8,7 +8,7 @@
 import random
 import ./cost { Cost }
 import ./knapsack { Knapsack, Lot }
-import ./puzzle { Puzzle, Unit }
+import ./puzzle { Puzzle, Unit, size_in }
 
 const max_rounds = 12
 const steps_per_round = 200_000
@@ -18,9 +18,14 @@ pub type Outcome = found(units: List<Size>) | impossible | gave_up
 // The seed decides among equally good selections. If the steps run out, the result is the best that
 // was found.
 pub fn solve(puzzle: Puzzle, seed: Int) -> Outcome {
+  claim if result is :found(units) { puzzle.is_solved_by(units) }
+
   var rng = random.new(seed), stages = group_rivals(puzzle.units), best: Selection? = none
   var is_complete = false
   for _ in 0..max_rounds {
+    invariant are_disjoint(stages)
+    invariant if best is some(selection) { puzzle.is_solved_by(selection.units) }
+
     rng.shuffle(edit stages)
     for edit stage in stages { rng.shuffle(edit stage.units) }
 
@@ -49,13 +54,32 @@ data Stage {
   setbacks: Size = 0,  // The rounds in which it was needed, but an earlier choice ruled it out.
 }
 
+spec fn stages_with(stages: [Stage], unit: Size) -> Int {
+  stages.count(stage => stage.units.has(unit))
+}
+
+spec fn are_disjoint(stages: [Stage]) -> Bool {
+  every unit: Size { stages_with(stages, unit) <= 1 }
+}
+
 fn group_rivals(units: [Unit]) -> List<Stage> {
+  claim are_disjoint(result)
+
   var stages = List<Stage>(), is_placed = List.filled(units.size, false)
   for first, unit in units {
+    invariant every other: Size {
+      stages_with(stages, other) <= Int(is_placed.get(other) == true)
+    }
+
     if is_placed[first] { continue }
     var stage = Stage { units: [first], topics: unit.topics(), has_repeats: unit.has_repeats }
     is_placed[first] = true
     for rival in unit.rivals {
+      invariant every other: Size {
+        stages_with(stages, other) + Int(stage.units.has(other))
+          <= Int(is_placed.get(other) == true)
+      }
+
       if is_placed[rival] or units[rival].topics() != stage.topics { continue }
       if not stage.units[1..].all(member => units[member].rivals.has(rival)) { continue }
       stage.units.push(rival)
@@ -89,6 +113,8 @@ type Round {
 }
 
 fn Round.new(puzzle: Puzzle, stages: [Stage], take best: Selection?) -> Round {
+  claim result.chosen.is_empty() and result.needed == puzzle.counts and result.best == best
+
   var lots = List.filled(puzzle.counts.size, List<List<Lot>>()), rows = List<List<Size>>()
   for stage in stages {
     rows.push(stage.topics.map(topic => lots[topic].size))
@@ -110,8 +136,31 @@ fn Round.new(puzzle: Puzzle, stages: [Stage], take best: Selection?) -> Round {
   }
 }
 
+// What's chosen and what's needed add up to the counts.
+spec fn Round.adds_up(self, puzzle: Puzzle) -> Bool {
+  @needed.size == puzzle.counts.size
+    and @chosen.all_distinct(unit => unit)
+    and (every unit in @chosen { unit < puzzle.units.size })
+    and every topic, count in puzzle.counts {
+      puzzle.supply(@chosen, topic) + @needed[topic] == count
+    }
+}
+
+// A branch keeps only units of earlier stages than the one that it adds, so none is taken twice.
+spec fn Branch.goes_forward(self, stages: [Stage], chosen: [Size]) -> Bool {
+  @kept <= chosen.size
+    and @stage <= stages.size
+    and (every at in 0..@kept {
+      @stage > 0 and stages_with(stages[..@stage - 1], chosen[at]) > 0
+    })
+    and if @adds is some(unit) { @stage > 0 and stages[@stage - 1].units.has(unit) }
+}
+
 // Returns true if it has ruled out anything better than `best`, and false if its steps ran out.
 fn Round.run(edit self, puzzle: Puzzle, stages: [Stage]) -> Bool {
+  proved require are_disjoint(stages) and @adds_up(puzzle)
+  claim @best == old @best or (@best is some(found) and puzzle.is_solved_by(found.units))
+
   var floor = cost.zero.minus(cost.of_spread(puzzle.spread))
   for topic, count in puzzle.counts {
     floor = floor.plus(@knapsacks[topic].least(0, count) else return true)
@@ -119,13 +168,37 @@ fn Round.run(edit self, puzzle: Puzzle, stages: [Stage]) -> Bool {
 
   var branches: List<Branch> = [Branch { stage: 0, kept: 0, adds: none, floor }]
   while branches.pop() is some(branch) {
+    invariant @adds_up(puzzle)
+    invariant @best == old @best or (@best is some(found) and puzzle.is_solved_by(found.units))
+    invariant every waiting in branches { waiting.goes_forward(stages, @chosen) }
+    invariant every later in 0..branches.size {
+      every earlier in 0..later { branches[earlier].kept <= branches[later].kept }
+    }
+
     score = branch.floor.score()
     if @best is some(best) and best.score <= score { continue }
     if @steps >= steps_per_round { return false }
 
-    while @chosen.size > branch.kept { @put_back(puzzle) }
+    spec earlier = self
+    while @chosen.size > branch.kept {
+      invariant @adds_up(puzzle) and @best == earlier.best
+      invariant branch.kept <= @chosen.size <= earlier.chosen.size
+        and @chosen == earlier.chosen[..@chosen.size]
 
-    if branch.adds is some(unit) { @choose(puzzle, unit) }
+      @put_back(puzzle)
+    }
+
+    prove every unit in @chosen {
+      branch.stage > 0 and stages_with(stages[..branch.stage - 1], unit) > 0
+    }
+
+    if branch.adds is some(unit) {
+      proof is_in_one_stage(stages, branch.stage - 1, unit)
+      @choose(puzzle, unit)
+    }
+
+    prove every unit in @chosen { stages_with(stages[..branch.stage], unit) > 0 }
+    prove every waiting in branches { waiting.goes_forward(stages, @chosen) }
     if @needed.all(count => count == 0) {
       @best = Selection { units: @chosen, score }
     } else {
@@ -136,8 +209,21 @@ fn Round.run(edit self, puzzle: Puzzle, stages: [Stage]) -> Bool {
   true
 }
 
+proof fn is_in_one_stage(stages: [Stage], at: Int, unit: Size) {
+  require are_disjoint(stages), 0 <= at < stages.size, stages[at].units.has(unit)
+  claim stages_with(stages[..at], unit) == 0
+
+  prove stages_with(stages, unit) <= 1
+}
+
 // Returns the ways to decide a stage, with the most promising last.
 fn Round.branches_after(edit self, puzzle: Puzzle, stage: Stage, parent: Branch) -> List<Branch> {
+  claim every branch in result {
+    branch.stage == parent.stage + 1
+      and branch.kept == @chosen.size
+      and if branch.adds is some(unit) { stage.units.has(unit) }
+  }
+
   var options: List<Size?> = [none], branches = List<Branch>()
   for unit in stage.units {
     if @chosen_rivals[unit] == 0 { options.push(unit) }
@@ -178,8 +264,19 @@ fn Round.floor_after(self, puzzle: Puzzle, stage: Stage, parent: Branch, adds: S
 }
 
 fn Round.choose(edit self, puzzle: Puzzle, unit: Size) {
+  claim @chosen == old @chosen + [unit]
+  claim if (old self).adds_up(puzzle) and not (old @chosen).has(unit) { @adds_up(puzzle) }
+
   @chosen.push(unit)
-  for share in puzzle.units[unit].shares { @needed[share.topic] -= share.size }
+  shares = puzzle.units[unit].shares
+  for at, share in shares {
+    invariant @needed.size == (old @needed).size
+    invariant every topic, count in old @needed {
+      @needed[topic] == count - size_in(shares[..at], topic)
+    }
+
+    @needed[share.topic] -= share.size
+  }
 
   for rival in puzzle.units[unit].rivals { @chosen_rivals[rival] += 1 }
 
@@ -187,8 +284,19 @@ fn Round.choose(edit self, puzzle: Puzzle, unit: Size) {
 }
 
 fn Round.put_back(edit self, puzzle: Puzzle) {
+  claim @chosen == (old @chosen)[..(old @chosen).size - 1]
+  claim if (old self).adds_up(puzzle) { @adds_up(puzzle) }
+
   unit = @chosen.pop() else panic("nothing has been chosen")
-  for share in puzzle.units[unit].shares { @needed[share.topic] += share.size }
+  shares = puzzle.units[unit].shares
+  for at, share in shares {
+    invariant @needed.size == (old @needed).size
+    invariant every topic, count in old @needed {
+      @needed[topic] == count + size_in(shares[..at], topic)
+    }
+
+    @needed[share.topic] += share.size
+  }
 
   for rival in puzzle.units[unit].rivals { @chosen_rivals[rival] -= 1 }
 }
