@@ -1,8 +1,11 @@
 // Picks a draft's questions, by turning the bank into a puzzle for the search.
+part assembly_proof
+
+import ./arrangement { Block, block_of, count_in, topic_of }
 import ./bank { Bank }
 import ./history { History }
 import ./mix { Count }
-import ./puzzle { Puzzle, Unit }
+import ./puzzle { Puzzle, Unit, size_in }
 import ./rejection { Rejection }
 import ./search
 import ./values { Difficulty, Name, Spread }
@@ -24,6 +27,9 @@ pub fn fill(
   seed: Int,
   is_allowed: fn(Name) -> Bool,
 ) -> List<Name> {
+  claim if succeeds { arrangement.is_arranged(bank, result, gap.topics) }
+  claim if succeeds { arrangement.share_no_block(bank, result, gap.kept) }
+
   topics = gap.topics.keys()
   clashing = Set.of(gap.kept + gap.kept.flat_map(name => bank.giveaways_of(name)))
   groups = active_groups(bank, except: bank.passages_of(gap.kept)).filter(group => {
@@ -37,10 +43,33 @@ pub fn fill(
     spread: gap.spread,
   }
 
+  prove are_blocks(bank, groups)
+  prove every group in groups {
+    every it in group { gap.topics.has(it.topic) and not gap.kept.has(it.name) }
+  }
+
+  prove every group in groups {
+    every it in group {
+      every other in gap.kept { block_of(bank, it.name) != block_of(bank, other) }
+    }
+  }
+
   match search.solve(puzzle, seed) {
-    :found(units) => units
-      .sorted_by(unit => puzzle.units[unit].shares[0].topic)
-      .flat_map(unit => groups[unit].map(candidate => candidate.name))
+    :found(units) => {
+      order = units.sorted_by(unit => puzzle.units[unit].shares[0].topic)
+      prove puzzle.is_solved_by(order)
+      names = names_in(groups, order)
+      proof names_are_arranged(bank, groups, order)
+      prove every at, topic in topics { count_in(bank, names, topic) == puzzle.counts[at] } by {
+        names_have_supply(bank, groups, puzzle, order, at, topic)
+      }
+
+      prove every name in names {
+        topic_of(bank, name) is some(topic) and gap.topics.has(topic)
+      }
+
+      names
+    }
     :impossible => fail Rejection(:short, explain_shortage(puzzle, topics))
     :gave_up => fail Rejection(:gave_up, "no way to meet the counts was found in time")
   }
@@ -51,10 +80,38 @@ data Candidate { name: Name, topic: Name, difficulty: Difficulty, position: Size
 // The questions that have to be taken together, in the order in which they're asked.
 type Group = List<Candidate>
 
+fn names_in(groups: [Group], order: [Size]) -> List<Name> {
+  claim result == flattened(groups, order)
+
+  var names = List<Name>()
+  for at, unit in order {
+    invariant names == flattened(groups, order[..at])
+
+    names.append(groups[unit].map(candidate => candidate.name))
+  }
+
+  names
+}
+
 // Groups the questions that aren't retired, apart from those of some passages.
 fn active_groups(bank: Bank, except: Set<Name>) -> List<Group> {
+  claim are_blocks(bank, result)
+  claim every group in result {
+    if first_block(bank, group) is some(:passage(passage)) { not except.has(passage) }
+  }
+
   var groups = List<Group>(), passages = Map<Name, Group>()
   for row in bank.entries.all() {
+    invariant are_blocks(bank, groups)
+    invariant every group in groups {
+      first_block(bank, group) is some(:single(name)) and not _rest.rows_left().has(name)
+    }
+
+    invariant every passage, group in passages {
+      is_block(bank, group, :passage(passage))
+        and every it in group { not _rest.rows_left().has(it.name) }
+    }
+
     entry = row.value()
     if entry.is_retired { continue }
     candidate = Candidate {
@@ -71,6 +128,13 @@ fn active_groups(bank: Bank, except: Set<Name>) -> List<Group> {
   }
 
   for passage, group in passages {
+    invariant are_blocks(bank, groups)
+    invariant every earlier in groups {
+      if first_block(bank, earlier) is some(:passage(name)) {
+        not except.has(name) and not _rest.has(name)
+      }
+    }
+
     if not except.has(passage) {
       groups.push(group.sorted_by(candidate => candidate.position))
     }
@@ -86,9 +150,22 @@ fn has_giveaway(bank: Bank, group: Group) -> Bool {
 }
 
 fn units_of(bank: Bank, groups: [Group], topics: [Name], sightings: Map<Name, Size>) -> List<Unit> {
+  proved require topics.all_distinct(topic => topic)
+  claim result.size == groups.size
+  claim every unit, group in groups { has_sizes_of(result[unit], group, topics) }
+
   var units = List.filled(groups.size, Unit {}), unit_of = Map<Name, Size>()
   for at, group in groups {
-    for candidate in group {
+    invariant units.size == groups.size
+    invariant every done in 0..at { has_sizes_of(units[done], groups[done], topics) }
+    invariant every later in at..units.size { units[later].shares.is_empty() }
+
+    spec before = units
+    for added, candidate in group {
+      invariant units.size == groups.size
+        and every other in 0..units.size { other == at or units[other] == before[other] }
+      invariant has_sizes_of(units[at], group[..added], topics)
+
       topic = topics.find(candidate.topic) else panic("a usable group has only the mix's topics")
       units[at].add_question(topic, candidate.difficulty, sightings.get(candidate.name) else 0)
       unit_of[candidate.name] = at
