@@ -53,3 +53,69 @@ pub proof fn join_blocks(bank: Bank, front: [Name], back: [Name]) {
     (front + back).all_distinct(name => name)
   }
 }
+
+// Putting whole blocks between two blocks keeps every block together.
+pub proof fn insert_blocks(bank: Bank, names: [Name], at: Int, added: [Name]) {
+  require 0 <= at <= names.size, share_no_block(bank, names[..at], names[at..])
+  require are_together(bank, names), are_together(bank, added), share_no_block(bank, added, names)
+  claim are_together(bank, names[..at] + added + names[at..])
+}
+
+// Taking out the block that begins at `at` leaves a gap between two blocks.
+proof fn remove_block(bank: Bank, names: [Name], block: Block, at: Int, kept: [Name]) {
+  require are_together(bank, names), kept == names.filter(name => block_of(bank, name) != block)
+  require 0 <= at < names.size, block_of(bank, names[at]) == block
+  require every name in names[..at] { block_of(bank, name) != block }
+  claim at <= kept.size and share_no_block(bank, kept[..at], kept[at..])
+  claim are_together(bank, kept)
+
+  end = at + (names[at..].find_where(name => block_of(bank, name) != block) else names.size - at)
+  prove every name in names[at..end] { block_of(bank, name) == block }
+  prove every name in names[end..] { block_of(bank, name) != block }
+  prove names == names[..at] + names[at..end] + names[end..]
+  prove names[..at].filter(name => block_of(bank, name) != block) == names[..at]
+  prove names[at..end].filter(name => block_of(bank, name) != block).size == 0
+  prove names[end..].filter(name => block_of(bank, name) != block) == names[end..]
+  prove kept == names[..at] + names[end..]
+  prove share_no_block(bank, names[..at], names[end..])
+  join_blocks(bank, names[..at], names[end..])
+}
+
+// A block can be replaced by other blocks that have as many questions in each topic.
+pub proof fn replace_block(
+  bank: Bank,
+  names: [Name],
+  counts: Map<Name, Count>,
+  block: Block,
+  at: Int,
+  kept: [Name],
+  added: [Name],
+  added_counts: Map<Name, Count>,
+) {
+  require is_arranged(bank, names, counts), is_arranged(bank, added, added_counts)
+  require kept == names.filter(name => block_of(bank, name) != block),
+    share_no_block(bank, added, kept)
+  require 0 <= at < names.size, block_of(bank, names[at]) == block
+  require every name in names[..at] { block_of(bank, name) != block }
+  require every topic: Name {
+    (added_counts.get(topic) else 0)
+      == count_in(bank, names.filter(name => block_of(bank, name) == block), topic)
+  }
+
+  claim at <= kept.size and is_arranged(bank, kept[..at] + added + kept[at..], counts)
+
+  remove_block(bank, names, block, at, kept)
+  insert_blocks(bank, kept, at, added)
+  prove kept.all_distinct(name => name)
+  prove (kept[..at] + added + kept[at..]).all_distinct(name => name)
+  prove every topic: Name {
+    count_in(bank, kept[..at] + added + kept[at..], topic)
+      == count_in(bank, kept, topic) + count_in(bank, added, topic)
+  }
+
+  prove every topic: Name {
+    count_in(bank, names, topic)
+      == count_in(bank, kept, topic)
+        + count_in(bank, names.filter(name => block_of(bank, name) == block), topic)
+  }
+}

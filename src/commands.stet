@@ -3,6 +3,7 @@
 import ./assembly
 import ./bank { Bank }
 import ./drafts { Draft, Number }
+import ./invariants
 import ./layout
 import ./promises
 import ./protocol { Command }
@@ -33,6 +34,9 @@ pub fn run(edit state: State, command: Command, now: Moment) -> List<Text> {
   }
 
   claim if succeeds { promises.drafts_follow(old state, state, command) }
+  claim if succeeds and invariants.has_arranged_drafts(old state) {
+    invariants.has_arranged_drafts(state)
+  }
 
   // COMMIT goes through exactly when the draft that it names is ready, and is safe to send again.
   claim if command is :commit(number) {
@@ -84,6 +88,9 @@ pub fn take_offer(edit state: State, swap: Swap) -> List<Text> {
   claim identical(state.history, old state.history)
   claim identical(state.bank, old state.bank)
   claim if succeeds { promises.only_swaps(old state, state, swap.target.draft) }
+  claim if succeeds and invariants.has_arranged_drafts(old state) {
+    invariants.has_arranged_drafts(state)
+  }
 
   state.drafts.save(swap.target.draft, replacement.after_swap(state, swap))
   queries.show_draft(state, swap.target.draft)

@@ -43,6 +43,12 @@ pub fn Drafts.get(self, number: Number) -> Draft {
 }
 
 pub fn Drafts.first_with(self, question: Name) -> Number? {
+  claim if result is none {
+    every number: Number {
+      if @open.row(number) is some(draft) { not draft.questions.has(question) }
+    }
+  }
+
   for row in @open.all() {
     if row.read(draft => draft.questions.has(question)) { return row.key() }
   }

@@ -56,7 +56,8 @@ pub fn History.commit(edit self, bank: Bank, number: Number, draft: Draft) {
     fail Rejection(:not_ready, "{problems.size.with_noun("problem")}, first: {first.describe()}")
   }
 
-  // The search isn't proved, so its work is checked here.
+  // These are proved to pass for every draft that the server makes. They're still checked, since
+  // a stored draft may be older than that proof, and a wrong test can't be taken back.
   paper = Paper.of(bank, draft)
   if not paper.meets_counts(draft.mix.topics) { panic("a draft doesn't meet its counts") }
   if not paper.keeps_passages_adjacent() { panic("a draft scatters a passage") }

@@ -1,5 +1,6 @@
 // What's true of the stored data, and of every change to it. State.rules has each change prove
 // these, so they also cover commands that are added later. None of this runs.
+import ./arrangement
 import ./drafts { Number }
 import ./history { History }
 import ./paper { Paper }
@@ -10,7 +11,7 @@ import ./values { Name }
 // ## The data
 
 pub spec fn hold_in(state: State) -> Bool {
-  has_distinct_numbers(state) and remembers_every_test(state.history)
+  has_distinct_numbers(state) and remembers_every_test(state.history) and has_arranged_drafts(state)
 }
 
 pub proof fn hold_at_first() { claim hold_in(State {}) }
@@ -22,6 +23,15 @@ spec fn has_distinct_numbers(state: State) -> Bool {
     is_test = state.history.papers.row(number) is not none
     not (is_draft and is_test)
       and if is_draft or is_test { Int(number) <= state.drafts.opened_count }
+  }
+}
+
+// Every open draft has its exact counts, no question twice, and each passage's questions together.
+pub spec fn has_arranged_drafts(state: State) -> Bool {
+  every number: Number {
+    if state.drafts.open.row(number) is some(draft) {
+      arrangement.is_arranged(state.bank, draft.questions, draft.mix.topics)
+    }
   }
 }
 

@@ -1,5 +1,6 @@
 // A committed test, and how it's printed. It has its own copy of its questions and passages, so
 // that nothing done to the bank afterward can change it.
+import ./arrangement
 import ./bank { Bank }
 import ./drafts { Draft, Number }
 import ./layout
@@ -65,6 +66,13 @@ pub fn Paper.of(bank: Bank, draft: Draft) -> Paper {
   claim result.is_copy_of(bank, draft)
   claim result.has_passages_from(bank)
 
+  // Every open draft is proved to be arranged, so History.commit's two checks always pass.
+  claim if arrangement.is_arranged(bank, draft.questions, draft.mix.topics) {
+    result.has_exact_counts(draft.mix.topics)
+      and result.has_no_question_twice()
+      and result.has_passages_together()
+  }
+
   var passages = Map<Name, Passage>()
   for name in bank.passages_of(draft.questions) {
     invariant every copied, passage in passages { bank.passages.row(copied) == passage }
@@ -72,7 +80,21 @@ pub fn Paper.of(bank: Bank, draft: Draft) -> Paper {
     passages[name] = bank.passages.get(name) else panic("a passage is never removed")
   }
 
+  // Without these steps, the proof that the paper has its passages is slow.
+  prove every name in draft.questions {
+    if bank.entries.row(name)?.question.passage is some(passage) { passages.has(passage) }
+  }
+
   items = draft.questions.map(name => Item { name, question: bank.known(name).question })
+  prove every at, item in items {
+    bank.entries.row(draft.questions[at])?.question == item.question
+  }
+
+  prove every topic: Name {
+    items.count(item => item.question.topic == topic)
+      == arrangement.count_in(bank, draft.questions, topic)
+  }
+
   Paper { students: draft.students, items, passages }
 }
 

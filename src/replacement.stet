@@ -1,5 +1,6 @@
 // Replaces part of a draft. A Cursor belongs to one connection, and browsing with it only reads the
 // State. Each offer is worked out when it's asked for, and again when it's taken.
+import ./arrangement { block_of, count_in, is_arranged }
 import ./assembly { Gap }
 import ./bank { Bank }
 import ./drafts { Draft, Number }
@@ -50,6 +51,12 @@ pub fn Cursor.swap_for(self, offer: Int) -> Swap {
 
 // Returns the draft as the swap leaves it.
 pub fn after_swap(state: State, swap: Swap) -> Draft {
+  claim if succeeds and state.drafts.open.row(swap.target.draft) is some(earlier) {
+    if is_arranged(state.bank, earlier.questions, earlier.mix.topics) {
+      is_arranged(state.bank, result.questions, earlier.mix.topics)
+    }
+  }
+
   var draft = current_draft(state, swap.target)
   gap = gap_left_by(state.bank, draft, swap.target)
 
@@ -66,6 +73,21 @@ pub fn after_swap(state: State, swap: Swap) -> Draft {
 
   at = draft.questions.find_where(name => swap.target.outgoing.has(name))
     else panic("the draft has the target")
+
+  spec block = block_of(state.bank, swap.target.question)
+  prove if is_arranged(state.bank, draft.questions, draft.mix.topics) {
+    is_arranged(state.bank, gap.kept[..at] + incoming + gap.kept[at..], draft.mix.topics)
+  } by {
+    prove every name in draft.questions {
+      swap.target.outgoing.has(name) == (block_of(state.bank, name) == block)
+    }
+
+    prove gap.kept == draft.questions.filter(name => block_of(state.bank, name) != block)
+    arrangement.replace_block(
+      state.bank, draft.questions, draft.mix.topics, block, at, gap.kept, incoming, gap.topics,
+    )
+  }
+
   questions = gap.kept[..at] + incoming + gap.kept[at..]
   draft.approvals.retain((key, _) => questions.has(key.1))
   draft.questions = questions
@@ -84,14 +106,27 @@ fn current_draft(state: State, target: Target) -> Draft {
 }
 
 fn leaves_with(bank: Bank, draft: Draft, question: Name) -> List<Name> {
+  claim if draft.questions.has(question) and draft.questions.all_distinct(name => name) {
+    result == draft.questions.filter(name => block_of(bank, name) == block_of(bank, question))
+  }
+
   passage = bank.known(question).question.passage else return [question]
   draft.questions.filter(name => bank.known(name).question.passage == passage)
 }
 
 fn gap_left_by(bank: Bank, draft: Draft, target: Target) -> Gap {
+  claim result.kept == draft.questions.filter(name => not target.outgoing.has(name))
+  claim every topic: Name {
+    (result.topics.get(topic) else 0) == count_in(bank, target.outgoing, topic)
+  }
+
   kept = draft.questions.filter(name => not target.outgoing.has(name))
   var topics = Map<Name, Count>()
-  for name in target.outgoing {
+  for at, name in target.outgoing {
+    invariant every topic: Name {
+      (topics.get(topic) else 0) == count_in(bank, target.outgoing[..at], topic)
+    }
+
     topics.get_or_insert(bank.known(name).question.topic, 0) += 1
   }
 
