@@ -70,15 +70,14 @@ proof fn remove_block(bank: Bank, names: [Name], block: Block, at: Int, kept: [N
   claim are_together(bank, kept)
 
   end = at + (names[at..].find_where(name => block_of(bank, name) != block) else names.size - at)
-  prove every name in names[at..end] { block_of(bank, name) == block }
   prove every name in names[end..] { block_of(bank, name) != block }
-  prove names == names[..at] + names[at..end] + names[end..]
   prove names[..at].filter(name => block_of(bank, name) != block) == names[..at]
   prove names[at..end].filter(name => block_of(bank, name) != block).size == 0
   prove names[end..].filter(name => block_of(bank, name) != block) == names[end..]
+
+  // What's left is the part before the block and the part after it, which have no block in common.
   prove kept == names[..at] + names[end..]
   prove share_no_block(bank, names[..at], names[end..])
-  join_blocks(bank, names[..at], names[end..])
 }
 
 // A block can be replaced by other blocks that have as many questions in each topic.

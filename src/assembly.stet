@@ -84,11 +84,7 @@ fn names_in(groups: [Group], order: [Size]) -> List<Name> {
   claim result == flattened(groups, order)
 
   var names = List<Name>()
-  for at, unit in order {
-    invariant names == flattened(groups, order[..at])
-
-    names.append(groups[unit].map(candidate => candidate.name))
-  }
+  for unit in order { names.append(groups[unit].map(candidate => candidate.name)) }
 
   names
 }
@@ -102,7 +98,6 @@ fn active_groups(bank: Bank, except: Set<Name>) -> List<Group> {
 
   var groups = List<Group>(), passages = Map<Name, Group>()
   for row in bank.entries.all() {
-    invariant are_blocks(bank, groups)
     invariant every group in groups {
       first_block(bank, group) is some(:single(name)) and not _rest.rows_left().has(name)
     }
@@ -156,14 +151,11 @@ fn units_of(bank: Bank, groups: [Group], topics: [Name], sightings: Map<Name, Si
 
   var units = List.filled(groups.size, Unit {}), unit_of = Map<Name, Size>()
   for at, group in groups {
-    invariant units.size == groups.size
+    // The units before this one are finished, and the rest are still empty.
     invariant every done in 0..at { has_sizes_of(units[done], groups[done], topics) }
     invariant every later in at..units.size { units[later].shares.is_empty() }
 
-    spec before = units
     for added, candidate in group {
-      invariant units.size == groups.size
-        and every other in 0..units.size { other == at or units[other] == before[other] }
       invariant has_sizes_of(units[at], group[..added], topics)
 
       topic = topics.find(candidate.topic) else panic("a usable group has only the mix's topics")

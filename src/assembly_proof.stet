@@ -66,8 +66,6 @@ proof fn names_have_supply(
 
   if order.last() is some(last) {
     names_have_supply(bank, groups, puzzle, order[..order.size - 1], at, topic)
-    prove count_in(bank, groups[last].map(it => it.name), topic)
-      == groups[last].count(it => it.topic == topic)
   }
 }
 

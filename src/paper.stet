@@ -147,8 +147,6 @@ fn Paper.student_lines(self, number: Number) -> List<Text> {
 
   var lines: List<Text> = ["Practice test {number}"]
   for at, item in @items {
-    invariant lines == layout.students_copy(self, number, at)
-
     lines.append(@passage_lines(at))
     lines.append(question_lines(item.question, at + 1))
   }

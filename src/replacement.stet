@@ -82,7 +82,6 @@ pub fn after_swap(state: State, swap: Swap) -> Draft {
       swap.target.outgoing.has(name) == (block_of(state.bank, name) == block)
     }
 
-    prove gap.kept == draft.questions.filter(name => block_of(state.bank, name) != block)
     arrangement.replace_block(
       state.bank, draft.questions, draft.mix.topics, block, at, gap.kept, incoming, gap.topics,
     )

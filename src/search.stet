@@ -169,7 +169,6 @@ fn Round.run(edit self, puzzle: Puzzle, stages: [Stage]) -> Bool {
   var branches: List<Branch> = [Branch { stage: 0, kept: 0, adds: none, floor }]
   while branches.pop() is some(branch) {
     invariant @adds_up(puzzle)
-    invariant @best == old @best or (@best is some(found) and puzzle.is_solved_by(found.units))
     invariant every waiting in branches { waiting.goes_forward(stages, @chosen) }
     invariant every later in 0..branches.size {
       every earlier in 0..later { branches[earlier].kept <= branches[later].kept }
@@ -198,7 +197,6 @@ fn Round.run(edit self, puzzle: Puzzle, stages: [Stage]) -> Bool {
     }
 
     prove every unit in @chosen { stages_with(stages[..branch.stage], unit) > 0 }
-    prove every waiting in branches { waiting.goes_forward(stages, @chosen) }
     if @needed.all(count => count == 0) {
       @best = Selection { units: @chosen, score }
     } else {
@@ -212,8 +210,6 @@ fn Round.run(edit self, puzzle: Puzzle, stages: [Stage]) -> Bool {
 proof fn is_in_one_stage(stages: [Stage], at: Int, unit: Size) {
   require are_disjoint(stages), 0 <= at < stages.size, stages[at].units.has(unit)
   claim stages_with(stages[..at], unit) == 0
-
-  prove stages_with(stages, unit) <= 1
 }
 
 // Returns the ways to decide a stage, with the most promising last.
@@ -270,7 +266,6 @@ fn Round.choose(edit self, puzzle: Puzzle, unit: Size) {
   @chosen.push(unit)
   shares = puzzle.units[unit].shares
   for at, share in shares {
-    invariant @needed.size == (old @needed).size
     invariant every topic, count in old @needed {
       @needed[topic] == count - size_in(shares[..at], topic)
     }
@@ -290,7 +285,6 @@ fn Round.put_back(edit self, puzzle: Puzzle) {
   unit = @chosen.pop() else panic("nothing has been chosen")
   shares = puzzle.units[unit].shares
   for at, share in shares {
-    invariant @needed.size == (old @needed).size
     invariant every topic, count in old @needed {
       @needed[topic] == count + size_in(shares[..at], topic)
     }
