@@ -43,6 +43,7 @@ pub fn fill(
     spread: gap.spread,
   }
 
+  // Any of these groups fits the gap, so all that's left for the search to get right is the counts.
   prove are_blocks(bank, groups)
   prove every group in groups {
     every it in group { gap.topics.has(it.topic) and not gap.kept.has(it.name) }

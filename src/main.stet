@@ -28,8 +28,8 @@ claim before auth_throttle.verify_token_text(_, _, tokens) {
   }
 }
 
-// There's no way to the stored data but a signed-in connection, and no way to a mark or a draft but
-// the two functions that are proved to treat them properly.
+// These rule out a second way to what's proved: another socket, another change to the store, or
+// another place that removes a mark or saves a draft.
 claim never uses network except [run_listener]
 claim never uses saved_state.Database.change except [talk.carry_out]
 claim never uses talk.carry_out except [talk.handle_connection]

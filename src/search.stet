@@ -170,6 +170,8 @@ fn Round.run(edit self, puzzle: Puzzle, stages: [Stage]) -> Bool {
   while branches.pop() is some(branch) {
     invariant @adds_up(puzzle)
     invariant every waiting in branches { waiting.goes_forward(stages, @chosen) }
+
+    // This is why going back to one branch never puts back a unit that a waiting one keeps.
     invariant every later in 0..branches.size {
       every earlier in 0..later { branches[earlier].kept <= branches[later].kept }
     }

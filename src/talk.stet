@@ -105,8 +105,8 @@ fn carry_out(edit cursor: Cursor?, request: protocol.Request) -> Response {
       and open.offers.get(offer - 1) == swap.incoming
   }
 
-  // A command is only confirmed once the store has saved it.
-  claim if succeeds and request is :command(_) {
+  // A change is only confirmed once the store has saved it.
+  claim if succeeds and request is :command(_) | :take_offer(_) {
     any saved_state.Database<State>.change<List<Text>>(_, _, _) returned lines {
       result is :reply(text) and text == success(lines)
     }
