@@ -24,7 +24,8 @@
 - A cursor ends with its connection, or at the next well-formed REPLACE. It never offers a question twice, and only refills the gap that's left, so it may have no offer even though a different draft exists.
 - An offer is checked again when it's taken, and gets `ERR stale` if it no longer fits.
 - A passage's questions may have different topics. It's then only used in a test that wants all of them.
-- A new draft has its topics in the order asked for, and a passage's questions in the order that they were added. A replacement goes where the questions that it replaces were.
+- A new draft has its topics in the order asked for, and a passage's questions in the order that they were added. A replacement goes where the questions that it replaces were, though its separate questions and passages may be in another order than in the offer.
 - A question's topic or passage can't be corrected while an open draft has it. Other corrections reach open drafts, but never a committed test.
+- A mark stays until that very pair is unmarked, even if one of its questions is corrected or retired.
 - A giveaway that's marked after a test was committed doesn't affect that test.
 - A connection is closed if its first line isn't the right AUTH, after a minute of silence before that, or after 30 minutes of silence once it's signed in. Blank lines after AUTH get no reply.

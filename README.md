@@ -65,18 +65,34 @@ A draft can't be committed while it shows a `problem`: a `repeat` that isn't app
 A test has up to 200 questions and 100 students. The server holds 20,000 questions, as many passages, 100,000 giveaway pairs, 100,000 students and 1,000 open drafts. A request may be 64 KB, and a passage 500 paragraphs. The largest draft from a full bank took under a second and about 200 MB.
 
 ## What's proved
-These are about the one function that saves a test, for whichever draft it's given.
-- It refuses a draft exactly when that has a marked giveaway pair, a repeat without a current approval, a retired question, or part of a passage without the rest.
-- The saved test has the draft's students and questions, with the bank's prompts, choices and answers.
-- It marks just those questions as seen by just those students, and a refusal marks nothing.
+The numbers are those of the rules in NOTES.md.
 
-Also, no request but COMMIT changes the tests or who has seen what, and APPROVE approves nothing for a student or a question that it doesn't name.
+1. **Counts.** A draft has the students and the counts that DRAFT asked for, for as long as it's open. It has exactly that many different questions in each topic and no others, through any TAKE or change to the bank. COMMIT saves the draft that it names, with the bank's prompts, choices and answers.
+2. **Giveaways.** A mark stays until UNMARK names that very pair, in either order. No test has a pair that was marked when it was committed.
+3. **Repeats.** If a test gives a student a question that another test gave them, its draft had an approval for that student and question, given since they last saw it. Only APPROVE gives one, and only in the draft and for the students and questions that it names.
+4. **What's seen.** A commit marks just its questions for just its students, and no other request marks anything. A student counts as having seen a question exactly when some test gave it to them.
+5. **Passages.** A test has all of a passage's questions that aren't retired, one after another, or none of them. The passage is printed in full above the first, as the bank had it.
+6. **Papers.** No change alters or removes a test, or forgets that a student saw a question. COMMIT and PAPER print the students' copy and the key from the saved test alone. Line n of the key has the answer to question n, and the students' copy doesn't depend on the answers. A change only gets `OK` once the store says that it's saved.
+7. **The token.** A connection can't read or change the stored data until its token has been accepted as TEACHER_TOKEN. So nothing that a stranger is told comes from that data.
 
-## What's checked as it runs
-- Every commit checks that the topic counts are exact, that no question is there twice, and that a passage's questions are adjacent. If one failed, nothing would be saved. It's proved that a test with the wrong counts can't get past that check.
+Also, COMMIT refuses an open draft exactly when it has a marked pair, an unapproved repeat, a retired question or part of a passage, and sending it again changes nothing. The bank's questions, passages and retirements are as the teacher last gave them.
+
+### Where the proofs stop
+- They start from a request that has been parsed, and end at its reply's lines. They say nothing of a request that panics or never ends.
+- They trust the libraries: that the store keeps what it saved and discards a rejected change, and that the token is compared properly. They say nothing of timing, or of someone who can capture the traffic.
+- What's said of drafts' counts and numbers, and of the record of what's seen, is proved to hold in an empty data folder and to be kept by every change. Data that's already there isn't checked at startup.
+- The rules in invariants.stet cover any change to the store, even one that's added later. Those in promises.stet, about marks, the bank and approvals, cover what `commands.run` and `commands.take_offer` do, which today is every change.
+
+## What's also checked as it runs
+These are proved too, and are kept as a backstop. If one failed, nothing would be saved.
+- Every commit checks that the topic counts are exact, that no question is there twice, and that a passage's questions are adjacent.
 - Every change checks that no committed test was altered, and that whatever it marks as seen is in a test that it commits.
 
 ## What's only tested
-- The search and the cursor. Drafts are compared with trying every selection in small banks, and random sessions with a plain model.
-- Signing in, reading requests, finding the draft that a request names, recording marks and approvals, and printing the paper and its key.
-- That commits stay whole through races, crashes, power losses and full disks, and that the built server copes with a full bank.
+- That the search and the cursor find questions whenever the bank has them, with the fewest repeats and the nearest difficulties, and steer clear of the problems that COMMIT would refuse. Drafts and offers are compared with trying every selection in small banks.
+- That TAKE puts in the questions that were offered, and refuses exactly the offers that no longer fit.
+- Parsing requests and the AUTH line, sending replies, a test's heading line, and the listings, such as SEEN and SHOW.
+- That valid requests are accepted, apart from COMMIT and PAPER. Random sessions are compared with a plain model, and played to the real server on two connections and through power losses.
+- That a wrong token, or a request in place of AUTH, gets the same refusal and ends the connection.
+- That commits stay whole through races, crashes, power losses and full disks.
+- That the built server copes with a full bank, won't start without a token, and keeps its files from the machine's other users.
