@@ -7,8 +7,10 @@ with scenarios
 
 const token = "0123456789abcdef0123456789abcdef"
 
-fn with_server(scenario: fn()) {
-  scenarios.run(main, settings: ["--listen", "127.0.0.1:8090", "TEACHER_TOKEN={token}"], scenario)
+fn with_server(scenario: fn()) { with_token(token, scenario) }
+
+fn with_token(chosen: Str, scenario: fn()) {
+  scenarios.run(main, settings: ["--listen", "127.0.0.1:8090", "TEACHER_TOKEN={chosen}"], scenario)
 }
 
 // Sends a request on the named connection, which stays open. Returns the reply, which is empty if
@@ -27,6 +29,14 @@ test "without the token, nothing is read or changed" {
     expect reply.is_closed()
 
     sign_in("teacher")
+    expect send("teacher", "STUDENTS") == "OK 0"
+  })
+}
+
+test "the teacher can sign in with a passphrase, or with the longest token" {
+  chosen = each("correct horse battery staple", "x".repeat(16_384))
+  with_token(chosen, () => {
+    expect send("teacher", "AUTH {chosen}") == "OK 0"
     expect send("teacher", "STUDENTS") == "OK 0"
   })
 }
