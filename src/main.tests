@@ -1,4 +1,5 @@
 // These tests run the real main on a simulated network, disk and clock.
+import shlex
 import tasks
 import server/scenarios { close, power_loss, set_disk_fault, start, wait, write_bytes }
 import ./model
@@ -38,6 +39,39 @@ test "the teacher can sign in with a passphrase, or with the longest token" {
   with_token(chosen, () => {
     expect send("teacher", "AUTH {chosen}") == "OK 0"
     expect send("teacher", "STUDENTS") == "OK 0"
+  })
+}
+
+// A part of a token. Spaces and quotes have a meaning in other requests.
+type Piece = letters(u8) | space | tab | quote | apostrophe | backslash | other(Char)
+
+fn Piece.spelling(self) -> Text {
+  match self {
+    :letters(count) => "x".repeat(Int(count) * 8)
+    :space => " "
+    :tab => "\t"
+    :quote => `"`
+    :apostrophe => "'"
+    :backslash => `\`
+    :other(char) => "{char}"
+  }
+}
+
+test "whatever token the server starts with, that token signs in and a near miss doesn't" (
+  pieces: List<Piece>,
+) {
+  chosen = pieces.map(piece => piece.spelling()).join("")
+  scenarios.run(main, autostart: false, () => {
+    server = scenarios.start_command("TEACHER_TOKEN={shlex.quote(chosen)} --listen 127.0.0.1:8090")
+    if server.wait_for_exit(1s) is some(code) {
+      expect code == 2
+      return
+    }
+
+    expect send("teacher", "AUTH {chosen}") == "OK 0"
+    for at, guess in ["{chosen} x", "x {chosen}", `"` + chosen + `"`] {
+      expect send("stranger {at}", "AUTH {guess}").starts_with("ERR auth ")
+    }
   })
 }
 
