@@ -34,7 +34,7 @@ Cy joins later. There aren't three math questions left that are new to Bo, so th
     END
 
 ## The protocol
-A request is one line of UTF-8, and the first has to be `AUTH token`. Words are split and quoted as in a shell, so put a text that has spaces or apostrophes in double quotes. A name has up to 40 letters, digits and `- _ .`, begins with a letter or digit, and ignores case. Lists have commas and no spaces.
+A request is one line of UTF-8. The first has to be `AUTH token`, where the token is the rest of the line, without any quoting. In the others, words are split and quoted as in a shell, so put a text that has spaces or apostrophes in double quotes. A name has up to 40 letters, digits and `- _ .`, begins with a letter or digit, and ignores case. Lists have commas and no spaces.
 
 A reply is `OK n` followed by n lines, or the one line `ERR reason explanation`. A rejected request changes nothing that's stored. The exception is `ERR down`, which closes the connection and says whether the change may have been saved.
 

@@ -75,6 +75,12 @@ test "whatever token the server starts with, that token signs in and a near miss
   })
 }
 
+test "AUTH ignores its own case, and the spaces around the token" {
+  with_server(() => {
+    expect send("teacher", each("auth {token}", "  AUTH \t {token} \r")) == "OK 0"
+  })
+}
+
 test "the teacher's mistakes and blank lines leave her connected, until she quits" {
   with_server(() => {
     sign_in("teacher")

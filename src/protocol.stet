@@ -70,10 +70,13 @@ pub const usages: List<Text> = [
   "QUIT",
 ]
 
-// Returns the token, if this is the line that a connection has to begin with.
+// Returns the token, if this is the line that a connection has to begin with. It's the rest of the
+// line as it stands, since TEACHER_TOKEN may have spaces and quotes of its own.
 pub fn parse_sign_in(line: [u8]) -> Text? {
-  [verb, token] = (try line.utf8()).words().list() else return none
-  if verb.upper_ascii() == "AUTH" { token } else { none }
+  text = (try line.utf8()).trim()
+  verb = try text.words().first()
+  token = text[verb.size..].trim()
+  if verb.upper_ascii() == "AUTH" and not token.is_empty() { token } else { none }
 }
 
 pub fn parse(line: [u8]) -> Request {

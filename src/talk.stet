@@ -15,7 +15,8 @@ import ./rejection { Rejection }
 import ./replacement { Cursor }
 import ./state { State, database }
 
-const max_sign_in_size = 512
+const max_token_size = 16_384  // config.token_from_env accepts no more.
+const max_sign_in_size = "AUTH ".size + max_token_size
 const max_line_size = 65_536
 
 // The teacher may read for a long time between commands, but a stranger has to sign in promptly.
