@@ -74,10 +74,20 @@ fn serve_teacher(edit connection: listener.Connection) {
 
 type Response = reply(Text) | last_reply(Text)
 
+spec fn Response.text(self) -> Str {
+  match self {
+    :reply(text) | :last_reply(text) => text
+  }
+}
+
 fn respond(edit cursor: Cursor?, line: [u8]) -> Response {
   claim before carry_out(_, request) {
     any protocol.parse(given) returned parsed { given == line and identical(parsed, request) }
   }
+
+  // A request that was carried out gets its own reply, and any other gets an error.
+  claim every carry_out(_, _) returned response { result == response }
+  claim carry_out returned _ or result.text().starts_with("ERR ")
 
   carry_out(edit cursor, protocol.parse(line)) catch e {
     match e {
@@ -110,6 +120,17 @@ fn carry_out(edit cursor: Cursor?, request: protocol.Request) -> Response {
   claim if succeeds and request is :command(_) | :take_offer(_) {
     any saved_state.Database<State>.change<List<Text>>(_, _, _) returned lines {
       result is :reply(text) and text == success(lines)
+    }
+  }
+
+  // A command or a query really is run, and the reply has just the lines that it gave.
+  claim if succeeds and request is :command(_) {
+    any commands.run(_, _, _) returned lines { result is :reply(text) and text == success(lines) }
+  }
+
+  claim if succeeds and request is :query(asked) {
+    any queries.run(_, query) returned lines {
+      query == asked and result is :reply(text) and text == success(lines)
     }
   }
 
