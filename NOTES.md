@@ -4,6 +4,12 @@
 - **Does "together" mean that a passage's questions are all taken, or only that they're adjacent?** The server does both: a test has all of a passage's questions that aren't retired, one after another, or none of them. So a topic whose passages each have four questions can't supply a count of six.
 - **How exact is the difficulty mix?** SPEC.md only makes the topic counts exact, so the mix is a goal. It gives way to avoiding repeats, and missing it doesn't stop a commit.
 - **What if two questions of one passage give each other away?** Both rules can't be met, so that passage isn't used until the teacher retires one of the two or removes the mark.
+- **Is the same wording under another name a repeat?** It isn't now, so a question that's entered twice can reach a student twice without approval, even on one paper. The server could refuse a question whose words it already has.
+- **Should each topic be balanced by itself?** Only the whole test's difficulties are, so one topic may get all the hard questions and another all the easy ones.
+- **Should a draft say when the search stopped early?** It doesn't now, so the teacher may be asked to approve a repeat that another selection would have avoided. The search could also be given longer.
+- **Should a quote in the middle of a word be refused?** It's now read as a shell would, so the choices `Ann's Bo's` become the one choice `Anns Bos`. Refusing it would also refuse what some programs' quoting produces.
+- **Should a short token be refused?** Any token is accepted now, with a warning in the log if it's under 16 bytes, and guesses from the classroom aren't slowed.
+- **Should a script stop at its first error?** example/client.sh carries on and exits with 0, so a misspelled GIVEAWAY is easily missed. After a malformed REPLACE, a TAKE still applies to the earlier cursor.
 
 ## Rules that must always hold
 1. A committed test has exactly the number of questions that I asked for in each topic, and no others.
@@ -17,7 +23,7 @@
 ## Other rules that a user would notice
 - A draft can only name enrolled students, so a misspelled name is refused and isn't taken for a newcomer. Students, questions and tests are never removed.
 - Repeats are counted by student, so a question that one student has seen is preferred to one that ten have.
-- A repeat is the same question name. The same words under a new name, or a new question on a passage that a student has read, count as fresh.
+- A repeat is the same question name. A new question on a passage that a student has read counts as fresh.
 - An approval belongs to one draft. It lapses if the student sees the question again meanwhile, or if the question is swapped out. Naming a student who hasn't seen the question approves nothing.
 - Open drafts reserve nothing. If two have the same question for a student, it's a repeat in the one that's committed second.
 - A draft stays open, across disconnections and restarts, until it's committed or abandoned. Its students and counts can't be changed.

@@ -6,7 +6,7 @@ A question bank for a closed classroom network. The teacher names her students a
     export TEACHER_TOKEN=$(od -An -N16 -tx1 /dev/urandom | tr -d ' ')
     tmp/main --listen 127.0.0.1:7000 --data data &
 
-Listen on the machine's own address to serve the network. Keep the token random, since wrong guesses from a private network aren't slowed. The connection isn't encrypted, so use it only where students can't capture the traffic. Everything is kept in the data folder.
+Listen on the machine's own address to serve the network. Keep the token random, since wrong guesses from a private network aren't slowed. The connection isn't encrypted, so use it only where students can't capture the traffic. Everything is kept in the data folder, so back it up. After the first start, set `DATA_THERE=1`, and the server will refuse a missing or wrong folder where it would otherwise begin an empty one.
 
 Any line-based TCP client will do, and example/client.sh is one. Once the server says that it's listening, this loads a small bank and makes a test:
 
@@ -34,7 +34,7 @@ Cy joins later. There aren't three math questions left that are new to Bo, so th
     END
 
 ## The protocol
-A request is one line of UTF-8. The first has to be `AUTH token`, where the token is the rest of the line, without any quoting. In the others, words are split and quoted as in a shell, so put a text that has spaces or apostrophes in double quotes. A name has up to 40 letters, digits and `- _ .`, begins with a letter or digit, and ignores case. Lists have commas and no spaces.
+A request is one line of UTF-8. The first has to be `AUTH token`, where the token is the rest of the line, without any quoting. In the others, words are split and quoted as in a shell, so put a text that has spaces or apostrophes in straight double quotes, and write a double quote inside it as `\"`. Misplaced quotes can split a text or drop characters without an error, so READ a question to check it. A name has up to 40 letters, digits and `- _ .`, begins with a letter or digit, and ignores case. Lists have commas and no spaces.
 
 A reply is `OK n` followed by n lines, or the one line `ERR reason explanation`. A rejected request changes nothing that's stored. The exception is `ERR down`, which closes the connection and says whether the change may have been saved.
 
@@ -58,11 +58,11 @@ A reply is `OK n` followed by n lines, or the one line `ERR reason explanation`.
 | `TESTS`, `PAPER test`, `SEEN student` | Lists the tests, reprints one, or lists what a student has seen and in which test they last did |
 | `HELP`, `QUIT` | Lists the requests, or disconnects |
 
-The server first meets the topic counts, with passages whole and giveaways apart. Then it repeats as little as it can, and then gets as near the difficulties as it can. `ERR short` means that the bank can't meet the counts. The search has a limit on its steps, so in a very tangled bank it may settle for less than the best draft, or answer `ERR gave_up`.
+The server first meets the topic counts, with passages whole and giveaways apart. Then it repeats as little as it can, and then gets as near the difficulties as it can. `ERR short` means that the bank can't meet the counts. The search has a limit on its steps, so it may answer `ERR gave_up`, or settle for more repeats or a worse mix than it had to, without saying so. That has been seen where most passages have questions in several topics.
 
 A draft can't be committed while it shows a `problem`: a `repeat` that isn't approved, a `retired` question, a `giveaway` pair or an `incomplete` passage. The last three only come from changing the bank after the draft was opened.
 
-A test has up to 200 questions and 100 students. The server holds 20,000 questions, as many passages, 100,000 giveaway pairs, 100,000 students and 1,000 open drafts. A request may be 64 KB, and a passage 500 paragraphs. The largest draft from a full bank took under a second and about 200 MB.
+A test has up to 200 questions and 100 students. The server holds 20,000 questions, as many passages, 100,000 giveaway pairs, 100,000 students and 1,000 open drafts. A request may be 64 KB, and a passage 500 paragraphs. The largest draft from a full bank usually takes under a second and about 200 MB, but took 3 to 5 seconds when the search used all its steps.
 
 ## What's proved
 The numbers are those of the rules in NOTES.md.
@@ -72,7 +72,7 @@ The numbers are those of the rules in NOTES.md.
 3. **Repeats.** If a test gives a student a question that another test gave them, its draft had an approval for that student and question, given since they last saw it. Only APPROVE gives one, and only in the draft and for the students and questions that it names.
 4. **What's seen.** A commit marks just its questions for just its students, and no other request marks anything. A student counts as having seen a question exactly when some test gave it to them.
 5. **Passages.** A test has all of a passage's questions that aren't retired, one after another, or none of them. The passage is printed in full above the first, as the bank had it.
-6. **Papers.** No change alters or removes a test, or forgets that a student saw a question. COMMIT and PAPER print the students' copy and the key from the saved test alone. Line n of the key has the answer to question n, and the students' copy doesn't depend on the answers. A change only gets `OK` once the store says that it's saved.
+6. **Papers.** No change alters or removes a test, or forgets that a student saw a question. COMMIT and PAPER print the students' copy and the key from the saved test alone. Line n of the key has the answer to question n, and the students' copy doesn't depend on the answers. A change only gets `OK` once the store says that it's saved, and a request that fails gets `ERR`.
 7. **The token.** A connection can't read or change the stored data until its token has been accepted as TEACHER_TOKEN. So nothing that a stranger is told comes from that data.
 
 Also, COMMIT refuses an open draft exactly when it has a marked pair, an unapproved repeat, a retired question or part of a passage, and sending it again changes nothing. The bank's questions, passages and retirements are as the teacher last gave them.
@@ -91,8 +91,8 @@ These are proved too, and are kept as a backstop. If one failed, nothing would b
 ## What's only tested
 - That the search and the cursor find questions whenever the bank has them, with the fewest repeats and the nearest difficulties, and steer clear of the problems that COMMIT would refuse. Drafts and offers are compared with trying every selection in small banks.
 - That TAKE puts in the questions that were offered, and refuses exactly the offers that no longer fit.
-- Parsing requests and the AUTH line, sending replies, a test's heading line, and the listings, such as SEEN and SHOW.
+- Parsing requests and the AUTH line, handing each request the stored data, sending replies, a test's heading line, and the listings, such as SEEN and SHOW.
 - That valid requests are accepted, apart from COMMIT and PAPER. Random sessions are compared with a plain model, and played to the real server on two connections and through power losses.
-- That a wrong token, or a request in place of AUTH, gets the same refusal and ends the connection.
+- That any token that the server starts with signs in, and that a wrong token, or a request in place of AUTH, gets the same refusal and ends the connection.
 - That commits stay whole through races, crashes, power losses and full disks.
 - That the built server copes with a full bank, won't start without a token, and keeps its files from the machine's other users.

@@ -20,6 +20,11 @@ test "a question reads back with its passage, choices and answer" {
   expect room.send("QUESTIONS math") == "question sum math hard -"
 }
 
+test "a text in double quotes can have a double quote, after a backslash" {
+  var room = classroom([`QUESTION q art easy - "What's a \"tide\"?" x`])
+  expect tagged(room.send("READ q"), "prompt") == [`What's a "tide"?`]
+}
+
 test "a bad passage or question is rejected" {
   var room = classroom(["PASSAGE p text", "QUESTION q math easy - prompt answer"])
   for (request, reason) in [
