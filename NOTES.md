@@ -1,11 +1,7 @@
 # Notes
 
 ## Open questions
-- **Does "together" mean that a passage's questions are all taken, or only that they're adjacent?** The server does both: a test has all of a passage's questions that aren't retired, one after another, or none of them. So a topic whose passages each have four questions can't supply a count of six.
-- **How exact is the difficulty mix?** SPEC.md only makes the topic counts exact, so the mix is a goal. It gives way to avoiding repeats, and missing it doesn't stop a commit.
-- **What if two questions of one passage give each other away?** Both rules can't be met, so that passage isn't used until the teacher retires one of the two or removes the mark.
 - **Is the same wording under another name a repeat?** It isn't now, so a question that's entered twice can reach a student twice without approval, even on one paper. The server could refuse a question whose words it already has.
-- **Should each topic be balanced by itself?** Only the whole test's difficulties are, so one topic may get all the hard questions and another all the easy ones.
 - **Should a draft say when the search stopped early?** It doesn't now, so the teacher may be asked to approve a repeat that another selection would have avoided. The search could also be given longer.
 - **Should a quote in the middle of a word be refused?** It's now read as a shell would, so the choices `Ann's Bo's` become the one choice `Anns Bos`. Refusing it would also refuse what some programs' quoting produces.
 - **Should a short token be refused?** Any token is accepted now, with a warning in the log if it's under 16 bytes, and guesses from the classroom aren't slowed.
@@ -29,6 +25,9 @@
 - A draft stays open, across disconnections and restarts, until it's committed or abandoned. Its students and counts can't be changed.
 - A cursor ends with its connection, or at the next well-formed REPLACE. It never offers a question twice, and only refills the gap that's left, so it may have no offer even though a different draft exists.
 - An offer is checked again when it's taken, and gets `ERR stale` if it no longer fits.
+- A test has all of a passage's questions that aren't retired, one after another, or none of them. So a topic whose passages each have four questions can't supply a count of six.
+- If two questions of one passage give each other away, that passage isn't used until one of the two is retired or the mark is removed.
+- The difficulty mix is a goal, for the whole test and not for each topic. It gives way to avoiding repeats, and missing it doesn't stop a commit.
 - A passage's questions may have different topics. It's then only used in a test that wants all of them.
 - A new draft has its topics in the order asked for, and a passage's questions in the order that they were added. A replacement goes where the questions that it replaces were, though its separate questions and passages may be in another order than in the offer.
 - A question's topic or passage can't be corrected while an open draft has it. Other corrections reach open drafts, but never a committed test.
