@@ -1,4 +1,4 @@
-import ./helpers { classroom, tagged }
+import ./helpers { classroom, example_classroom, tagged }
 
 test "a question reads back with its passage, choices and answer" {
   var room = classroom([
@@ -121,4 +121,42 @@ test "a question can't move to another topic or passage while a draft has it" {
   expect room.send("CORRECT QUESTION q {place} ? !").starts_with("ERR in_use draft 1 has q")
   room.run(["ABANDON 1", "CORRECT QUESTION q {place} ? !"])
   expect room.send("QUESTIONS") == "question q {place} retired"
+}
+
+// ## Copies
+
+test "a question can't be entered twice, or corrected into a copy" {
+  var room = example_classroom()
+  refusal = "ERR exists that would be a copy of question percent"
+  again = `QUESTION again science hard - "What is  25% of 80? " 21`
+  expect room.send(again) == refusal
+  room.run(["RETIRE percent"])
+  expect room.send(again) == refusal
+
+  expect room.send(`QUESTION again math easy - "What is 25% of 60?" 15`) == ""
+  correction = `CORRECT QUESTION again math easy - "What is 25% of 80?" 20`
+  expect room.send(correction) == refusal
+  expect tagged(room.send("READ again"), "prompt") == ["What is 25% of 60?"]
+  expect room.send(`CORRECT QUESTION percent math easy - "What is 25% of 40?" 10`) == ""
+  expect room.send(correction) == ""
+}
+
+test "a copy has the same choices in any order, and the same passage" {
+  var room = example_classroom()
+  area = `QUESTION area-2 math medium - "What is the area of a 6 m by 7 m room?" A "42 m²" "13 m²"`
+  expect room.send(area + ` "26 m²"`) == "ERR exists that would be a copy of question area"
+  expect room.send(area + ` "48 m²"`) == ""
+
+  sea = `"What pulls on the sea?" B "The wind" "The moon"`
+  expect room.send("QUESTION bees-3 reading easy bees {sea}") == ""
+  expect room.send("CORRECT QUESTION bees-3 reading easy tides {sea}")
+    == "ERR exists that would be a copy of question tides-1"
+}
+
+test "a passage can't be entered twice, or corrected into a copy" {
+  var room = example_classroom()
+  text = `"The moon's gravity pulls on the sea." "Most coasts get two high tides a day."`
+  expect room.send("{each("PASSAGE moon", "CORRECT PASSAGE bees")} {text}")
+    == "ERR exists that would be a copy of passage tides"
+  expect room.send("CORRECT PASSAGE tides {text}") == ""
 }

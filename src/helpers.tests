@@ -6,6 +6,8 @@ import ./queries
 import ./replacement { Cursor }
 import ./state { State }
 
+const example_bank: Str = embed "../example/bank.txt"
+
 pub data Classroom { state: State = State {}, cursor: Cursor? = none }
 
 // Returns a classroom in which these requests have all succeeded.
@@ -59,3 +61,6 @@ pub fn tagged(reply: Str, tag: Str) -> List<Text> {
 pub fn questions_in(reply: Str) -> List<Text> {
   tagged(reply, "question").map(line => copy line.cut(' ').0)
 }
+
+// Returns a classroom with the requests of example/bank.txt.
+pub fn example_classroom() -> Classroom { classroom(example_bank.lines().map(line => line[..])) }
