@@ -132,22 +132,29 @@ fn Model.any_question(edit self) -> Text {
   "q{@rng.below(@bank.size)}"
 }
 
-// Every text is different, so one that's out of date or out of place is noticed.
+// Every new text is different, so one that's out of date or out of place is noticed.
 fn Model.new_word(edit self) -> Text {
   @words_used += 1
   "word-{@words_used}"
 }
 
-// Returns a question with new words, and the request that adds it.
+// Returns a question, and the request that adds it. Most have new words, but some have those of a
+// question in the bank, with the choices shuffled.
 fn Model.compose(edit self, name: Text) -> (ModelQuestion, Text) {
-  var choices = List<Text>()
+  var prompt = @new_word(), choices = List<Text>()
   for _ in 0..[0, 2, 4][@rng.below(3)] { choices.push(@new_word()) }
+
+  if @bank.get(@rng.below(4 * bank_size)) is some(other) {
+    prompt = other.prompt
+    choices = other.choices
+    @rng.shuffle(edit choices)
+  }
 
   question = ModelQuestion {
     name,
     topic: ["math", "art"][@rng.below(2)],
     passage: ["-", "-", "-", "p1", "p2"][@rng.below(5)],
-    prompt: @new_word(),
+    prompt,
     answer: if choices.is_empty() { @new_word() } else { letter(@rng.below(choices.size)) },
     choices,
   }
@@ -159,10 +166,23 @@ fn Model.compose(edit self, name: Text) -> (ModelQuestion, Text) {
 
 fn letter(at: Int) -> Text { ["A", "B", "C", "D"][at] }
 
+// Returns the refusal that's due if another question has the same words.
+fn Model.refusal_of(self, question: ModelQuestion) -> Text? {
+  original = try @bank.first_where(other => {
+    other.name != question.name
+      and other.passage == question.passage
+      and other.prompt == question.prompt
+      and Set.of(other.choices) == Set.of(question.choices)
+  })
+
+  "ERR exists that would be a copy of question {original.name}"
+}
+
 fn Model.add_question(edit self) {
   (question, request) = @compose("q{@bank.size}")
-  @run(request)
-  @bank.push(question)
+  refusal = @refusal_of(question)
+  expect @send(request) == (refusal else "")
+  if refusal is none { @bank.push(question) }
 }
 
 fn Model.correct_question(edit self, name: Text) {
@@ -172,6 +192,8 @@ fn Model.correct_question(edit self, name: Text) {
   reply = @send("CORRECT {request}")
   if is_moved and @drafts.any((_, draft) => draft.questions.has(name)) {
     expect reply.starts_with("ERR in_use ")
+  } else if @refusal_of(corrected) is some(refusal) {
+    expect reply == refusal
   } else {
     expect reply == ""
     @put(ModelQuestion { ..corrected, is_retired: current.is_retired })
@@ -185,6 +207,11 @@ fn Model.put(edit self, question: ModelQuestion) {
 }
 
 fn Model.write_passage(edit self, verb: Str, name: Text) {
+  if @rng.below(4) == 0 and @texts.keys().first_where(other => other != name) is some(other) {
+    text = @texts[other].replace("\n", " ")
+    expect @send("{verb} {name} {text}") == "ERR exists that would be a copy of passage {other}"
+  }
+
   paragraphs = [@new_word(), @new_word()]
   @run("{verb} {name} {paragraphs.join(" ")}")
   @texts[name] = paragraphs.join("\n")
@@ -482,7 +509,7 @@ pub fn run_session(seed: Int, steps: Int) -> List<Event> {
 
   for passage in passages { model.write_passage("PASSAGE", passage) }
 
-  for _ in 0..bank_size - 2 { model.add_question() }
+  while model.bank.size < bank_size - 2 { model.add_question() }
 
   for _ in 0..steps {
     model.step()

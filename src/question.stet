@@ -31,3 +31,18 @@ pub fn Question.lettered_choices(self) -> List<Text> {
 pub fn Question.summary(self) -> Text {
   "{@topic} {@difficulty.name} {if @passage is some(name) { name } else { "-" }}"
 }
+
+// ## Copies
+// Two questions or two passages are copies if they have the same wording. Its parts are on separate
+// lines, so one text can't run into the next.
+
+pub fn Question.wording(self) -> Text {
+  choices = @choices.map(choice => single_spaced(choice)).sorted()
+  "{if @passage is some(name) { name } else { "-" }}\n{single_spaced(@prompt)}\n{choices.join("\n")}"
+}
+
+pub fn Passage.wording(self) -> Text {
+  @paragraphs.map(paragraph => single_spaced(paragraph)).join("\n")
+}
+
+fn single_spaced(text: Line) -> Text { text.words().list().join(" ") }
