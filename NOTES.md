@@ -1,7 +1,6 @@
 # Notes
 
 ## Open questions
-- **Is the same wording under another name a repeat?** It isn't now, so a question that's entered twice can reach a student twice without approval, even on one paper. The server could refuse a question whose words it already has.
 - **Should a draft say when the search stopped early?** It doesn't now, so the teacher may be asked to approve a repeat that another selection would have avoided. The search could also be given longer.
 - **Should a quote in the middle of a word be refused?** It's now read as a shell would, so the choices `Ann's Bo's` become the one choice `Anns Bos`. Refusing it would also refuse what some programs' quoting produces.
 - **Should a short token be refused?** Any token is accepted now, with a warning in the log if it's under 16 bytes, and guesses from the classroom aren't slowed.
@@ -15,11 +14,13 @@
 5. Questions that share a passage come together, under that passage.
 6. Once I have a paper, the server never forgets or changes it, its key or who saw it.
 7. Nobody without my token can read or change anything.
+8. No request ever makes a question or a passage a copy of another.
 
 ## Other rules that a user would notice
 - A draft can only name enrolled students, so a misspelled name is refused and isn't taken for a newcomer. Students, questions and tests are never removed.
 - Repeats are counted by student, so a question that one student has seen is preferred to one that ten have.
 - A repeat is the same question name. A new question on a passage that a student has read counts as fresh.
+- Copies in older data stay separate, so seeing one doesn't make the other a repeat. Either can be corrected without changing its wording. Questions under two such passages aren't copies of each other.
 - An approval belongs to one draft. It lapses if the student sees the question again meanwhile, or if the question is swapped out. Naming a student who hasn't seen the question approves nothing.
 - Open drafts reserve nothing. If two have the same question for a student, it's a repeat in the one that's committed second.
 - A draft stays open, across disconnections and restarts, until it's committed or abandoned. Its students and counts can't be changed.

@@ -58,6 +58,8 @@ A reply is `OK n` followed by n lines, or the one line `ERR reason explanation`.
 | `TESTS`, `PAPER test`, `SEEN student` | Lists the tests, reprints one, or lists what a student has seen and in which test they last did |
 | `HELP`, `QUIT` | Lists the requests, or disconnects |
 
+QUESTION, PASSAGE and CORRECT refuse to make a copy, with `ERR exists` and the other's name. Two questions are copies if they have the same passage (or none), the same prompt, and the same choices in any order, whatever their topic, difficulty, answer or retirement. Two passages are copies if they have the same paragraphs. Texts are compared exactly, except that a run of spaces counts as one, and spaces at either end don't count. So a reworded copy, or wording that has since been corrected, isn't recognized.
+
 The server first meets the topic counts, with passages whole and giveaways apart. Then it repeats as little as it can, and then gets as near the difficulties as it can. `ERR short` means that the bank can't meet the counts. The search has a limit on its steps, so it may answer `ERR gave_up`, or settle for more repeats or a worse mix than it had to, without saying so. That has been seen where most passages have questions in several topics.
 
 A draft can't be committed while it shows a `problem`: a `repeat` that isn't approved, a `retired` question, a `giveaway` pair or an `incomplete` passage. The last three only come from changing the bank after the draft was opened.
@@ -74,6 +76,7 @@ The numbers are those of the rules in NOTES.md.
 5. **Passages.** A test has all of a passage's questions that aren't retired, one after another, or none of them. The passage is printed in full above the first, as the bank had it.
 6. **Papers.** No change alters or removes a test, or forgets that a student saw a question. COMMIT and PAPER print the students' copy and the key from the saved test alone. Line n of the key has the answer to question n, and the students' copy doesn't depend on the answers. A change only gets `OK` once the store says that it's saved, and a request that fails gets `ERR`.
 7. **The token.** A connection can't read or change the stored data until its token has been accepted as TEACHER_TOKEN. So nothing that a stranger is told comes from that data.
+8. **Copies.** No request gives a question or a passage the wording of another, unless the two already shared one. Working out a wording, so that spacing and the order of choices don't count, is only tested.
 
 Also, COMMIT refuses an open draft exactly when it has a marked pair, an unapproved repeat, a retired question or part of a passage, and sending it again changes nothing. The bank's questions, passages and retirements are as the teacher last gave them.
 
@@ -81,7 +84,7 @@ Also, COMMIT refuses an open draft exactly when it has a marked pair, an unappro
 - They start from a request that has been parsed, and end at its reply's lines. They say nothing of a request that panics or never ends.
 - They trust the libraries: that the store keeps what it saved and discards a rejected change, and that the token is compared properly. They say nothing of timing, or of someone who can capture the traffic.
 - What's said of drafts' counts and numbers, and of the record of what's seen, is proved to hold in an empty data folder and to be kept by every change. Data that's already there isn't checked at startup.
-- The rules in invariants.stet cover any change to the store, even one that's added later. Those in promises.stet, about marks, the bank and approvals, cover what `commands.run` and `commands.take_offer` do, which today is every change.
+- The rules in invariants.stet cover any change to the store, even one that's added later. Those in promises.stet, about marks, the bank, copies and approvals, cover what `commands.run` and `commands.take_offer` do, which today is every change.
 
 ## What's also checked as it runs
 These are proved too, and are kept as a backstop. If one failed, nothing would be saved.
@@ -94,5 +97,6 @@ These are proved too, and are kept as a backstop. If one failed, nothing would b
 - Parsing requests and the AUTH line, handing each request the stored data, sending replies, a test's heading line, and the listings, such as SEEN and SHOW.
 - That valid requests are accepted, apart from COMMIT and PAPER. Random sessions are compared with a plain model, and played to the real server on two connections and through power losses.
 - That any token that the server starts with signs in, and that a wrong token, or a request in place of AUTH, gets the same refusal and ends the connection.
+- That a data folder that already has copies opens, and that they can be corrected.
 - That commits stay whole through races, crashes, power losses and full disks.
 - That the built server copes with a full bank, won't start without a token, and keeps its files from the machine's other users.

@@ -1,5 +1,6 @@
 // The passages and the questions. Neither is ever removed, so a name that's been stored can always
 // be looked up.
+import xxh
 import server/store
 import ./question { Passage, Question }
 import ./rejection { Rejection }
@@ -17,9 +18,28 @@ pub data Entry {
 
 data Mark {}
 
+// A wording can be too long for a key, so rows are found by its hash. The index isn't unique, since
+// older data may have copies.
+pub data PassageIndexes { wording: store.Index<u64> }
+pub data EntryIndexes { wording: store.Index<u64> }
+
+pub PassageIndexes is store.Indexes<Name, Passage> {
+  fn add_keys(edit self, _name: Name, passage: Passage) {
+    @wording.add(xxh.xxh64(passage.wording()))
+  }
+}
+
+pub EntryIndexes is store.Indexes<Name, Entry> {
+  fn add_keys(edit self, _name: Name, entry: Entry) {
+    @wording.add(xxh.xxh64(entry.question.wording()))
+  }
+}
+
 pub type Bank {
-  pub readonly passages: store.Table<Name, Passage> = store.Table(max_rows: max_questions),
-  pub readonly entries: store.Table<Name, Entry> = store.Table(max_rows: max_questions),
+  pub readonly passages: store.Table<Name, Passage, store.InMemory, PassageIndexes> =
+    store.Table(max_rows: max_questions),
+  pub readonly entries: store.Table<Name, Entry, store.InMemory, EntryIndexes> =
+    store.Table(max_rows: max_questions),
   // Each pair of questions that give each other away is here in both orders.
   pub readonly giveaways: store.Table<(Name, Name), Mark> =
     store.Table(max_rows: 2 * max_giveaways),
@@ -67,6 +87,7 @@ pub fn Bank.spread_of(self, names: [Name]) -> Spread {
 pub fn Bank.add_passage(edit self, name: Name, take passage: Passage) {
   if @passages.has(name) { fail Rejection(:exists, "there's already a passage {name}") }
   if @passages.size() >= max_questions { fail Rejection(:full, "there are too many passages") }
+  @check_passage_is_new(passage)
   @passages.insert(name, passage)
 }
 
@@ -74,22 +95,53 @@ pub fn Bank.add_question(edit self, name: Name, take question: Question) {
   if @entries.has(name) { fail Rejection(:exists, "there's already a question {name}") }
   if @entries.size() >= max_questions { fail Rejection(:full, "there are too many questions") }
   if question.passage is some(passage) { _ = @passage(passage) }
+  @check_question_is_new(question)
   @entries.insert(name, Entry { question, position: @entries.size() })
 }
 
 pub fn Bank.correct_passage(edit self, name: Name, take passage: Passage) {
-  _ = @passage(name)
+  if passage.wording() != @passage(name).wording() { @check_passage_is_new(passage) }
   @passages.put(name, passage)
 }
 
 // The question keeps its name, so it's still a repeat for those who saw it before the correction.
 pub fn Bank.correct_question(edit self, name: Name, take question: Question) {
   if question.passage is some(passage) { _ = @passage(passage) }
-  @entries.put(name, Entry { ..@entry(name), question })
+  entry = @entry(name)
+  if question.wording() != entry.question.wording() { @check_question_is_new(question) }
+  @entries.put(name, Entry { ..entry, question })
 }
 
 pub fn Bank.set_retired(edit self, name: Name, is_retired: Bool) {
   @entries.put(name, Entry { ..@entry(name), is_retired })
+}
+
+// ## Copies
+
+fn Bank.check_passage_is_new(self, passage: Passage) {
+  claim fails == any other: Name {
+    @passages.row(other) is some(it) and it.wording() == passage.wording()
+  }
+
+  wording = passage.wording()
+  for other in @passages.all_with_key(it => it.wording, xxh.xxh64(wording)).keys() {
+    if @passage(other).wording() == wording {
+      fail Rejection(:exists, "that would be a copy of passage {other}")
+    }
+  }
+}
+
+fn Bank.check_question_is_new(self, question: Question) {
+  claim fails == any other: Name {
+    @entries.row(other) is some(it) and it.question.wording() == question.wording()
+  }
+
+  wording = question.wording()
+  for other in @entries.all_with_key(it => it.wording, xxh.xxh64(wording)).keys() {
+    if @known(other).question.wording() == wording {
+      fail Rejection(:exists, "that would be a copy of question {other}")
+    }
+  }
 }
 
 // ## Giveaways

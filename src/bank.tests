@@ -55,7 +55,7 @@ test "a bad passage or question is rejected" {
 }
 
 test "a giveaway is marked on both questions, until it's unmarked" {
-  var room = classroom(["QUESTION a math easy - p x", "QUESTION b math easy - p y"])
+  var room = classroom(["QUESTION a math easy - p x", "QUESTION b math easy - q y"])
   room.run(["GIVEAWAY a b", "GIVEAWAY b a"])
   expect room.send("READ a").ends_with("answer x\ngiveaway b")
   expect room.send("READ b").ends_with("answer y\ngiveaway a")
@@ -83,7 +83,8 @@ test "a mark outlasts corrections, retirement and the unmarking of other pairs" 
 }
 
 test "a giveaway inside one passage gets a warning" {
-  var room = classroom(["PASSAGE p text", "QUESTION a art easy p ? x", "QUESTION b art easy p ? y"])
+  var room =
+    classroom(["PASSAGE p text", "QUESTION a art easy p ? x", "QUESTION b art easy p ?? y"])
   expect room.send("GIVEAWAY a b") == "warning passage p can only be used if a or b is retired"
 }
 

@@ -33,6 +33,7 @@ pub fn run(edit state: State, command: Command, now: Moment) -> List<Text> {
     promises.retirements_follow(old state.bank, state.bank, command)
   }
 
+  claim if succeeds { promises.makes_no_copy(old state.bank, state.bank) }
   claim if succeeds { promises.drafts_follow(old state, state, command) }
   claim if succeeds and invariants.has_arranged_drafts(old state) {
     invariants.has_arranged_drafts(state)

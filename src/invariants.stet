@@ -1,7 +1,6 @@
 // What's true of the stored data, and of every change to it. State.rules has each change prove
 // these, so they also cover commands that are added later. None of this runs.
 import ./arrangement
-import ./bank { Bank }
 import ./drafts { Number }
 import ./history { History }
 import ./paper { Paper }
@@ -64,34 +63,6 @@ pub spec fn keeps_requests(before: State, after: State) -> Bool {
       before.drafts.open.row(number) is some(earlier) and draft.has_same_request(earlier)
     }
   }
-}
-
-// Two questions or passages are only copies if they already were, as they may be in older data.
-pub spec fn makes_no_copy(before: Bank, after: Bank) -> Bool {
-  every first: Name {
-    every second: Name {
-      (if are_copied_questions(after, first, second) {
-        are_copied_questions(before, first, second)
-      })
-        and if are_copied_passages(after, first, second) {
-          are_copied_passages(before, first, second)
-        }
-    }
-  }
-}
-
-spec fn are_copied_questions(bank: Bank, first: Name, second: Name) -> Bool {
-  first != second
-    and bank.entries.row(first) is some(one)
-    and bank.entries.row(second) is some(other)
-    and one.question.wording() == other.question.wording()
-}
-
-spec fn are_copied_passages(bank: Bank, first: Name, second: Name) -> Bool {
-  first != second
-    and bank.passages.row(first) is some(one)
-    and bank.passages.row(second) is some(other)
-    and one.wording() == other.wording()
 }
 
 // A new test is made from the open draft that had its number, and that draft had no problem.

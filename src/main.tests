@@ -130,6 +130,26 @@ test "a confirmed write survives a power failure, and one that wasn't saved isn'
   })
 }
 
+test "a copy is refused after a restart, and only one of two that race gets in" {
+  with_server(() => {
+    for name in ["0", "1"] { sign_in(name) }
+
+    replies = simulate(only: [], () => {
+      tasks.map_index(2, i => send("{i}", "QUESTION q{i} math easy - 7x8? 56"))
+    })
+
+    first = replies.find("OK 0") else panic("neither got in")
+    refusal = "ERR exists that would be a copy of question q{first}"
+    expect replies[1 - first] == refusal
+
+    expect send("0", "RETIRE q{first}") == "OK 0"
+    power_loss()
+    start([])
+    sign_in("later")
+    expect send("later", "QUESTION again art hard - ' 7x8? ' 54") == refusal
+  })
+}
+
 // Ann and Bo, and two questions in one topic.
 fn set_up_class() {
   sign_in("teacher")

@@ -1,5 +1,6 @@
 // What each command may do to the stored data, in the words of NOTES.md. commands.run is proved to
-// keep these. They call none of the code that they judge.
+// keep these. They call none of the code that they judge, apart from `wording`, which says what a
+// copy is and has tests of its own.
 import ./bank { Bank }
 import ./drafts { Draft, Number }
 import ./history
@@ -59,6 +60,34 @@ pub spec fn retirements_follow(before: Bank, after: Bank, command: Command) -> B
       else => before.entries.row(name)?.is_retired == true
     }
   }
+}
+
+// Two questions or passages are only copies if they already were, as they may be in older data.
+pub spec fn makes_no_copy(before: Bank, after: Bank) -> Bool {
+  every first: Name {
+    every second: Name {
+      (if are_copied_questions(after, first, second) {
+        are_copied_questions(before, first, second)
+      })
+        and if are_copied_passages(after, first, second) {
+          are_copied_passages(before, first, second)
+        }
+    }
+  }
+}
+
+spec fn are_copied_questions(bank: Bank, first: Name, second: Name) -> Bool {
+  first != second
+    and bank.entries.row(first) is some(one)
+    and bank.entries.row(second) is some(other)
+    and one.question.wording() == other.question.wording()
+}
+
+spec fn are_copied_passages(bank: Bank, first: Name, second: Name) -> Bool {
+  first != second
+    and bank.passages.row(first) is some(one)
+    and bank.passages.row(second) is some(other)
+    and one.wording() == other.wording()
 }
 
 // ## The drafts

@@ -5,7 +5,7 @@ pub type Reason =
   | unknown    // There's no such command.
   | bad        // The arguments are malformed or out of range.
   | missing    // Nothing has that name or number.
-  | exists     // The name is in use.
+  | exists     // The name or the wording is in use.
   | in_use     // An open draft relies on it.
   | short      // The bank can't supply what was asked for.
   | gave_up    // The search ran out of steps, so it isn't known whether the bank can.

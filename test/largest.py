@@ -70,7 +70,8 @@ def question(number, rng):
     # One topic for the whole bank gives the search its largest table.
     passage = f"p{number // 5}" if number < 1_000 else "-"
     difficulty = rng.choice(["easy", "medium", "hard"])
-    return f"QUESTION q{number} all {difficulty} {passage} '{'word ' * 40}?' B one two three four"
+    prompt = f"{'word ' * 40}{number}?"
+    return f"QUESTION q{number} all {difficulty} {passage} '{prompt}' B one two three four"
 
 
 def check_limits():
@@ -79,12 +80,15 @@ def check_limits():
     group = ",".join(students)
     marks = [[f"q{number}" for number in rng.sample(range(BANK_SIZE), 2)] for _ in range(MARKS)]
     load([f"STUDENT {name}" for name in students])
-    load([f"PASSAGE p{number} {'x' * 65_000}" for number in range(200)])
+    load([f"PASSAGE p{number} {'x' * 65_000}{number}" for number in range(200)])
     load([question(number, rng) for number in range(BANK_SIZE)])
     load([f"GIVEAWAY {first} {second}" for first, second in marks])
 
     teacher = Teacher()
     assert teacher.status_of("QUESTION extra all easy - ? !").startswith("ERR full ")
+    assert teacher.status_of(f"PASSAGE extra {'x' * 65_000}199").endswith(" passage p199\n")
+    copied = question(BANK_SIZE - 1, rng).replace(f"q{BANK_SIZE - 1}", "q0")
+    assert teacher.status_of(f"CORRECT {copied}").endswith(f" question q{BANK_SIZE - 1}\n")
     assert len(teacher.timed("QUESTIONS")) == BANK_SIZE
 
     given = set()
