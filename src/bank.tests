@@ -25,6 +25,33 @@ test "a text in double quotes can have a double quote, after a backslash" {
   expect tagged(room.send("READ q"), "prompt") == [`What's a "tide"?`]
 }
 
+test "a stray quote or backslash is refused, with how to write it, and adds nothing" {
+  var room = example_classroom()
+  before = room.send("QUESTIONS")
+  reply = room.send(
+    each(
+      `QUESTION coat grammar easy - "Whose coat?" B Ann's Bo's Cy's Di's`,
+      `PASSAGE talk "She said, "Go home now." He left."`,
+      `QUESTION half math easy - "Half?" 1\2`,
+      `QUESTION tall math easy - "How tall?" A 5' 6' 7' 8'`,
+    )
+  )
+  expect reply.starts_with("ERR bad ") and reply.contains("in double quotes")
+  expect room.send("QUESTIONS") == before
+  expect room.send("CORRECT PASSAGE talk text").starts_with("ERR missing ")
+}
+
+test "a text in one kind of quotes can have the other kind" {
+  var room = classroom([
+    `PASSAGE talk "She said, \"Go home now.\" He left."`,
+    `QUESTION coat grammar easy talk 'Whose "coat"?' B "Ann's" "Bo's"`,
+  ])
+  shown = room.send("READ coat")
+  expect tagged(shown, "passage") == [`She said, "Go home now." He left.`]
+  expect tagged(shown, "prompt") == [`Whose "coat"?`]
+  expect tagged(shown, "choice") == ["A. Ann's", "B. Bo's"]
+}
+
 test "a bad passage or question is rejected" {
   var room = classroom(["PASSAGE p text", "QUESTION q math easy - prompt answer"])
   for (request, reason) in [
