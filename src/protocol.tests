@@ -13,3 +13,47 @@ test "a topic can't be asked for more than a test holds" {
   expect parse("DRAFT ann math=200") succeeds
   expect parse("DRAFT ann math=201") fails Rejection { reason: :bad, .. }
 }
+
+// ## Quoting
+
+fn is_proper_word(word: Str) -> Bool {
+  if word.strip_prefix("'")?.strip_suffix("'") is some(inside) { return not inside.has('\'') }
+  if word.strip_prefix(`"`)?.strip_suffix(`"`) is some(inside) {
+    unescaped = inside.replace(`\\`, "x").replace(`\"`, "x")
+    return not unescaped.has('"') and not unescaped.ends_with(`\`)
+  }
+
+  word.bytes.all(c => not c.is_space() and c is not '"' | '\'' | '\\')
+}
+
+// Tries every way of cutting the text at its spaces.
+fn is_proper_line(text: Str) -> Bool {
+  if is_proper_word(text) { return true }
+  for at, c in text.bytes {
+    if c.is_space() and is_proper_word(text[..at]) and is_proper_line(text[at + 1..]) {
+      return true
+    }
+  }
+
+  false
+}
+
+// Tries these characters, and every way of adding up to `room` more.
+fn check_quoting(text: Str, room: Size) {
+  line = "PASSAGE p first {text}"
+  words = shlex.split("first {text}")
+  if is_proper_line(text) and words is some(texts) and texts.all(it => Line.of(it) is not none) {
+    expect parse(line) is :command(:add_passage(_, passage))
+      and passage.paragraphs.join("|") == texts.join("|")
+  } else {
+    expect parse(line) fails Rejection { reason: :bad, .. }
+  }
+
+  if room > 0 {
+    for added in ["a", "$", " ", "\r", `"`, "'", `\`] { check_quoting(text + added, room - 1) }
+  }
+}
+
+test "a line is read as a shell would if each word is bare or wholly quoted, and else refused" {
+  check_quoting("", 6)
+}
