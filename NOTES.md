@@ -2,7 +2,6 @@
 
 ## Open questions
 - **Should a draft say when the search stopped early?** It doesn't now, so the teacher may be asked to approve a repeat that another selection would have avoided. The search could also be given longer.
-- **Should a quote in the middle of a word be refused?** It's now read as a shell would, so the choices `Ann's Bo's` become the one choice `Anns Bos`. Refusing it would also refuse what some programs' quoting produces.
 - **Should a short token be refused?** Any token is accepted now, with a warning in the log if it's under 16 bytes, and guesses from the classroom aren't slowed.
 - **Should a script stop at its first error?** example/client.sh carries on and exits with 0, so a misspelled GIVEAWAY is easily missed. After a malformed REPLACE, a TAKE still applies to the earlier cursor.
 
@@ -15,6 +14,7 @@
 6. Once I have a paper, the server never forgets or changes it, its key or who saw it.
 7. Nobody without my token can read or change anything.
 8. No request ever makes a question or a passage a copy of another.
+9. A line with a quote out of place is refused, and changes nothing that's stored.
 
 ## Other rules that a user would notice
 - A draft can only name enrolled students, so a misspelled name is refused and isn't taken for a newcomer. Students, questions and tests are never removed.

@@ -34,7 +34,7 @@ Cy joins later. There aren't three math questions left that are new to Bo, so th
     END
 
 ## The protocol
-A request is one line of UTF-8. The first has to be `AUTH token`, where the token is the rest of the line, without any quoting. In the others, words are split and quoted as in a shell, so put a text that has spaces or apostrophes in straight double quotes, and write a double quote inside it as `\"`. Misplaced quotes can split a text or drop characters without an error, so READ a question to check it. A name has up to 40 letters, digits and `- _ .`, begins with a letter or digit, and ignores case. Lists have commas and no spaces.
+A request is one line of UTF-8. The first has to be `AUTH token`, where the token is the rest of the line, without any quoting. In the others, spaces separate the words. A word is either wholly inside one pair of straight quotes, or has no straight quote, apostrophe or backslash at all, and any other line gets `ERR bad`. So put a text that has any of those, or spaces, in double quotes. Inside them, write `\"` for a double quote and `\\` for a backslash. Inside single quotes, every character stands for itself. A name has up to 40 letters, digits and `- _ .`, begins with a letter or digit, and ignores case. Lists have commas and no spaces.
 
 A reply is `OK n` followed by n lines, or the one line `ERR reason explanation`. A rejected request changes nothing that's stored. The exception is `ERR down`, which closes the connection and says whether the change may have been saved.
 
@@ -95,6 +95,7 @@ These are proved too, and are kept as a backstop. If one failed, nothing would b
 - That the search and the cursor find questions whenever the bank has them, with the fewest repeats and the nearest difficulties, and steer clear of the problems that COMMIT would refuse. Drafts and offers are compared with trying every selection in small banks.
 - That TAKE puts in the questions that were offered, and refuses exactly the offers that no longer fit.
 - Parsing requests and the AUTH line, handing each request the stored data, sending replies, a test's heading line, and the listings, such as SEEN and SHOW.
+- That a misplaced quote is refused (rule 9). Every line of up to six quotes, backslashes, spaces and letters is tried.
 - That valid requests are accepted, apart from COMMIT and PAPER. Random sessions are compared with a plain model, and played to the real server on two connections and through power losses.
 - That any token that the server starts with signs in, and that a wrong token, or a request in place of AUTH, gets the same refusal and ends the connection.
 - That a data folder that already has copies opens, and that they can be corrected.

@@ -1,8 +1,8 @@
 // Parses a line into a request. README.md lists the commands.
-import shlex
 import ./drafts { Number }
 import ./mix { Count, Mix }
 import ./question { Passage, Question }
+import ./quoting
 import ./rejection { Rejection }
 import ./values { Difficulty, Line, Name, Spread }
 
@@ -81,7 +81,7 @@ pub fn parse_sign_in(line: [u8]) -> Text? {
 
 pub fn parse(line: [u8]) -> Request {
   text = line.utf8() else fail Rejection(:bad, "the line isn't UTF-8")
-  words = shlex.split(text) else fail Rejection(:bad, "a quote isn't closed")
+  words = quoting.split(text) else fail misplaced_quote()
   verb = words.first()?.upper_ascii() else fail unknown_command()
   match (verb[..], words[1..]) {
     ("STUDENT", [name]) => :command(:enroll(parse_name(name)))
@@ -121,6 +121,14 @@ pub fn parse(line: [u8]) -> Request {
     ("QUIT", []) => :quit
     else => fail wrong_usage(verb)
   }
+}
+
+fn misplaced_quote() -> Rejection {
+  Rejection(
+    :bad,
+    "a quote or backslash is out of place, so put the whole text in double quotes, "
+      + `and inside them write \" for a double quote and \\ for a backslash`,
+  )
 }
 
 fn unknown_command() -> Rejection { Rejection(:unknown, "HELP lists the commands") }

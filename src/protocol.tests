@@ -1,3 +1,5 @@
+import shlex
+
 test "any bytes are parsed, or rejected in one printable line" (verb: u8, rest: List<u8>) {
   usage = usages[Int(verb) % usages.size]
   _ = parse(concat([usage.cut(' ').0, " ", rest])) catch rejection {
