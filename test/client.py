@@ -1,6 +1,8 @@
 #!/usr/bin/env python3
 """Runs example/client.sh against the built server."""
 import os
+import pty
+import random
 import subprocess
 from pathlib import Path
 
@@ -8,6 +10,17 @@ PROJECT = Path(__file__).resolve().parent.parent
 PORT = os.environ["PORT"]
 CLIENT = [PROJECT / "example/client.sh", "127.0.0.1", PORT]
 os.environ.update(TEACHER_TOKEN=os.urandom(16).hex(), LC_ALL="C.UTF-8")
+
+# Each is a line, and how its reply begins.
+MISTAKES = [
+    (b"STUDNET ann", b"ERR unknown "),
+    (b"STUDENT Ann's", b"ERR bad "),
+    (b"STUDENT ann", b"ERR exists "),
+    (b"COMMIT 99", b"ERR missing "),
+    (b"DRAFT ann math=200", b"ERR short "),
+    (b"PASSAGE latin-1 caf\xe9", b"ERR bad "),
+    (b"PASSAGE long " + b"x" * 70_000, b"ERR bad "),
+]
 
 
 def pipe(script):
@@ -25,12 +38,40 @@ def check_misspelled_giveaway():
     assert is_enrolled("fay") and not is_enrolled("di")
 
 
+def check_any_script_stops_at_its_first_mistake():
+    rng = random.Random(1)
+    for trial, (mistake, refusal) in enumerate(MISTAKES * 4):
+        before = rng.choices([b"", b" \t", b"HELP", b"READ area"], k=rng.randrange(6))
+        after = rng.choice([[], [f"STUDENT late-{trial}".encode(), b"STUDNET", b""]])
+        newline = rng.choice([b"\n", b"\r\n"])
+
+        clean = pipe(newline.join(before))
+        assert clean.returncode == 0 and clean.stderr == b"", clean
+
+        ended = pipe(newline.join([*before, mistake, *after]))
+        assert ended.stdout.startswith(clean.stdout + refusal), ended
+        assert ended.stdout.count(b"\n") == clean.stdout.count(b"\n") + 1, ended
+        assert ended.returncode == 1, ended
+        assert ended.stderr == f"stopped at line {len(before) + 1}\n".encode(), ended
+        assert not is_enrolled(f"late-{trial}"), ended
+
+
+def check_terminal_carries_on():
+    keyboard, terminal = pty.openpty()
+    os.write(keyboard, b"STUDNET eve\nSTUDENT eve\n\x04")
+    ended = subprocess.run(CLIENT, stdin=terminal, capture_output=True, timeout=60)
+    assert ended.stdout == b"ERR unknown HELP lists the commands\nOK 0\n", ended
+    assert ended.returncode == 0 and ended.stderr == b"", ended
+
+
 server = subprocess.Popen(
     [os.environ["PROGRAM"], "--listen", f"127.0.0.1:{PORT}"], stdout=subprocess.PIPE
 )
 try:
     assert server.stdout.readline().startswith(b"listening"), "the server didn't start"
     assert pipe((PROJECT / "example/bank.txt").read_bytes()).returncode == 0
+    check_any_script_stops_at_its_first_mistake()
     check_misspelled_giveaway()
+    check_terminal_carries_on()
 finally:
     server.kill()
