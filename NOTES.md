@@ -3,7 +3,7 @@
 ## Open questions
 - **Should a draft say when the search stopped early?** It doesn't now, so the teacher may be asked to approve a repeat that another selection would have avoided. The search could also be given longer.
 - **Should a short token be refused?** Any token is accepted now, with a warning in the log if it's under 16 bytes, and guesses from the classroom aren't slowed.
-- **Should a script stop at its first error?** example/client.sh carries on and exits with 0, so a misspelled GIVEAWAY is easily missed. After a malformed REPLACE, a TAKE still applies to the earlier cursor.
+- **Should a malformed REPLACE close the cursor?** After a malformed REPLACE, a TAKE still applies to the earlier cursor.
 
 ## Rules that must always hold
 1. A committed test has exactly the number of questions that I asked for in each topic, and no others.

@@ -8,7 +8,7 @@ A question bank for a closed classroom network. The teacher names her students a
 
 Listen on the machine's own address to serve the network. Keep the token random, since wrong guesses from a private network aren't slowed. The connection isn't encrypted, so use it only where students can't capture the traffic. Everything is kept in the data folder, so back it up. After the first start, set `DATA_THERE=1`, and the server will refuse a missing or wrong folder where it would otherwise begin an empty one.
 
-Any line-based TCP client will do, and example/client.sh is one. Once the server says that it's listening, this loads a small bank and makes a test:
+Any line-based TCP client will do, and example/client.sh is one. Unless its input is a terminal, it stops at the first `ERR`, gives that line's number on standard error, and exits with 1. Once the server says that it's listening, this loads a small bank and makes a test:
 
     example/client.sh 127.0.0.1 7000 < example/bank.txt
     example/client.sh 127.0.0.1 7000 <<END
@@ -23,12 +23,17 @@ This cuts out the students' copy, without the key:
 
     echo PAPER 1 | example/client.sh 127.0.0.1 7000 | grep ^paper | cut -c7-
 
-Cy joins later. There aren't three math questions left that are new to Bo, so the draft shows `problem repeat area bo`, and the first COMMIT is refused:
+Cy joins later. There aren't three math questions left that are new to Bo, so the draft shows `problem repeat area bo`, and the script stops when its COMMIT is refused:
 
     example/client.sh 127.0.0.1 7000 <<END
     STUDENT cy
     DRAFT bo,cy math=3
     COMMIT 2
+    END
+
+Approving the repeat lets it through:
+
+    example/client.sh 127.0.0.1 7000 <<END
     APPROVE 2 area bo
     COMMIT 2
     END
@@ -99,5 +104,6 @@ These are proved too, and are kept as a backstop. If one failed, nothing would b
 - That valid requests are accepted, apart from COMMIT and PAPER. Random sessions are compared with a plain model, and played to the real server on two connections and through power losses.
 - That any token that the server starts with signs in, and that a wrong token, or a request in place of AUTH, gets the same refusal and ends the connection.
 - That a data folder that already has copies opens, and that they can be corrected.
+- That example/client.sh stops at a script's first error, and that the examples above run as shown.
 - That commits stay whole through races, crashes, power losses and full disks.
 - That the built server copes with a full bank, won't start without a token, and keeps its files from the machine's other users.

@@ -1,9 +1,11 @@
 #!/usr/bin/env python3
-"""Runs example/client.sh against the built server."""
+"""Runs example/client.sh against the built server, beginning with README.md's examples."""
 import os
 import pty
 import random
+import re
 import subprocess
+import textwrap
 from pathlib import Path
 
 PROJECT = Path(__file__).resolve().parent.parent
@@ -29,6 +31,24 @@ def pipe(script):
 
 def is_enrolled(student):
     return f"\nstudent {student}\n".encode() in pipe(b"STUDENTS\n").stdout
+
+
+def check_readme_examples():
+    blocks = re.findall(r"(?:^    .*\n)+", (PROJECT / "README.md").read_text(), re.MULTILINE)
+    first, students_copy, refused, approved = [
+        subprocess.run(
+            ["bash", "-ec", textwrap.dedent(block).replace("7000", PORT)],
+            cwd=PROJECT, capture_output=True, text=True, timeout=60,
+        )
+        for block in blocks
+        if "example/client.sh" in block
+    ]
+    assert first.returncode == 0 and "\ntest 1 ann,bo 4 questions\n" in first.stdout, first
+    assert students_copy.stdout.startswith("Practice test 1\n"), students_copy
+    assert refused.returncode == 1 and refused.stdout.endswith(
+        "\nproblem repeat area bo\nERR not_ready 1 problem, first: repeat area bo\n"
+    ), refused
+    assert approved.returncode == 0 and "\ntest 2 bo,cy 3 questions\n" in approved.stdout, approved
 
 
 def check_misspelled_giveaway():
@@ -69,7 +89,7 @@ server = subprocess.Popen(
 )
 try:
     assert server.stdout.readline().startswith(b"listening"), "the server didn't start"
-    assert pipe((PROJECT / "example/bank.txt").read_bytes()).returncode == 0
+    check_readme_examples()
     check_any_script_stops_at_its_first_mistake()
     check_misspelled_giveaway()
     check_terminal_carries_on()
