@@ -212,6 +212,17 @@ test "a draft outlasts its connection and the server, but its cursor doesn't, an
   })
 }
 
+test "after a malformed REPLACE, TAKE doesn't change the draft that was browsed before" {
+  with_server(() => {
+    set_up_class()
+    shown = send("teacher", "DRAFT ann math=1 easy=1")
+    expect send("teacher", "REPLACE 1 m1").contains("\noffer 1\n")
+    expect send("teacher", "REPLACE 1").starts_with("ERR bad ")
+    expect send("teacher", "TAKE 1").starts_with("ERR missing ")
+    expect send("teacher", "SHOW 1") == shown
+  })
+}
+
 test "when two drafts with the same question are committed at once, only one goes through" {
   with_server(() => {
     set_up_class()
