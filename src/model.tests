@@ -360,9 +360,18 @@ fn Model.take_offer(edit self, cursor: ModelCursor) {
   @cursor = none
 }
 
+fn Model.mistype_replace(edit self, cursor: ModelCursor) {
+  arguments = ["", cursor.number, "{cursor.number} '{cursor.unwanted}"][@rng.below(3)]
+  expect @send("REPLACE {arguments}").starts_with("ERR bad ")
+  expect @send("TAKE 1").starts_with("ERR missing there's no cursor")
+  @cursor = none
+}
+
 // Anything may have happened since the cursor was opened.
 fn Model.use_cursor(edit self, cursor: ModelCursor) {
-  if cursor.offers.is_empty() or @rng.below(3) == 0 {
+  if @rng.below(10) == 0 {
+    @mistype_replace(cursor)
+  } else if cursor.offers.is_empty() or @rng.below(3) == 0 {
     @read_offer(cursor, @send("NEXT"))
   } else {
     @take_offer(cursor)
