@@ -3,7 +3,6 @@
 ## Open questions
 - **Should a draft say when the search stopped early?** It doesn't now, so the teacher may be asked to approve a repeat that another selection would have avoided. The search could also be given longer.
 - **Should a short token be refused?** Any token is accepted now, with a warning in the log if it's under 16 bytes, and guesses from the classroom aren't slowed.
-- **Should a malformed REPLACE close the cursor?** After a malformed REPLACE, a TAKE still applies to the earlier cursor.
 
 ## Rules that must always hold
 1. A committed test has exactly the number of questions that I asked for in each topic, and no others.
@@ -24,7 +23,7 @@
 - An approval belongs to one draft. It lapses if the student sees the question again meanwhile, or if the question is swapped out. Naming a student who hasn't seen the question approves nothing.
 - Open drafts reserve nothing. If two have the same question for a student, it's a repeat in the one that's committed second.
 - A draft stays open, across disconnections and restarts, until it's committed or abandoned. Its students and counts can't be changed.
-- A cursor ends with its connection, or at the next well-formed REPLACE. It never offers a question twice, and only refills the gap that's left, so it may have no offer even though a different draft exists.
+- A cursor ends with its connection, or at the next line whose first word is REPLACE, even if that's refused. It never offers a question twice, and only refills the gap that's left, so it may have no offer even though a different draft exists.
 - An offer is checked again when it's taken, and gets `ERR stale` if it no longer fits.
 - A test has all of a passage's questions that aren't retired, one after another, or none of them. So a topic whose passages each have four questions can't supply a count of six.
 - If two questions of one passage give each other away, that passage isn't used until one of the two is retired or the mark is removed.

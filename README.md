@@ -54,7 +54,7 @@ A reply is `OK n` followed by n lines, or the one line `ERR reason explanation`.
 | `RETIRE question`, `RESTORE question` | Keeps a question out of new tests, or lets it back |
 | `DRAFT student,... topic=count,... [easy=count,medium=count,hard=count]` | Opens a numbered draft. The difficulties add up to the same total, and are thirds by default |
 | `DRAFTS`, `SHOW draft` | Lists the open drafts, or shows one with its problems |
-| `REPLACE draft question` | Opens this connection's cursor, and shows the first offer. A passage's questions leave together |
+| `REPLACE draft question` | Opens this connection's cursor, and shows the first offer. A passage's questions leave together. Even if it's refused, it closes the earlier cursor |
 | `NEXT` | Shows the next offer, or `end` |
 | `TAKE offer` | Puts any offer so far into the draft, and closes the cursor |
 | `APPROVE draft question,... student,...` | Approves repeating those questions for those students |
@@ -98,7 +98,7 @@ These are proved too, and are kept as a backstop. If one failed, nothing would b
 
 ## What's only tested
 - That the search and the cursor find questions whenever the bank has them, with the fewest repeats and the nearest difficulties, and steer clear of the problems that COMMIT would refuse. Drafts and offers are compared with trying every selection in small banks.
-- That TAKE puts in the questions that were offered, and refuses exactly the offers that no longer fit.
+- That TAKE puts in the questions that were offered and refuses exactly the offers that no longer fit, and that any REPLACE closes the earlier cursor.
 - Parsing requests and the AUTH line, handing each request the stored data, sending replies, a test's heading line, and the listings, such as SEEN and SHOW.
 - That a misplaced quote is refused (rule 9). Every line of up to six quotes, backslashes, spaces and letters is tried.
 - That valid requests are accepted, apart from COMMIT and PAPER. Random sessions are compared with a plain model, and played to the real server on two connections and through power losses.

@@ -5,12 +5,16 @@ import ./rejection { Rejection }
 import ./replacement { Cursor, Swap }
 import ./state { State }
 
+// Call this before the line is parsed. However a REPLACE is refused, a TAKE that follows mustn't
+// apply to the previous cursor.
+pub fn close_on_replace(edit cursor: Cursor?, line: [u8]) {
+  if protocol.is_replace(line) { cursor = none }
+}
+
 // Returns the lines of the reply.
 pub fn run(state: State, edit cursor: Cursor?, request: Browse) -> List<Text> {
   match request {
     :replace(number, question) => {
-      // If this is rejected, a TAKE that follows mustn't apply to the previous cursor.
-      cursor = none
       var opened = Cursor(state, number, question)
       lines = ["replacing {opened.target.outgoing.join(",")}"] + next_offer(state, edit opened)
       cursor = opened

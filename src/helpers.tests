@@ -31,6 +31,7 @@ pub fn Classroom.send(edit self, request: Str) -> Text {
 }
 
 fn Classroom.respond(edit self, request: Str) -> List<Text> {
+  browsing.close_on_replace(edit @cursor, request)
   match protocol.parse(request) {
     :query(query) => queries.run(@state, query)
     :command(command) => commands.run(edit @state, command, Moment.epoch())

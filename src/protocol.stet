@@ -79,6 +79,12 @@ pub fn parse_sign_in(line: [u8]) -> Text? {
   if verb.upper_ascii() == "AUTH" and not token.is_empty() { token } else { none }
 }
 
+// This only reads the first word, so it also knows a REPLACE that can't be parsed.
+pub fn is_replace(line: [u8]) -> Bool {
+  word = line.words().first()?.utf8() else return false
+  quoting.split(word)?.first()?.upper_ascii() == "REPLACE"
+}
+
 pub fn parse(line: [u8]) -> Request {
   text = line.utf8() else fail Rejection(:bad, "the line isn't UTF-8")
   words = quoting.split(text) else fail misplaced_quote()

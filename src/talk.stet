@@ -89,6 +89,7 @@ fn respond(edit cursor: Cursor?, line: [u8]) -> Response {
   claim every carry_out(_, _) returned response { result == response }
   claim carry_out returned _ or result.text().starts_with("ERR ")
 
+  browsing.close_on_replace(edit cursor, line)
   carry_out(edit cursor, protocol.parse(line)) catch e {
     match e {
       Rejection(rejection) => :reply("ERR {rejection.reason.name} {rejection.detail}\n")
