@@ -42,6 +42,17 @@ test "the teacher can sign in with a passphrase, or with the longest token" {
   })
 }
 
+test "the server needs a token of 16 bytes, however few characters that is" {
+  (too_short, enough) = each(("abcdefghijklmno", "abcdefghijklmnop"), ("éééééééa", "éééééééé"))
+  scenarios.run(main, autostart: false, () => {
+    refused = scenarios.start_command("TEACHER_TOKEN={too_short} --listen 127.0.0.1:8090")
+    expect refused.wait_for_exit(1s) == 2
+
+    _ = scenarios.start_command("TEACHER_TOKEN={enough} --listen 127.0.0.1:8090")
+    expect send("teacher", "AUTH {enough}") == "OK 0"
+  })
+}
+
 // A part of a token. Spaces and quotes have a meaning in other requests.
 type Piece = letters(u8) | space | tab | quote | apostrophe | backslash | other(Char)
 
