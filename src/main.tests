@@ -68,7 +68,7 @@ fn Piece.spelling(self) -> Text {
   }
 }
 
-test "whatever token the server starts with, that token signs in and a near miss doesn't" (
+test "whatever token the server starts with is long enough and signs in, and a near miss doesn't" (
   pieces: List<Piece>,
 ) {
   chosen = pieces.map(piece => piece.spelling()).join("")
@@ -79,6 +79,7 @@ test "whatever token the server starts with, that token signs in and a near miss
       return
     }
 
+    expect chosen.trim().size >= 16
     expect send("teacher", "AUTH {chosen}") == "OK 0"
     for at, guess in ["{chosen} x", "x {chosen}", `"` + chosen + `"`] {
       expect send("stranger {at}", "AUTH {guess}").starts_with("ERR auth ")
