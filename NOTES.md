@@ -2,7 +2,6 @@
 
 ## Open questions
 - **Should a draft say when the search stopped early?** It doesn't now, so the teacher may be asked to approve a repeat that another selection would have avoided. The search could also be given longer.
-- **Should a short token be refused?** Any token is accepted now, with a warning in the log if it's under 16 bytes, and guesses from the classroom aren't slowed.
 
 ## Rules that must always hold
 1. A committed test has exactly the number of questions that I asked for in each topic, and no others.

@@ -4,6 +4,7 @@
 // README.md describes the protocol.
 import cli
 import net
+import settings
 import system
 import tasks
 import server/auth_throttle
@@ -15,6 +16,9 @@ import ./commands
 import ./drafts
 import ./state { database }
 import ./talk
+
+// Wrong guesses from a private network aren't slowed, so a shorter token would soon be found.
+const min_token_size = 16
 
 data Options is cli.Cli {
   listen: net.Address,  // where the teacher connects
@@ -56,6 +60,13 @@ fn main() {
   system.private_file_modes()  // This machine's other users mustn't read the answers.
   options = cli.read<Options>("practice-tests")
   tokens = config.token_from_env("TEACHER_TOKEN", "teacher")
+  if settings.secret("TEACHER_TOKEN") is some(token) and token.expose().size < min_token_size {
+    fail config.invalid(
+      "TEACHER_TOKEN",
+      "it needs at least {min_token_size} bytes, or a student could guess it",
+    )
+  }
+
   data: Path = options.data?.path() else "data"
   with saved_state.Store = database.open_in(data, saved_state.Options {}) {
     database.upkeep().run(() => run_listener(options.listen, tokens))

@@ -48,7 +48,8 @@ test "the server needs a token of 16 bytes, however few characters that is" {
     refused = scenarios.start_command("TEACHER_TOKEN={too_short} --listen 127.0.0.1:8090")
     expect refused.wait_for_exit(1s) == 2
 
-    _ = scenarios.start_command("TEACHER_TOKEN={enough} --listen 127.0.0.1:8090")
+    started = scenarios.start_command("TEACHER_TOKEN={enough} --listen 127.0.0.1:8090")
+    expect started.wait_for_exit(1s) is none
     expect send("teacher", "AUTH {enough}") == "OK 0"
   })
 }

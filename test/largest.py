@@ -1,7 +1,8 @@
 #!/usr/bin/env python3
 """Runs the built server at its limits: a full bank, and the largest test for the largest group.
 
-It also checks what only a real process shows: that it needs a token, and keeps its files private.
+It also checks what only a real process shows: that it needs a token of 16 bytes, and keeps its
+files private.
 
 The test runner sets PROGRAM and PORT, and starts this in an empty folder.
 """
@@ -120,6 +121,11 @@ def check_token_is_required():
     for env in (without, {**without, "TEACHER_TOKEN": ""}):
         ended = subprocess.run(COMMAND, env=env, capture_output=True, timeout=30)
         assert ended.returncode == 2, "the server started without a token"
+
+    short = {**without, "TEACHER_TOKEN": "abcdefghijklmno"}
+    ended = subprocess.run(COMMAND, env=short, capture_output=True, timeout=30)
+    assert ended.returncode == 2 and ended.stdout == b"", "the server started with a short token"
+    assert b"at least 16 bytes" in ended.stderr and b"abcdefghijklmno" not in ended.stderr
 
 
 os.umask(0)  # The server has to keep its files private by itself.
