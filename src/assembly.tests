@@ -1,4 +1,4 @@
-import ./helpers { classroom, questions_in, tagged }
+import ./helpers { classroom, fewer_repeats_warning, questions_in, tagged }
 
 test "a draft has the counts and the difficulties that were asked for, topic by topic" {
   var room = classroom([
@@ -130,4 +130,26 @@ test "the teacher is told when the search gave up, and no draft is opened" {
 
   expect room.send("DRAFT ann math=20,art=19").starts_with("ERR gave_up ")
   expect room.send("DRAFTS") == ""
+}
+
+test "a draft that has avoidable repeats says that there may be fewer" {
+  var room = helpers.classroom_with_all_seen()
+  for at, digits in helpers.mixed_topics.words().list() {
+    room.add_mixed_passage("p{at + 1}", digits)
+  }
+
+  // Passages p1 to p10 meet these counts with no repeat.
+  reply = room.send("DRAFT ann t0=12,t1=13,t2=4,t3=7,t4=4,t5=18,t6=8,t7=6,t8=4,t9=4")
+  repeats = tagged(reply, "problem repeat").map(line => copy line.cut(' ').0)
+  expect reply.ends_with("\n{fewer_repeats_warning}") == not repeats.is_empty()
+
+  if not repeats.is_empty() { room.run(["APPROVE 2 {repeats.join(",")} ann"]) }
+  room.run(["COMMIT 2"])
+}
+
+test "a repeat that can't be avoided gets no warning" {
+  var room = helpers.example_classroom()
+  room.run(["DRAFT ann,bo math=2,reading=2", "REPLACE 1 solve", "NEXT", "TAKE 1", "COMMIT 1"])
+  room.run(["STUDENT cy"])
+  expect room.send("DRAFT bo,cy math=3").ends_with("\nproblem repeat area bo")
 }
