@@ -1,3 +1,4 @@
+import random
 import ./helpers { classroom, fewer_repeats_warning, questions_in, tagged }
 
 test "a draft has the counts and the difficulties that were asked for, topic by topic" {
@@ -132,11 +133,19 @@ test "the teacher is told when the search gave up, and no draft is opened" {
   expect room.send("DRAFTS") == ""
 }
 
+// The topics of 60 passages. They're the first eight digits of each power of 3 from the 31st.
+const mixed_topics = """
+  61767339 18530201 55590605 16677181 50031545 15009463 45028390 13508517 40525551 12157665
+  36472996 10941898 32825696 98477090 29543127 88629381 26588814 79766443 23929932 71789798
+  21536939 64610818 19383245 58149737 17444921 52334763 15700428 47101286 14130386 42391158
+  12717347 38152042 11445612 34336838 10301051 30903154 92709463 27812838 83438516 25031555
+  75094665 22528399 67585198 20275559 60826678 18248003 54744010 16423203 49269609 14780882
+  44342648 13302794 39908383 11972515 35917545 10775263 32325790 96977372 29093211 87279635
+  """
+
 test "a draft that has avoidable repeats says that there may be fewer" {
   var room = helpers.classroom_with_all_seen()
-  for at, digits in helpers.mixed_topics.words().list() {
-    room.add_mixed_passage("p{at + 1}", digits)
-  }
+  for at, digits in mixed_topics.words().list() { room.add_mixed_passage("p{at + 1}", digits) }
 
   // Passages p1 to p10 meet these counts with no repeat.
   reply = room.send("DRAFT ann t0=12,t1=13,t2=4,t3=7,t4=4,t5=18,t6=8,t7=6,t8=4,t9=4")
@@ -145,6 +154,36 @@ test "a draft that has avoidable repeats says that there may be fewer" {
 
   if not repeats.is_empty() { room.run(["APPROVE 2 {repeats.join(",")} ann"]) }
   room.run(["COMMIT 2"])
+}
+
+test "if the bank has fresh questions that fit, a draft or an offer has them or else a warning" {
+  var rng = random.new(each(0..4))
+  var room = helpers.classroom_with_all_seen()
+  var passages = List<Text>()
+  for _ in 0..60 {
+    var digits = ""
+    for _ in 0..8 { digits.add_int(rng.below(10)) }
+
+    passages.push(digits)
+  }
+
+  // The first ten passages meet these counts. So does one long one, which draft 2 has.
+  wanted = passages[..10].join("")
+  counts = List.filled_by(10, topic => "t{topic}={wanted.count("{topic}")}").join(",")
+  room.add_mixed_passage("long", wanted)
+  room.run(["DRAFT ann {counts}"])
+  for at in 0..wanted.size { room.run(["RETIRE long-{at}"]) }
+
+  for at, digits in passages { room.add_mixed_passage("p{at}", digits) }
+
+  for request in ["DRAFT ann {counts}", "REPLACE 2 long-0"] {
+    reply = room.send(request)
+    expect questions_in(reply).size == wanted.size
+    has_repeats = questions_in(reply).any(name => name.starts_with("s"))
+    expect reply.ends_with("\n{fewer_repeats_warning}") == has_repeats
+  }
+
+  expect tagged(room.send("TAKE 1"), "warning").is_empty()
 }
 
 test "a repeat that can't be avoided gets no warning" {

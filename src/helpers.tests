@@ -85,13 +85,3 @@ pub fn classroom_with_all_seen() -> Classroom {
 pub fn Classroom.add_mixed_passage(edit self, name: Str, digits: Str) {
   for at, digit in digits.bytes { @add_questions("t{Char(digit)}", name, "{name}-{at}") }
 }
-
-// The topics of 60 passages. They're the first eight digits of each power of 3 from the 31st.
-pub const mixed_topics = """
-  61767339 18530201 55590605 16677181 50031545 15009463 45028390 13508517 40525551 12157665
-  36472996 10941898 32825696 98477090 29543127 88629381 26588814 79766443 23929932 71789798
-  21536939 64610818 19383245 58149737 17444921 52334763 15700428 47101286 14130386 42391158
-  12717347 38152042 11445612 34336838 10301051 30903154 92709463 27812838 83438516 25031555
-  75094665 22528399 67585198 20275559 60826678 18248003 54744010 16423203 49269609 14780882
-  44342648 13302794 39908383 11972515 35917545 10775263 32325790 96977372 29093211 87279635
-  """
