@@ -1,7 +1,7 @@
 # Notes
 
 ## Open questions
-- **Should a draft say when the search stopped early?** It doesn't now, so the teacher may be asked to approve a repeat that another selection would have avoided. The search could also be given longer.
+There are none.
 
 ## Rules that must always hold
 1. A committed test has exactly the number of questions that I asked for in each topic, and no others.
@@ -13,6 +13,7 @@
 7. Nobody without my token can read or change anything.
 8. No request ever makes a question or a passage a copy of another.
 9. A line with a quote out of place is refused, and changes nothing that's stored.
+10. A new draft without the warning `fewer repeats may be possible` has the fewest repeats that the bank allows.
 
 ## Other rules that a user would notice
 - A draft can only name enrolled students, so a misspelled name is refused and isn't taken for a newcomer. Students, questions and tests are never removed.

@@ -19,16 +19,23 @@ pub data Gap {
   spread: Spread,
 }
 
-// Returns the questions for a gap, in the paper's order.
+// The questions for a gap, in the paper's order.
+pub data Filling { questions: List<Name>, may_have_extra_repeats: Bool }
+
+// Returns the lines that end the reply that first shows these questions.
+pub fn Filling.warnings(self) -> List<Text> {
+  if @may_have_extra_repeats { ["warning fewer repeats may be possible"] } else { [] }
+}
+
 pub fn fill(
   bank: Bank,
   history: History,
   gap: Gap,
   seed: Int,
   is_allowed: fn(Name) -> Bool,
-) -> List<Name> {
-  claim if succeeds { arrangement.is_arranged(bank, result, gap.topics) }
-  claim if succeeds { arrangement.share_no_block(bank, result, gap.kept) }
+) -> Filling {
+  claim if succeeds { arrangement.is_arranged(bank, result.questions, gap.topics) }
+  claim if succeeds { arrangement.share_no_block(bank, result.questions, gap.kept) }
 
   topics = gap.topics.keys()
   clashing = Set.of(gap.kept + gap.kept.flat_map(name => bank.giveaways_of(name)))
@@ -56,7 +63,7 @@ pub fn fill(
   }
 
   match search.solve(puzzle, seed) {
-    :found(units) => {
+    :found(units, may_have_extra_repeats) => {
       order = units.sorted_by(unit => puzzle.units[unit].shares[0].topic)
       prove puzzle.is_solved_by(order)
       names = names_in(groups, order)
@@ -69,7 +76,7 @@ pub fn fill(
         topic_of(bank, name) is some(topic) and gap.topics.has(topic)
       }
 
-      names
+      Filling { questions: names, may_have_extra_repeats }
     }
     :impossible => fail Rejection(:short, explain_shortage(puzzle, topics))
     :gave_up => fail Rejection(:gave_up, "no way to meet the counts was found in time")

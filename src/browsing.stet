@@ -38,12 +38,12 @@ fn next_offer(state: State, edit cursor: Cursor) -> List<Text> {
   offer = cursor.next(state) else return ["end"]
   students = state.drafts.get(cursor.target.draft).students
   var lines: List<Text> = ["offer {cursor.offers.size}"]
-  for question in offer { lines.push(queries.preview(state.bank, question)) }
+  for question in offer.questions { lines.push(queries.preview(state.bank, question)) }
 
-  for question in offer {
+  for question in offer.questions {
     seen_by = students.filter(student => state.history.seen.has((student, question)))
     if not seen_by.is_empty() { lines.push("repeat {question} {seen_by.join(",")}") }
   }
 
-  lines
+  lines + offer.warnings()
 }

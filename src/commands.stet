@@ -65,10 +65,7 @@ pub fn run(edit state: State, command: Command, now: Moment) -> List<Text> {
       return warn_of_shared_passage(state.bank, first, second)
     }
     :unmark_giveaway(first, second) => state.bank.unmark_giveaway(first, second)
-    :open_draft(students, mix) => {
-      number = open_draft(edit state, Draft { students, mix })
-      return queries.show_draft(state, number)
-    }
+    :open_draft(students, mix) => return open_draft(edit state, Draft { students, mix })
     :approve(number, questions, students) => {
       var draft = state.drafts.get(number)
       review.approve(state.history, edit draft, questions, students)
@@ -115,7 +112,7 @@ fn warn_of_shared_passage(bank: Bank, first: Name, second: Name) -> List<Text> {
 }
 
 // The number seeds the search, so that asking again gives a different draft.
-fn open_draft(edit state: State, take draft: Draft) -> Number {
+fn open_draft(edit state: State, take draft: Draft) -> List<Text> {
   for student in draft.students { state.roster.check_enrolled(student) }
 
   number = state.drafts.next_number()
@@ -125,9 +122,10 @@ fn open_draft(edit state: State, take draft: Draft) -> Number {
     spread: draft.mix.spread,
   }
 
-  draft.questions = assembly.fill(state.bank, state.history, gap, Int(number), _ => true)
+  filling = assembly.fill(state.bank, state.history, gap, Int(number), _ => true)
+  draft.questions = filling.questions
   state.drafts.save(number, draft)
-  number
+  queries.show_draft(state, number) + filling.warnings()
 }
 
 // Committing again changes nothing, so a client that lost the reply can safely retry.

@@ -52,3 +52,5 @@ fn Cost.combine(self, other: Cost, combine_sums: fn(i32, i32) -> i32) -> Cost {
 
 // Lower is better. Subtract the wanted spread's cost first.
 pub fn Cost.score(self) -> Int { @sums.max() else panic("there are seven sums") }
+
+pub fn repeats_in(score: Int) -> Int { score / repeat_weight }

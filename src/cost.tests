@@ -13,4 +13,5 @@ test "a score counts repeats first, and then questions of an unwanted difficulty
   excess = [0, 1, 2].sum(at => max(picked[at] - wanted[at], 0))
   expect excess < repeat_weight
   expect total.minus(of_spread(wanted)).score() == all_repeats * repeat_weight + excess
+  expect repeats_in(total.minus(of_spread(wanted)).score()) == all_repeats
 }

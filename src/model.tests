@@ -268,6 +268,7 @@ fn Model.open_draft(edit self) {
 
   draft.questions = questions_in(reply)
   expect @is_sound(draft, draft.questions) and @repeats(draft, draft.questions) == fewest
+  expect tagged(reply, "warning").is_empty()  // The search always finishes in so small a bank.
   @drafts[tagged(reply, "draft")[0].cut(' ').0] = draft
 }
 
@@ -329,7 +330,7 @@ fn Model.read_offer(edit self, take cursor: ModelCursor, reply: Str) {
   } else {
     offer = questions_in(reply)
     expect offer.all(name => not spent.has(name)) and @fits(draft, cursor, offer)
-    expect @repeats(draft, offer) == fewest
+    expect @repeats(draft, offer) == fewest and tagged(reply, "warning").is_empty()
     cursor.offers.push(offer)
   }
 

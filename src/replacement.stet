@@ -1,7 +1,7 @@
 // Replaces part of a draft. A Cursor belongs to one connection, and browsing with it only reads the
 // State. Each offer is worked out when it's asked for, and again when it's taken.
 import ./arrangement { block_of, count_in, is_arranged }
-import ./assembly { Gap }
+import ./assembly { Filling, Gap }
 import ./bank { Bank }
 import ./drafts { Draft, Number }
 import ./mix { Count }
@@ -25,7 +25,7 @@ pub fn Cursor.new(state: State, number: Number, question: Name) -> Cursor {
 }
 
 // Returns the best replacement that has no question from an earlier offer, or none at the end.
-pub fn Cursor.next(edit self, state: State) -> List<Name>? {
+pub fn Cursor.next(edit self, state: State) -> Filling? {
   gap = gap_left_by(state.bank, current_draft(state, @target), @target)
   var excluded = Set.of(@offers.flat_map(offer => copy offer))
   excluded.add(@target.question)
@@ -39,7 +39,7 @@ pub fn Cursor.next(edit self, state: State) -> List<Name>? {
     return none
   }
 
-  @offers.push(offer)
+  @offers.push(offer.questions)
   offer
 }
 
@@ -67,7 +67,7 @@ pub fn after_swap(state: State, swap: Swap) -> Draft {
     gap,
     0,
     name => swap.incoming.has(name),
-  ) catch Rejection { reason: :short, .. } {
+  ).questions catch Rejection { reason: :short, .. } {
     fail Rejection(:stale, "that offer no longer fits")
   }
 

@@ -11,17 +11,18 @@ import ./knapsack { Knapsack, Lot }
 import ./puzzle { Puzzle, Unit, size_in }
 
 const max_rounds = 12
-const steps_per_round = 200_000
+const usual_steps_per_round = 200_000
 
-pub type Outcome = found(units: List<Size>) | impossible | gave_up
+pub type Outcome = found(units: List<Size>, may_have_extra_repeats: Bool) | impossible | gave_up
 
 // The seed decides among equally good selections. If the steps run out, the result is the best that
-// was found.
-pub fn solve(puzzle: Puzzle, seed: Int) -> Outcome {
-  claim if result is :found(units) { puzzle.is_solved_by(units) }
+// was found, and says whether one with fewer repeats may have been missed.
+pub fn solve(puzzle: Puzzle, seed: Int, steps_per_round: Int = usual_steps_per_round) -> Outcome {
+  claim if result is :found(units, _) { puzzle.is_solved_by(units) }
 
   var rng = random.new(seed), stages = group_rivals(puzzle.units), best: Selection? = none
   var is_complete = false
+  var least_repeats = 0  // Any selection that's better than `best` has at least this many.
   for _ in 0..max_rounds {
     invariant are_disjoint(stages)
     invariant if best is some(selection) { puzzle.is_solved_by(selection.units) }
@@ -31,16 +32,23 @@ pub fn solve(puzzle: Puzzle, seed: Int) -> Outcome {
 
     stages.sort_by(stage => (-stage.setbacks, stage.topics.size == 1, stage.has_repeats))
     var round = Round(puzzle, stages, best)
-    is_complete = round.run(puzzle, stages)
+    untried_floor = round.run(puzzle, stages, steps_per_round)
     best = round.best
-    if is_complete { break }
+    is_complete = untried_floor is none
+    least_repeats = max(least_repeats, cost.repeats_in(untried_floor else break))
 
     for at, has_setback in round.setbacks {
       if has_setback { stages[at].setbacks += 1 }
     }
   }
 
-  if best is some(selection) { return :found(selection.units) }
+  if best is some(selection) {
+    return :found(
+      selection.units,
+      not is_complete and cost.repeats_in(selection.score) > least_repeats,
+    )
+  }
+
   if is_complete { :impossible } else { :gave_up }
 }
 
@@ -156,15 +164,14 @@ spec fn Branch.goes_forward(self, stages: [Stage], chosen: [Size]) -> Bool {
     and if @adds is some(unit) { @stage > 0 and stages[@stage - 1].units.has(unit) }
 }
 
-// Returns true if it has ruled out anything better than `best`, and false if its steps ran out.
-fn Round.run(edit self, puzzle: Puzzle, stages: [Stage]) -> Bool {
+// Returns none if it has ruled out anything better than `best`. If its steps ran out, it returns
+// the lowest score that a selection that it didn't try could have.
+fn Round.run(edit self, puzzle: Puzzle, stages: [Stage], max_steps: Int) -> Int? {
   proved require are_disjoint(stages) and @adds_up(puzzle)
   claim @best == old @best or (@best is some(found) and puzzle.is_solved_by(found.units))
 
   var floor = cost.zero.minus(cost.of_spread(puzzle.spread))
-  for topic, count in puzzle.counts {
-    floor = floor.plus(@knapsacks[topic].least(0, count) else return true)
-  }
+  for topic, count in puzzle.counts { floor = floor.plus(try @knapsacks[topic].least(0, count)) }
 
   var branches: List<Branch> = [Branch { stage: 0, kept: 0, adds: none, floor }]
   while branches.pop() is some(branch) {
@@ -178,7 +185,9 @@ fn Round.run(edit self, puzzle: Puzzle, stages: [Stage]) -> Bool {
 
     score = branch.floor.score()
     if @best is some(best) and best.score <= score { continue }
-    if @steps >= steps_per_round { return false }
+    if @steps >= max_steps {
+      return min(score, branches.map(waiting => waiting.floor.score()).min() else score)
+    }
 
     spec earlier = self
     while @chosen.size > branch.kept {
@@ -206,7 +215,7 @@ fn Round.run(edit self, puzzle: Puzzle, stages: [Stage]) -> Bool {
     }
   }
 
-  true
+  none
 }
 
 proof fn is_in_one_stage(stages: [Stage], at: Int, unit: Size) {

@@ -10,7 +10,7 @@ data Sketch {
   spread: Spread = [0; 3],
 }
 
-fn Sketch.solve(self, seed: Int) -> Outcome {
+fn Sketch.solve(self, seed: Int, steps: Int = usual_steps_per_round) -> Outcome {
   var units = List.filled(@units.size, Unit {})
   for at, items in @units {
     for item in items {
@@ -23,7 +23,7 @@ fn Sketch.solve(self, seed: Int) -> Outcome {
     units[second].rivals.push_unique(first)
   }
 
-  solve(Puzzle { units, counts: @counts, spread: @spread }, seed)
+  solve(Puzzle { units, counts: @counts, spread: @spread }, seed, steps)
 }
 
 // Returns the repeats and the questions of an unwanted difficulty, or none if a rule is broken.
@@ -74,7 +74,8 @@ fn Sketch.ask_for_first(edit self, count: Size) {
   }
 }
 
-test "in a small bank, the search does as well as trying every selection" (seed: Int) {
+// Returns a small puzzle, and how the best of all its selections is judged.
+fn small_sketch(seed: Int) -> (Sketch, (Int, Int)?) {
   var rng = random.new(seed), sketch = Sketch { counts: [0, 0, 0] }
   for _ in 0..10 {
     sketch.add_unit(edit rng, max(rng.below(6) - 2, 1), rng.below(2) == 0, 40)
@@ -91,11 +92,44 @@ test "in a small bank, the search does as well as trying every selection" (seed:
     .filled_by(1 << 10, bits => units.filter(unit => ((bits >> unit) & 1) == 1))
     .filter_map(chosen => sketch.judge(chosen))
     .min()
+  (sketch, best)
+}
+
+test "in a small bank, the search does as well as trying every selection" (seed: Int) {
+  (sketch, best) = small_sketch(seed)
   match sketch.solve(seed) {
-    :found(chosen) => expect best is not none and sketch.judge(chosen) == best
+    :found(chosen, warns) => expect best is not none and sketch.judge(chosen) == best and not warns
     :impossible => expect best is none
     :gave_up => panic("the search gave up")
   }
+}
+
+test "wherever the search is cut short, it has the fewest repeats or else says that it may not" (
+  seed: Int,
+) {
+  (sketch, best) = small_sketch(seed)
+  for steps in 0..80 {
+    match sketch.solve(seed, steps) {
+      :found(chosen, warns) => {
+        (repeats, _) = sketch.judge(chosen) else panic("a rule is broken")
+        expect if warns { repeats > 0 } else { repeats == best?.0 }
+      }
+      :impossible => expect best is none
+      :gave_up => {}
+    }
+  }
+}
+
+test "a search that runs out of steps doesn't warn if it has ruled out fewer repeats" {
+  // Every question has been seen once. Each passage has two of one difficulty, so the odd spread
+  // can't be met, but the tables don't show that.
+  var sketch = Sketch { counts: [40], spread: [13, 14, 13] }
+  for at in 0..90 {
+    item = Item { topic: 0, difficulty: Difficulty.all[at % 3], repeats: 1 }
+    sketch.units.push([item, item])
+  }
+
+  expect sketch.solve(1) is :found(chosen, false) and sketch.judge(chosen) == (40, 1)
 }
 
 test "pairs of giveaways are seen through at once, however many there are" {
@@ -104,7 +138,7 @@ test "pairs of giveaways are seen through at once, however many there are" {
 
   for pair in 0..60 { sketch.rivals.push((2 * pair, 2 * pair + 1)) }
 
-  expect sketch.solve(1) is :found(chosen) and sketch.judge(chosen) == (0, 0)
+  expect sketch.solve(1) is :found(chosen, false) and sketch.judge(chosen) == (0, 0)
   sketch.counts[0] += 1
   sketch.spread[0] += 1
   expect sketch.solve(1) is :impossible
@@ -135,7 +169,7 @@ test "in a bank of a real size, a perfect answer is found" {
 
   sketch.ask_for_first(hideout.answer)
   sketch.add_rivals(edit rng, hideout.rivals, hideout.answer)
-  expect sketch.solve(seed) is :found(chosen) and sketch.judge(chosen) == (0, 0)
+  expect sketch.solve(seed) is :found(chosen, false) and sketch.judge(chosen) == (0, 0)
 }
 
 test "a search that runs out of steps doesn't call the puzzle impossible" {
