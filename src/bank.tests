@@ -115,6 +115,13 @@ test "a giveaway inside one passage gets a warning" {
   expect room.send("GIVEAWAY a b") == "warning passage p can only be used if a or b is retired"
 }
 
+test "correcting a question into its giveaway partner's passage gets the same warning" {
+  var room = example_classroom()
+  room.run(["GIVEAWAY bees-1 solve"])
+  expect room.send(`CORRECT QUESTION solve reading hard bees "Solve 3x + 5 = 26." "x = 7"`)
+    == "warning passage bees can only be used if solve or bees-1 is retired"
+}
+
 test "a question can be retired and restored" {
   var room = classroom(["QUESTION a math easy - p x", "RETIRE a"])
   expect room.send("QUESTIONS") == "question a math easy - retired"
