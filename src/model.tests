@@ -195,8 +195,9 @@ fn Model.correct_question(edit self, name: Text) {
   } else if @refusal_of(corrected) is some(refusal) {
     expect reply == refusal
   } else {
-    expect reply == ""
     @put(ModelQuestion { ..corrected, is_retired: current.is_retired })
+    joined = @clashes().filter(clash => clash.0 == name and clash.2 != current.passage)
+    expect reply == joined.map(clash => "warning {warning(clash.2, name, clash.1)}").join("\n")
   }
 }
 
@@ -217,7 +218,42 @@ fn Model.write_passage(edit self, verb: Str, name: Text) {
   @texts[name] = paragraphs.join("\n")
 }
 
+// Returns the marked pairs that share a passage, in both orders, each with that passage.
+fn Model.clashes(self) -> List<(Text, Text, Text)> {
+  var clashes = List<(Text, Text, Text)>()
+  for first in @bank {
+    for second in @bank {
+      if first.passage != "-"
+          and first.passage == second.passage
+          and @are_marked(first.name, second.name) {
+        clashes.push((first.name, second.name, first.passage))
+      }
+    }
+  }
+
+  clashes
+}
+
+// Whichever request brings a marked pair into one passage has to warn of it.
 fn Model.change_bank(edit self) {
+  before = @clashes()
+  sent = @events.size
+  @make_any_change()
+  warnings = @events[sent..].flat_map(event => {
+    if event is :exchange(_, _, reply) { tagged(reply, "warning") } else { [] }
+  })
+
+  for (first, second, passage) in @clashes().filter(clash => not before.has(clash)) {
+    expect warnings.has(warning(passage, first, second))
+      or warnings.has(warning(passage, second, first))
+  }
+}
+
+fn warning(passage: Str, first: Str, second: Str) -> Text {
+  "passage {passage} can only be used if {first} or {second} is retired"
+}
+
+fn Model.make_any_change(edit self) {
   (name, other) = (@any_question(), @any_question())
   match @rng.below(10) {
     0 => if @bank.size < bank_size { @add_question() }
