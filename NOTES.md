@@ -26,7 +26,7 @@ There are none.
 - A cursor ends with its connection, or at the next line whose first word is REPLACE, even if that's refused. It never offers a question twice, and only refills the gap that's left, so it may have no offer even though a different draft exists.
 - An offer is checked again when it's taken, and gets `ERR stale` if it no longer fits.
 - A test has all of a passage's questions that aren't retired, one after another, or none of them. So a topic whose passages each have four questions can't supply a count of six.
-- If two questions of one passage give each other away, that passage isn't used until one of the two is retired or the mark is removed.
+- If two questions of one passage give each other away, that passage isn't used until one of the two is retired or the mark is removed. The warning comes even if one of them is retired already, so RESTORE gives none, and nor does a correction that leaves a question in its passage.
 - The difficulty mix is a goal, for the whole test and not for each topic. It gives way to avoiding repeats, and missing it doesn't stop a commit.
 - A passage's questions may have different topics. It's then only used in a test that wants all of them.
 - A new draft has its topics in the order asked for, and a passage's questions in the order that they were added. A replacement goes where the questions that it replaces were, though its separate questions and passages may be in another order than in the offer.

@@ -65,6 +65,8 @@ A reply is `OK n` followed by n lines, or the one line `ERR reason explanation`.
 
 QUESTION, PASSAGE and CORRECT refuse to make a copy, with `ERR exists` and the other's name. Two questions are copies if they have the same passage (or none), the same prompt, and the same choices in any order, whatever their topic, difficulty, answer or retirement. Two passages are copies if they have the same paragraphs. Texts are compared exactly, except that a run of spaces counts as one, and spaces at either end don't count. So a reworded copy, or wording that has since been corrected, isn't recognized.
 
+A passage can't be used while two of its questions give each other away. GIVEAWAY warns of that, as in `warning passage bees can only be used if solve or bees-1 is retired`. So does a CORRECT that moves a question into a partner's passage, with one line for each such partner, in order of name.
+
 The server first meets the topic counts, with passages whole and giveaways apart. Then it repeats as little as it can, and then gets as near the difficulties as it can. `ERR short` means that the bank can't meet the counts. The search has a limit on its steps, so it may answer `ERR gave_up`, or settle for more repeats or a worse mix than it had to. That has been seen where most passages have questions in several topics. If a new draft or an offer has repeats, and the search stopped before it could rule out fewer, the reply ends with `warning fewer repeats may be possible`. That doesn't block a commit, and SHOW doesn't give it again. A worse mix gets no warning.
 
 A draft can't be committed while it shows a `problem`: a `repeat` that isn't approved, a `retired` question, a `giveaway` pair or an `incomplete` passage. The last three only come from changing the bank after the draft was opened.
@@ -100,7 +102,7 @@ These are proved too, and are kept as a backstop. If one failed, nothing would b
 - That the search and the cursor find questions whenever the bank has them, with the fewest repeats and the nearest difficulties, and steer clear of the problems that COMMIT would refuse. Drafts and offers are compared with trying every selection in small banks.
 - That a draft or an offer without the warning has the fewest repeats (rule 10). Small searches are cut short after 0 to 79 steps and compared with every selection, and large ones are run on banks that hide a selection with no repeats.
 - That TAKE puts in the questions that were offered and refuses exactly the offers that no longer fit, and that any REPLACE closes the earlier cursor.
-- Parsing requests and the AUTH line, handing each request the stored data, sending replies, a test's heading line, and the listings, such as SEEN and SHOW.
+- Parsing requests and the AUTH line, handing each request the stored data, sending replies, a test's heading line, the warnings, and the listings, such as SEEN and SHOW.
 - That a misplaced quote is refused (rule 9). Every line of up to six quotes, backslashes, spaces and letters is tried.
 - That valid requests are accepted, apart from COMMIT and PAPER. Random sessions are compared with a plain model, and played to the real server on two connections and through power losses.
 - That any token that the server starts with signs in, and that a wrong token, or a request in place of AUTH, gets the same refusal and ends the connection.

@@ -122,6 +122,21 @@ test "correcting a question into its giveaway partner's passage gets the same wa
     == "warning passage bees can only be used if solve or bees-1 is retired"
 }
 
+test "a correction warns of each partner that it joins, in order of name, and only as it moves" {
+  var room = classroom([])
+  room.add_questions("art", "p", "q2 q10 a unmarked")
+  room.add_questions("art", "other", "moved left")
+  for partner in ["q2", "left", "a", "q10"] { room.run(["GIVEAWAY {partner} moved"]) }
+
+  room.run(["RETIRE q2"])
+  expect room.send("CORRECT QUESTION moved art easy p Why? So") == """
+    warning passage p can only be used if moved or a is retired
+    warning passage p can only be used if moved or q10 is retired
+    warning passage p can only be used if moved or q2 is retired
+    """
+  expect room.send("CORRECT QUESTION moved {each("math easy p", "art easy -")} How? So") == ""
+}
+
 test "a question can be retired and restored" {
   var room = classroom(["QUESTION a math easy - p x", "RETIRE a"])
   expect room.send("QUESTIONS") == "question a math easy - retired"

@@ -58,7 +58,7 @@ pub fn run(edit state: State, command: Command, now: Moment) -> List<Text> {
     :add_passage(name, passage) => state.bank.add_passage(name, passage)
     :add_question(name, question) => state.bank.add_question(name, question)
     :correct_passage(name, passage) => state.bank.correct_passage(name, passage)
-    :correct_question(name, question) => correct_question(edit state, name, question)
+    :correct_question(name, question) => return correct_question(edit state, name, question)
     :set_retired(name, is_retired) => state.bank.set_retired(name, is_retired)
     :mark_giveaway(first, second) => {
       state.bank.mark_giveaway(first, second)
@@ -95,14 +95,18 @@ pub fn take_offer(edit state: State, swap: Swap) -> List<Text> {
 }
 
 // A draft's counts and order rest on each of its questions' topic and passage.
-fn correct_question(edit state: State, name: Name, take corrected: Question) {
+fn correct_question(edit state: State, name: Name, take corrected: Question) -> List<Text> {
   current = state.bank.entry(name).question
-  is_moved = corrected.topic != current.topic or corrected.passage != current.passage
+  changes_passage = corrected.passage != current.passage
+  is_moved = corrected.topic != current.topic or changes_passage
   if is_moved and state.drafts.first_with(name) is some(number) {
     fail Rejection(:in_use, "draft {number} has {name}, so its topic and passage can't change")
   }
 
   state.bank.correct_question(name, corrected)
+  if not changes_passage { return [] }
+  state.bank.giveaways_of(name)
+    .flat_map(partner => warn_of_shared_passage(state.bank, name, partner))
 }
 
 fn warn_of_shared_passage(bank: Bank, first: Name, second: Name) -> List<Text> {
