@@ -45,4 +45,8 @@ pub fn Passage.wording(self) -> Text {
   @paragraphs.map(paragraph => single_spaced(paragraph)).join("\n")
 }
 
-fn single_spaced(text: Line) -> Text { text.words().list().join(" ") }
+// Most texts have no run of spaces, and splitting a long one into words would slow a bank's
+// loading.
+fn single_spaced(text: Line) -> Text {
+  if text.contains("  ") { text.words().list().join(" ") } else { text.trim() }
+}
