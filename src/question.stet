@@ -37,8 +37,9 @@ pub fn Question.summary(self) -> Text {
 // lines, so one text can't run into the next.
 
 pub fn Question.wording(self) -> Text {
+  passage = if @passage is some(name) { name } else { "-" }
   choices = @choices.map(choice => single_spaced(choice)).sorted()
-  "{if @passage is some(name) { name } else { "-" }}\n{single_spaced(@prompt)}\n{choices.join("\n")}"
+  "{passage}\n{single_spaced(@prompt)}\n{choices.join("\n")}"
 }
 
 pub fn Passage.wording(self) -> Text {
