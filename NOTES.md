@@ -6,24 +6,26 @@ There are none.
 ## Rules that must always hold
 1. A committed test has exactly the number of questions that I asked for in each topic, and no others.
 2. A committed test never has two questions that I had marked as giving each other away.
-3. No student gets a question again unless I approved that repeat for that student.
-4. Only committing marks questions as seen, and it marks just that test's questions for just its students. Browsing or abandoning a draft marks nothing.
+3. Neither COMMIT nor GIVE hands a student a question that they've seen, unless I approved that repeat for that student.
+4. A student counts as having seen a question exactly when they're present on the roll of a test that has it. Browsing or abandoning a draft marks nothing.
 5. Questions that share a passage come together, under that passage.
-6. Once I have a paper, the server never forgets or changes it, its key or who saw it.
+6. Once I have a paper, the server never forgets or changes it or its key.
 7. Nobody without my token can read or change anything.
 8. No request ever makes a question or a passage a copy of another.
 9. A line with a quote out of place is refused, and changes nothing that's stored.
 10. A new draft without the warning `fewer repeats may be possible` has the fewest repeats that the bank allows.
+11. Only COMMIT, GIVE and ABSENT change a roll, and only for their own test and students. Nobody leaves a roll.
 
 ## Other rules that a user would notice
-- A draft can only name enrolled students, so a misspelled name is refused and isn't taken for a newcomer. Students, questions and tests are never removed.
+- A request can only name enrolled students, so a misspelled name is refused and isn't taken for a newcomer. Students, questions and tests are never removed.
 - Repeats are counted by student, so a question that one student has seen is preferred to one that ten have.
 - A repeat is the same question name. A new question on a passage that a student has read counts as fresh.
 - Copies in older data stay separate, so seeing one doesn't make the other a repeat. Either can be corrected without changing its wording. Questions under two such passages aren't copies of each other.
-- An approval belongs to one draft. It lapses if the student sees the question again meanwhile, or if the question is swapped out. Naming a student who hasn't seen the question approves nothing.
+- An approval belongs to one draft. It lapses for good if the student sees the question again meanwhile, if GIVE or ABSENT changes their standing on the roll of a test that has it, if GROUP leaves them out, or if the question is swapped out. Naming a student who hasn't seen the question approves nothing.
 - Open drafts reserve nothing. If two have the same question for a student, it's a repeat in the one that's committed second.
-- A draft stays open, across disconnections and restarts, until it's committed or abandoned. Its students and counts can't be changed.
+- A draft stays open, across disconnections and restarts, until it's committed or abandoned. Its counts can't be changed, and only GROUP changes its students.
 - A cursor ends with its connection, or at the next line whose first word is REPLACE, even if that's refused. It never offers a question twice, and only refills the gap that's left, so it may have no offer even though a different draft exists.
+- After a GROUP, an open cursor keeps its offers, and makes its next ones for the new group.
 - An offer is checked again when it's taken, and gets `ERR stale` if it no longer fits.
 - A test has all of a passage's questions that aren't retired, one after another, or none of them. So a topic whose passages each have four questions can't supply a count of six.
 - If two questions of one passage give each other away, that passage isn't used until one of the two is retired or the mark is removed. The warning comes even if one of them is retired already, so RESTORE gives none, and nor does a correction that leaves a question in its passage.
@@ -32,5 +34,9 @@ There are none.
 - A new draft has its topics in the order asked for, and a passage's questions in the order that they were added. A replacement goes where the questions that it replaces were, though its separate questions and passages may be in another order than in the offer.
 - A question's topic or passage can't be corrected while an open draft has it. Other corrections reach open drafts, but never a committed test.
 - A mark stays until that very pair is unmarked, even if one of its questions is corrected or retired.
-- A giveaway that's marked after a test was committed doesn't affect that test.
+- A giveaway that's marked after a test was committed doesn't affect that test, though GIVE warns of it.
+- A test's roll starts with its draft's students present, even if it was committed before there were rolls. It may grow past 100. The test's heading always names the students that it was committed for, and sending COMMIT again leaves the roll alone.
+- SEEN names the test that COMMIT or GIVE last handed the student with that question. If ABSENT takes that one back, it names the highest-numbered of the others in which they had it.
+- GIVE's list approves repeats for that one request, and a draft's approvals don't count toward it. The list may name questions that aren't repeats, but only the paper's, even if the student is present already.
+- GIVE's `warning corrected` compares texts exactly, so spacing and the order of choices count. A question's topic, its difficulty and the name of its passage don't.
 - A connection is closed if its first line isn't the right AUTH, after a minute of silence before that, or after 30 minutes of silence once it's signed in. Blank lines after AUTH get no reply.
