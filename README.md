@@ -57,6 +57,7 @@ A reply is `OK n` followed by n lines, or the one line `ERR reason explanation`.
 | `REPLACE draft question` | Opens this connection's cursor, and shows the first offer. A passage's questions leave together. Even if it's refused, it closes the earlier cursor |
 | `NEXT` | Shows the next offer, or `end` |
 | `TAKE offer` | Puts any offer so far into the draft, and closes the cursor |
+| `GROUP draft student,...` | Replaces its students and keeps its questions, and replies as SHOW does. Those who leave lose their approvals |
 | `APPROVE draft question,... student,...` | Approves repeating those questions for those students |
 | `ABANDON draft` | Discards a draft |
 | `COMMIT draft` | Makes it the test with the same number, and returns `paper` and `key` lines. It's safe to send again |

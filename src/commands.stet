@@ -66,6 +66,14 @@ pub fn run(edit state: State, command: Command, now: Moment) -> List<Text> {
     }
     :unmark_giveaway(first, second) => state.bank.unmark_giveaway(first, second)
     :open_draft(students, mix) => return open_draft(edit state, Draft { students, mix })
+    :regroup(number, students) => {
+      var draft = state.drafts.get(number)
+      for student in students { state.roster.check_enrolled(student) }
+
+      draft.regroup(students)
+      state.drafts.save(number, draft)
+      return queries.show_draft(state, number)
+    }
     :approve(number, questions, students) => {
       var draft = state.drafts.get(number)
       review.approve(state.history, edit draft, questions, students)

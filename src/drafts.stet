@@ -29,6 +29,11 @@ pub fn Draft.check_has(self, question: Name) {
   }
 }
 
+pub fn Draft.regroup(edit self, take students: List<Name>) {
+  @approvals.retain((key, _) => students.has(key.0))
+  @students = students
+}
+
 pub type Drafts {
   pub readonly open: store.Table<Number, Draft> = store.Table(max_rows: max_open_drafts),
   pub readonly opened_count: Int = 0,

@@ -66,6 +66,15 @@ pub fn questions_in(reply: Str) -> List<Text> {
 // Returns a classroom with the requests of example/bank.txt.
 pub fn example_classroom() -> Classroom { classroom(example_bank.lines().map(line => line[..])) }
 
+// Ann and Bo have had test 1, which has percent, tides-1 and tides-2. Cy and Di have had nothing.
+pub fn classroom_after_one_test() -> Classroom {
+  var room = example_classroom()
+  room.run(["STUDENT cy", "STUDENT di", "DRAFT ann,bo math=1,reading=2 easy=2,medium=1"])
+  expect tagged(room.send("COMMIT 1"), "key")
+    == ["1. 20 (percent)", "2. B (tides-1)", "3. 14 (tides-2)"]
+  room
+}
+
 // ## Banks that the search can't finish
 
 pub const fewer_repeats_warning = "warning fewer repeats may be possible"

@@ -55,12 +55,11 @@ spec fn gives(paper: Paper, key: (Name, Name)) -> Bool {
 
 // ## A change
 
-// A draft keeps the students and the counts that it was opened with, and its number is never given
-// to another.
-pub spec fn keeps_requests(before: State, after: State) -> Bool {
+// A draft keeps the counts that it was opened with, and its number is never given to another.
+pub spec fn keeps_counts(before: State, after: State) -> Bool {
   after.drafts.opened_count >= before.drafts.opened_count and every number: Number {
     if after.drafts.open.row(number) is some(draft) and Int(number) <= before.drafts.opened_count {
-      before.drafts.open.row(number) is some(earlier) and draft.has_same_request(earlier)
+      before.drafts.open.row(number) is some(earlier) and identical(draft.mix, earlier.mix)
     }
   }
 }

@@ -308,6 +308,15 @@ fn Model.open_draft(edit self) {
   @drafts[tagged(reply, "draft")[0].cut(' ').0] = draft
 }
 
+fn Model.regroup(edit self, number: Text, take draft: ModelDraft) {
+  group = @some_students(students)
+  reply = @send("GROUP {number} {group.join(",")}")
+  expect reply == @send("SHOW {number}")
+  draft.approvals.retain(approval => group.has(approval.0))
+  draft.students = group
+  @drafts[number] = draft
+}
+
 // ## Replacing
 
 fn Model.leaves_with(self, draft: ModelDraft, unwanted: Text) -> List<Text> {
@@ -500,8 +509,8 @@ fn Model.restart(edit self) {
 }
 
 fn Model.step(edit self) {
-  action = @rng.below(25)
-  if action == 24 { return @restart() }
+  action = @rng.below(27)
+  if action == 26 { return @restart() }
   if action <= 4 { return @change_bank() }
   if action == 5 { return @switch_connection() }
   if action <= 10 and copy @cursor is some(cursor) { return @use_cursor(cursor) }
@@ -513,6 +522,7 @@ fn Model.step(edit self) {
     6..=16 => @open_cursor(number, draft)
     17..=19 => @approve(number, draft)
     20..=22 => @commit(number, draft)
+    23..=24 => @regroup(number, draft)
     else => {
       @run("ABANDON {number}")
       @drafts.swap_remove(number)

@@ -103,6 +103,13 @@ pub spec fn drafts_follow(before: State, after: State, command: Command) -> Bool
         and draft.students == students
         and identical(draft.mix, mix)
         and draft.approvals.is_empty()
+      :regroup(named, students) if named == number => was is some(earlier)
+        and now is some(draft)
+        and identical(draft, Draft { ..earlier, students, approvals: draft.approvals })
+        and every key: (Name, Name) {
+          draft.approvals.get(key)
+            == if students.has(key.0) { earlier.approvals.get(key) } else { none }
+        }
       :approve(named, questions, students) if named == number => was is some(earlier)
         and now is some(draft)
         and identical(draft, Draft { ..earlier, approvals: draft.approvals })

@@ -36,6 +36,7 @@ pub type Command =
   | mark_giveaway(Name, Name)
   | unmark_giveaway(Name, Name)
   | open_draft(students: List<Name>, mix: Mix)
+  | regroup(Number, students: List<Name>)
   | approve(Number, questions: List<Name>, students: List<Name>)
   | abandon(Number)
   | commit(Number)
@@ -60,6 +61,7 @@ pub const usages: List<Text> = [
   "REPLACE draft question",
   "NEXT",
   "TAKE offer",
+  "GROUP draft student,...",
   "APPROVE draft question,... student,...",
   "ABANDON draft",
   "COMMIT draft",
@@ -116,6 +118,7 @@ pub fn parse(line: [u8]) -> Request {
     ("REPLACE", [number, name]) => :browse(:replace(parse_draft(number), parse_name(name)))
     ("NEXT", []) => :browse(:next)
     ("TAKE", [offer]) => :take_offer(parse_number(offer))
+    ("GROUP", [number, students]) => :command(:regroup(parse_draft(number), parse_group(students)))
     ("APPROVE", [number, questions, students]) =>
       :command(:approve(parse_draft(number), parse_names(questions), parse_names(students)))
     ("ABANDON", [number]) => :command(:abandon(parse_draft(number)))

@@ -33,7 +33,7 @@ pub State is saved_state.Stored {
 
     if not tx.skips_proof {
       proved require if invariants.hold_in(before) { invariants.hold_in(after) }
-      proved require if invariants.hold_in(before) { invariants.keeps_requests(before, after) }
+      proved require if invariants.hold_in(before) { invariants.keeps_counts(before, after) }
       proved require invariants.tests_come_from_ready_drafts(before, after)
       proved require if invariants.hold_in(before) {
         invariants.repeats_were_approved(before, after)
