@@ -85,6 +85,7 @@ pub fn run(edit state: State, command: Command, now: Moment) -> List<Text> {
       commit(edit state, number)
       return state.history.paper(number).lines(number)
     }
+    :give(number, student, approved) => give(edit state, number, student, approved)
   }
 
   []
@@ -145,4 +146,12 @@ fn commit(edit state: State, number: Number) {
   if state.history.papers.has(number) { return }
   state.history.commit(state.bank, number, state.drafts.get(number))
   state.drafts.close(number)
+}
+
+fn give(edit state: State, number: Number, student: Name, approved: [Name]) {
+  state.roster.check_enrolled(student)
+  paper = state.history.paper(number)
+  if state.history.give(number, student, approved) {
+    state.drafts.drop_approvals([student], paper.questions())
+  }
 }

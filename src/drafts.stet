@@ -15,7 +15,8 @@ pub data Draft {
   questions: List<Name> = [],  // These are in the paper's order.
 
   // The repeats that the teacher has approved, by student and question. Each names the latest test
-  // in which the student had seen the question, so it lapses if they see it yet again.
+  // in which the student had seen the question, so it lapses if they see it yet again. A change to
+  // a roll can make an earlier test the latest again, so that removes the approval.
   approvals: Map<(Name, Name), Number> = Map(),
 }
 
@@ -68,6 +69,21 @@ pub fn Drafts.next_number(edit self) -> Number {
 }
 
 pub fn Drafts.save(edit self, number: Number, take draft: Draft) { @open.put(number, draft) }
+
+pub fn Drafts.drop_approvals(edit self, students: [Name], questions: [Name]) {
+  (affected, on_paper) = (Set.of(students), Set.of(questions))
+  for number in @open.all().keys() {
+    has_any = @open.read(
+      number,
+      draft => draft.approvals.any((key, _) => affected.has(key.0) and on_paper.has(key.1)),
+    )
+    if has_any != true { continue }  // Only a draft that loses one is copied and saved again.
+
+    _ = @open.update(number, draft => {
+      draft.approvals.retain((key, _) => not (affected.has(key.0) and on_paper.has(key.1)))
+    })
+  }
+}
 
 pub fn Drafts.close(edit self, number: Number) {
   _ = @get(number)

@@ -14,7 +14,7 @@ test "a new group keeps the draft's questions, and the approvals of those who st
   expect tagged(rejoined, "problem") == ["repeat percent bo"]
 
   room.run(["GROUP 2 ann", "COMMIT 2"])
-  expect room.send("SEEN cy") == ""
+  expect room.send("ROLL 2") == "present ann" and room.send("SEEN cy") == ""
 }
 
 test "a group has to be enrolled students, each named once, in an open draft" {

@@ -1,5 +1,4 @@
-// The committed tests, and who has seen what. Other modules can't write these tables, and
-// History.commit is all that does.
+// The committed tests, their rolls, and who has seen what. Other modules can't write these tables.
 import server/store
 import ./bank { Bank }
 import ./drafts { Draft, Number }
@@ -13,9 +12,15 @@ pub data Sighting { latest_test: Number }
 // The key is a student and a question.
 pub type Sightings = store.Table<(Name, Name), Sighting>
 
+pub type Attendance = present | absent
+
 pub type History {
   pub readonly papers: store.Table<Number, Paper> = store.Table(),
   pub readonly seen: Sightings = store.Table(),
+
+  // A roll is its paper's students, all present, as amended by these rows. So a test that's older
+  // than the rolls has one too. The key is a test and a student.
+  pub readonly amendments: store.Table<(Number, Name), Attendance> = store.Table(),
 }
 
 pub History is store.Tables
@@ -24,6 +29,23 @@ pub fn History.new() -> History { History {} }
 
 pub fn History.paper(self, number: Number) -> Paper {
   @papers.get(number) else fail Rejection(:missing, "there's no committed test {number}")
+}
+
+// Returns none if the student isn't on that test's roll.
+pub fn History.attendance(self, number: Number, student: Name) -> Attendance? {
+  if @amendments.get((number, student)) is some(amended) { return amended }
+  if @papers.read(number, paper => paper.students.has(student)) == true { :present } else { none }
+}
+
+pub fn History.is_present(self, number: Number, student: Name) -> Bool {
+  @attendance(number, student) is some(:present)
+}
+
+pub fn History.roll(self, number: Number) -> Map<Name, Attendance> {
+  var roll = Map.of(@paper(number).students, student => (student, Attendance.present))
+  for row in @amendments.all().under(number) { roll[row.key().1] = row.value() }
+
+  roll
 }
 
 // Returns how many of these students have seen each question, leaving out those that none has.
@@ -64,6 +86,27 @@ pub fn History.commit(edit self, bank: Bank, number: Number, draft: Draft) {
 
   @papers.insert(number, paper)
   for student in draft.students { mark_seen(edit @seen, student, draft.questions, number) }
+}
+
+// Returns whether the roll changed, which it doesn't for a student who's present already.
+pub fn History.give(edit self, number: Number, student: Name, approved: [Name]) -> Bool {
+  questions = @paper(number).questions()
+  for question in approved {
+    if not questions.has(question) {
+      fail Rejection(:missing, "the paper has no question {question}")
+    }
+  }
+
+  if @is_present(number, student) { return false }
+
+  repeats = questions.filter(question => @seen.has((student, question)))
+  if not repeats.all(question => approved.has(question)) {
+    fail Rejection(:not_ready, "repeats {repeats.join(",")}")
+  }
+
+  @amendments.put((number, student), :present)
+  mark_seen(edit @seen, student, questions, number)
+  true
 }
 
 fn mark_seen(edit seen: Sightings, student: Name, questions: [Name], number: Number) {

@@ -1,5 +1,5 @@
 import server/saved_state
-import ./helpers { classroom, tagged }
+import ./helpers { classroom, classroom_after_one_test, questions_in, tagged }
 
 test "committing returns the paper and its key, and records who saw it" {
   var room = classroom([
@@ -100,10 +100,72 @@ test "showing and abandoning a draft marks nothing" {
   expect room.send("SEEN ann") == ""
 }
 
-// Returns whether the store's rules allow this edit, once Ann has had test 1 with m1.
+// ## Rolls
+
+test "a student who's given a paper joins its roll and has seen it, and the paper stays as it was" {
+  var room = classroom_after_one_test()
+  (paper, tests) = (room.send("PAPER 1"), room.send("TESTS"))
+  expect room.send("ROLL 1") == "present ann\npresent bo"
+  expect room.send("GIVE 1 cy") == "" and room.send("GIVE 1 cy") == ""
+  expect room.send("ROLL 1") == "present ann\npresent bo\npresent cy"
+  expect room.send("SEEN cy") == "seen percent 1\nseen tides-1 1\nseen tides-2 1"
+  expect questions_in(room.send("DRAFT cy reading=2 easy=1,medium=1")) == ["bees-1", "bees-2"]
+  expect room.send("PAPER 1") == paper and room.send("TESTS") == tests
+}
+
+test "GIVE needs every repeat approved" {
+  var room = classroom_after_one_test()
+  room.run(["DRAFT cy reading=4", "COMMIT 2"])
+  refusal = "ERR not_ready repeats tides-1,tides-2"
+  expect room.send("GIVE 1 cy") == refusal and room.send("GIVE 1 cy percent,tides-1") == refusal
+  expect room.send("ROLL 1") == "present ann\npresent bo"
+
+  expect room.send("GIVE 1 cy tides-2,tides-1") == ""
+  expect tagged(room.send("SEEN cy"), "seen")
+    == ["bees-1 2", "bees-2 2", "percent 1", "tides-1 1", "tides-2 1"]
+}
+
+test "giving a paper to a student who's present changes neither what's seen nor an approval" {
+  var room = classroom_after_one_test()
+  room.run(["DRAFT ann reading=4", "APPROVE 2 tides-1,tides-2 ann", "COMMIT 2"])
+  room.run(["DRAFT ann reading=4", "APPROVE 3 tides-1,tides-2 ann"])
+  views = ["SEEN ann", "SHOW 3", "ROLL 1"]
+  before = views.map(request => room.send(request))
+  expect room.send(each("GIVE 1 ann", "GIVE 1 ann tides-1")) == ""
+  expect views.map(request => room.send(request)) == before
+}
+
+test "a roll grows past 100, in order of name" {
+  var room = classroom_after_one_test()
+  names = List.filled_by(101, i => "{i}")
+  for name in names { room.run(["STUDENT {name}", "GIVE 1 {name}"]) }
+
+  expect tagged(room.send("ROLL 1"), "present") == names.sorted() + ["ann", "bo"]
+}
+
+test "a request about a roll is refused whole if it names what isn't there" {
+  var room = classroom_after_one_test()
+  shown = room.send("DRAFT di math=1")
+  (request, reason) = each(
+    ("ROLL 2", "missing"),
+    ("GIVE 2 cy", "missing"),
+    ("GIVE 1 zed", "missing"),
+    ("GIVE 1 cy solve", "missing"),
+    ("GIVE 1 ann solve", "missing"),
+    ("GIVE 1 cy,di", "bad"),
+    ("GIVE 1 cy percent,percent", "bad"),
+  )
+  expect room.send(request).starts_with("ERR {reason} ")
+  expect room.send("ROLL 1") == "present ann\npresent bo" and room.send("SHOW 2") == shown
+}
+
+// ## The store's rules
+
+// Returns whether the store's rules allow this edit, once Ann and then Cy have had test 1 with m1.
 fn is_allowed(make_edit: fn(edit History)) -> Bool {
   var room =
     classroom(["STUDENT ann", "QUESTION m1 math easy - ? !", "DRAFT ann math=1", "COMMIT 1"])
+  room.run(["STUDENT cy", "GIVE 1 cy"])
   var after = copy room.state, tx = saved_state.fake_tx("", Moment.epoch())
   make_edit(edit after.history)
   saved_state.run_rules(room.state, after, edit tx)
@@ -126,4 +188,17 @@ test "the store refuses a sighting that no new test explains, and any change to 
   expect not is_allowed(history => {
     _ = history.papers.update(Number(1), (edit paper) => paper.items[0].question.answer = "?")
   })
+}
+
+test "the store refuses a sighting that no change to a roll explains, and a name leaving a roll" {
+  expect is_allowed(history => {
+    history.amendments.put((Number(1), "bo"), :present)
+    history.seen.put(("bo", "m1"), Sighting { latest_test: Number(1) })
+  })
+
+  expect not is_allowed(history => {
+    history.seen.put(("bo", "m1"), Sighting { latest_test: Number(1) })
+  })
+
+  expect not is_allowed(history => history.amendments.remove((Number(1), "cy")))
 }

@@ -12,6 +12,8 @@ pub data Item { name: Name, question: Question }
 
 pub data Paper { students: List<Name>, items: List<Item>, passages: Map<Name, Passage> }
 
+pub fn Paper.questions(self) -> List<Name> { @items.map(item => item.name) }
+
 // ## What a paper has to be, for the claims
 
 pub spec fn Paper.is_made_from(self, bank: Bank, draft: Draft) -> Bool {

@@ -20,6 +20,7 @@ pub type Query =
   | show(Number)
   | tests
   | paper(Number)
+  | roll(Number)
   | seen(student: Name)
 
 // These only read it too, but they change the connection's cursor.
@@ -40,6 +41,7 @@ pub type Command =
   | approve(Number, questions: List<Name>, students: List<Name>)
   | abandon(Number)
   | commit(Number)
+  | give(Number, student: Name, approved: List<Name>)
 
 // How to write each command, as HELP lists them.
 pub const usages: List<Text> = [
@@ -67,6 +69,8 @@ pub const usages: List<Text> = [
   "COMMIT draft",
   "TESTS",
   "PAPER test",
+  "ROLL test",
+  "GIVE test student [question,...]",
   "SEEN student",
   "HELP",
   "QUIT",
@@ -125,6 +129,10 @@ pub fn parse(line: [u8]) -> Request {
     ("COMMIT", [number]) => :command(:commit(parse_draft(number)))
     ("TESTS", []) => :query(:tests)
     ("PAPER", [number]) => :query(:paper(parse_draft(number)))
+    ("ROLL", [number]) => :query(:roll(parse_draft(number)))
+    ("GIVE", [number, name]) => :command(:give(parse_draft(number), parse_name(name), []))
+    ("GIVE", [number, name, approved]) =>
+      :command(:give(parse_draft(number), parse_name(name), parse_names(approved)))
     ("SEEN", [name]) => :query(:seen(parse_name(name)))
     ("HELP", []) => :help
     ("QUIT", []) => :quit

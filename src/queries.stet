@@ -1,6 +1,7 @@
 // The commands that only read.
 import ./bank { Bank, Entry }
 import ./drafts { Draft, Number }
+import ./history { History }
 import ./layout
 import ./mix
 import ./protocol { Query }
@@ -27,6 +28,7 @@ pub fn run(state: State, query: Query) -> List<Text> {
     :show(number) => show_draft(state, number)
     :tests => state.history.papers.all().map(row => row.value().heading(row.key()))
     :paper(number) => state.history.paper(number).lines(number)
+    :roll(number) => list_roll(state.history, number)
     :seen(student) => {
       state.roster.check_enrolled(student)
       state.history.seen.all()
@@ -34,6 +36,11 @@ pub fn run(state: State, query: Query) -> List<Text> {
         .map(row => "seen {row.key().1} {row.value().latest_test}")
     }
   }
+}
+
+pub fn list_roll(history: History, number: Number) -> List<Text> {
+  roll = history.roll(number)
+  roll.keys().sorted().map(student => "{roll[student].name} {student}")
 }
 
 fn heading(name: Name, entry: Entry) -> Text {

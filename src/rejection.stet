@@ -9,7 +9,7 @@ pub type Reason =
   | in_use     // An open draft relies on it.
   | short      // The bank can't supply what was asked for.
   | gave_up    // The search ran out of steps, so it isn't known whether the bank can.
-  | not_ready  // The draft has problems that the teacher has to settle first.
+  | not_ready  // The draft or the paper has problems that the teacher has to settle first.
   | stale      // The draft or the bank has changed since the cursor read it.
   | full       // One of the server's limits has been reached.
 

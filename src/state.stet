@@ -25,9 +25,16 @@ pub State is saved_state.Stored {
     kept_papers = tx.keeps_rule("a committed test is never changed or removed", papers_are_fixed)
     proved require kept_papers
 
+    nobody_left = after.history.amendments.all_changes(
+      before.history.amendments,
+      (_, _, now) => now is not none,
+    )
+    kept_rolls = tx.keeps_rule("nobody leaves a roll", nobody_left)
+    proved require kept_rolls
+
     kept_sightings = tx.keeps_rule(
-      "only a commit marks a question as seen",
-      sightings_have_new_papers(before.history, after.history),
+      "what's seen only changes along with a roll",
+      sightings_follow_rolls(before.history, after.history),
     )
     proved require kept_sightings
 
@@ -42,13 +49,11 @@ pub State is saved_state.Stored {
   }
 }
 
-fn sightings_have_new_papers(before: History, after: History) -> Bool {
+fn sightings_follow_rolls(before: History, after: History) -> Bool {
   after.seen.all_changes(before.seen, ((student, question), _, sighting) => {
     number = sighting?.latest_test else return false
-    has_both = after.papers.read(number, paper => {
-      paper.students.has(student) and paper.items.any(item => item.name == question)
-    })
-
-    has_both == true and not before.papers.has(number)
+    after.papers.read(number, paper => paper.items.any(item => item.name == question)) == true
+      and after.is_present(number, student)
+      and not before.is_present(number, student)
   })
 }
