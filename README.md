@@ -63,7 +63,8 @@ A reply is `OK n` followed by n lines, or the one line `ERR reason explanation`.
 | `COMMIT draft` | Makes it the test with the same number, and returns `paper` and `key` lines. It's safe to send again |
 | `TESTS`, `PAPER test`, `SEEN student` | Lists the tests, reprints one, or lists what a student has seen and in which test they last did |
 | `ROLL test` | Lists its roll in order of name, as `present ann` or `absent bo` |
-| `GIVE test student [question,...]` | Hands the paper to one student, who becomes present. The list approves repeats, this once. Unless it covers them all, the reply is `ERR not_ready repeats a,b`. For a student who's present already, it changes nothing |
+| `ABSENT test student,...` | Says that they never saw that paper, and replies as ROLL does. Its questions are fresh for them again, apart from any that they had in another test |
+| `GIVE test student [question,...]` | Hands the paper to one student, who becomes present, even after an ABSENT. The list approves repeats, this once. Unless it covers them all, the reply is `ERR not_ready repeats a,b`. For a student who's present already, it changes nothing |
 | `HELP`, `QUIT` | Lists the requests, or disconnects |
 
 QUESTION, PASSAGE and CORRECT refuse to make a copy, with `ERR exists` and the other's name. Two questions are copies if they have the same passage (or none), the same prompt, and the same choices in any order, whatever their topic, difficulty, answer or retirement. Two passages are copies if they have the same paragraphs. Texts are compared exactly, except that a run of spaces counts as one, and spaces at either end don't count. So a reworded copy, or wording that has since been corrected, isn't recognized.

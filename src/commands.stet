@@ -86,6 +86,11 @@ pub fn run(edit state: State, command: Command, now: Moment) -> List<Text> {
       return state.history.paper(number).lines(number)
     }
     :give(number, student, approved) => give(edit state, number, student, approved)
+    :mark_absent(number, students) => {
+      newly_absent = state.history.mark_absent(number, students)
+      state.drafts.drop_approvals(newly_absent, state.history.paper(number).questions())
+      return queries.list_roll(state.history, number)
+    }
   }
 
   []

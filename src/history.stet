@@ -109,6 +109,48 @@ pub fn History.give(edit self, number: Number, student: Name, approved: [Name]) 
   true
 }
 
+// Returns those who were present until now.
+pub fn History.mark_absent(edit self, number: Number, students: [Name]) -> List<Name> {
+  questions = @paper(number).questions()
+  for student in students {
+    if @attendance(number, student) is none {
+      fail Rejection(:missing, "the roll has no student {student}")
+    }
+  }
+
+  newly_absent = students.filter(student => @is_present(number, student))
+  tests_with = @tests_with(questions)
+  for student in newly_absent {
+    @amendments.put((number, student), :absent)
+    attended = @tests_attended_by(student)
+    for question in questions {
+      if @seen.get((student, question))?.latest_test != number { continue }
+      match tests_with[question].filter(other => attended.has(other)).max() {
+        some(other) => @seen.put((student, question), Sighting { latest_test: other })
+        none => @seen.remove((student, question))
+      }
+    }
+  }
+
+  newly_absent
+}
+
+// Returns the tests that have each of these questions.
+fn History.tests_with(self, questions: [Name]) -> Map<Name, List<Number>> {
+  var tests = Map.of(questions, question => (question, List<Number>()))
+  for row in @papers.all() {
+    for question in row.read(paper => paper.questions()) {
+      if edit tests.get(question) is some(numbers) { numbers.push(row.key()) }
+    }
+  }
+
+  tests
+}
+
+fn History.tests_attended_by(self, student: Name) -> Set<Number> {
+  Set.of(@papers.all().keys().filter(number => @is_present(number, student)))
+}
+
 fn mark_seen(edit seen: Sightings, student: Name, questions: [Name], number: Number) {
   claim marks_just(seen, old seen, [student], questions, number)
 

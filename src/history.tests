@@ -113,7 +113,7 @@ test "a student who's given a paper joins its roll and has seen it, and the pape
   expect room.send("PAPER 1") == paper and room.send("TESTS") == tests
 }
 
-test "GIVE needs every repeat approved" {
+test "GIVE needs every repeat approved, each time" {
   var room = classroom_after_one_test()
   room.run(["DRAFT cy reading=4", "COMMIT 2"])
   refusal = "ERR not_ready repeats tides-1,tides-2"
@@ -123,6 +123,77 @@ test "GIVE needs every repeat approved" {
   expect room.send("GIVE 1 cy tides-2,tides-1") == ""
   expect tagged(room.send("SEEN cy"), "seen")
     == ["bees-1 2", "bees-2 2", "percent 1", "tides-1 1", "tides-2 1"]
+
+  room.run(["ABSENT 1 cy"])
+  expect tagged(room.send("SEEN cy"), "seen") == ["bees-1 2", "bees-2 2", "tides-1 2", "tides-2 2"]
+  expect room.send("GIVE 1 cy") == refusal
+}
+
+test "a paper's questions are fresh for a student who was absent, until they're given it" {
+  var room = classroom_after_one_test()
+  paper = room.send("PAPER 1")
+  roll = "present ann\nabsent bo"
+  expect room.send("ABSENT 1 bo") == roll and room.send("ABSENT 1 bo") == roll
+  expect room.send("SEEN bo") == ""
+  expect room.send("COMMIT 1") == paper and room.send("ROLL 1") == roll
+
+  shown = room.send("DRAFT bo math=1 easy=1")
+  expect questions_in(shown) == ["percent"] and tagged(shown, "problem").is_empty()
+  expect room.send("GIVE 1 bo") == ""
+  expect tagged(room.send("SHOW 2"), "problem") == ["repeat percent bo"]
+  expect room.send("COMMIT 2").starts_with("ERR not_ready ")
+}
+
+test "SEEN falls back to the highest-numbered test, and only from the one that's taken back" {
+  var room = classroom(["STUDENT ann"])
+  room.add_questions("math", "-", "m1")
+  for _ in 1..=5 { room.run(["DRAFT ann math=1"]) }
+
+  for number in [4, 5, 3, 1, 2] { room.run(["APPROVE {number} m1 ann", "COMMIT {number}"]) }
+
+  for (missed, named) in [(5, 2), (2, 4), (4, 3), (1, 3)] {
+    room.run(["ABSENT {missed} ann"])
+    expect room.send("SEEN ann") == "seen m1 {named}"
+  }
+
+  room.run(["ABSENT 3 ann"])
+  expect room.send("SEEN ann") == ""
+}
+
+test "approvals lapse for good when the student's standing on a roll changes" {
+  var room = classroom_after_one_test()
+  room.run(["DRAFT ann reading=4"])
+  approved = room.send("APPROVE 2 tides-1,tides-2 ann")
+  expect tagged(approved, "approved").size == 2 and tagged(approved, "problem").is_empty()
+  expect room.send("GIVE 1 ann") == "" and room.send("SHOW 2") == approved
+
+  room.run(["ABSENT 1 ann"])
+  shown = room.send("SHOW 2")
+  expect tagged(shown, "approved").is_empty() and tagged(shown, "problem").is_empty()
+
+  room.run(["GIVE 1 ann"])
+  expect tagged(room.send("SHOW 2"), "problem") == ["repeat tides-1 ann", "repeat tides-2 ann"]
+}
+
+test "falling back to an earlier test revives no approval, and other approvals stay" {
+  var room = classroom(["STUDENT ann", "STUDENT bo"])
+  room.add_questions("math", "-", "m1")
+  room.add_questions("art", "-", "a1")
+  room.run(["DRAFT ann,bo math=1,art=1", "COMMIT 1"])
+  for number in [2, 3] {
+    room.run(["DRAFT ann,bo math=1,art=1", "APPROVE {number} m1,a1 ann,bo"])
+  }
+
+  room.run(["DRAFT ann math=1", "APPROVE 4 m1 ann", "COMMIT 4", "ABSENT 4 ann"])
+  expect room.send("SEEN ann") == "seen a1 1\nseen m1 1"
+  shown = room.send("SHOW {each(2, 3)}")
+  expect tagged(shown, "approved") == ["m1 bo", "a1 ann,bo"]
+  expect tagged(shown, "problem") == ["repeat m1 ann"]
+
+  // She's absent already, so her standing doesn't change.
+  approved = room.send("APPROVE 2 m1 ann")
+  room.run(["ABSENT 4 ann"])
+  expect room.send("SHOW 2") == approved
 }
 
 test "giving a paper to a student who's present changes neither what's seen nor an approval" {
@@ -152,6 +223,11 @@ test "a request about a roll is refused whole if it names what isn't there" {
     ("GIVE 1 zed", "missing"),
     ("GIVE 1 cy solve", "missing"),
     ("GIVE 1 ann solve", "missing"),
+    ("ABSENT 2 di", "missing"),
+    ("ABSENT 1 ann,cy", "missing"),
+    ("ABSENT 1 ann,zed", "missing"),
+    ("ABSENT 1 ann,ann", "bad"),
+    ("ABSENT 1 {List.filled_by(101, i => "s{i}").join(",")}", "bad"),
     ("GIVE 1 cy,di", "bad"),
     ("GIVE 1 cy percent,percent", "bad"),
   )
@@ -201,4 +277,14 @@ test "the store refuses a sighting that no change to a roll explains, and a name
   })
 
   expect not is_allowed(history => history.amendments.remove((Number(1), "cy")))
+}
+
+fn take_back(edit history: History, absentee: Name, forgetful: Name) {
+  history.amendments.put((Number(1), absentee), :absent)
+  history.seen.remove((forgetful, "m1"))
+}
+
+test "the store only forgets a sighting for the student who was absent" {
+  expect is_allowed(history => take_back(edit history, "ann", "ann"))
+  expect not is_allowed(history => take_back(edit history, "ann", "cy"))
 }

@@ -42,6 +42,7 @@ pub type Command =
   | abandon(Number)
   | commit(Number)
   | give(Number, student: Name, approved: List<Name>)
+  | mark_absent(Number, students: List<Name>)
 
 // How to write each command, as HELP lists them.
 pub const usages: List<Text> = [
@@ -70,6 +71,7 @@ pub const usages: List<Text> = [
   "TESTS",
   "PAPER test",
   "ROLL test",
+  "ABSENT test student,...",
   "GIVE test student [question,...]",
   "SEEN student",
   "HELP",
@@ -130,6 +132,8 @@ pub fn parse(line: [u8]) -> Request {
     ("TESTS", []) => :query(:tests)
     ("PAPER", [number]) => :query(:paper(parse_draft(number)))
     ("ROLL", [number]) => :query(:roll(parse_draft(number)))
+    ("ABSENT", [number, students]) =>
+      :command(:mark_absent(parse_draft(number), parse_group(students)))
     ("GIVE", [number, name]) => :command(:give(parse_draft(number), parse_name(name), []))
     ("GIVE", [number, name, approved]) =>
       :command(:give(parse_draft(number), parse_name(name), parse_names(approved)))

@@ -49,11 +49,15 @@ pub State is saved_state.Stored {
   }
 }
 
+// A sighting names a test that the student had with that question. It only changes when they become
+// present at that test, or absent from the one that it named before.
 fn sightings_follow_rolls(before: History, after: History) -> Bool {
-  after.seen.all_changes(before.seen, ((student, question), _, sighting) => {
-    number = sighting?.latest_test else return false
+  after.seen.all_changes(before.seen, ((student, question), earlier, sighting) => {
+    was_taken_back =
+      earlier is some(it) and after.attendance(it.latest_test, student) is some(:absent)
+    number = sighting?.latest_test else return was_taken_back
     after.papers.read(number, paper => paper.items.any(item => item.name == question)) == true
       and after.is_present(number, student)
-      and not before.is_present(number, student)
+      and (was_taken_back or not before.is_present(number, student))
   })
 }
