@@ -75,6 +75,10 @@ The server first meets the topic counts, with passages whole and giveaways apart
 
 A draft can't be committed while it shows a `problem`: a `repeat` that isn't approved, a `retired` question, a `giveaway` pair or an `incomplete` passage. The last three only come from changing the bank after the draft was opened.
 
+Each committed test has a roll, on which its draft's students start as present. Drafts, offers, problems and SEEN all go by the rolls. When GIVE or ABSENT changes a student's standing, their approvals for that test's questions lapse for good, in every open draft.
+
+GIVE's only lines are warnings that the paper has aged, and they block nothing. First comes `warning retired question`, and then `warning corrected question`, where the prompt, choices, answer or passage text now differs from the paper's. Each kind is in the paper's order. Last comes `warning giveaway a b` for each pair that's now marked, in SHOW's order.
+
 A test has up to 200 questions and 100 students. The server holds 20,000 questions, as many passages, 100,000 giveaway pairs, 100,000 students and 1,000 open drafts. A request may be 64 KB, and a passage 500 paragraphs. The largest draft from a full bank usually takes under a second and about 200 MB, but took 3 to 5 seconds when the search used all its steps.
 
 ## What's proved

@@ -85,7 +85,7 @@ pub fn run(edit state: State, command: Command, now: Moment) -> List<Text> {
       commit(edit state, number)
       return state.history.paper(number).lines(number)
     }
-    :give(number, student, approved) => give(edit state, number, student, approved)
+    :give(number, student, approved) => return give(edit state, number, student, approved)
     :mark_absent(number, students) => {
       newly_absent = state.history.mark_absent(number, students)
       state.drafts.drop_approvals(newly_absent, state.history.paper(number).questions())
@@ -153,10 +153,12 @@ fn commit(edit state: State, number: Number) {
   state.drafts.close(number)
 }
 
-fn give(edit state: State, number: Number, student: Name, approved: [Name]) {
+fn give(edit state: State, number: Number, student: Name, approved: [Name]) -> List<Text> {
   state.roster.check_enrolled(student)
   paper = state.history.paper(number)
   if state.history.give(number, student, approved) {
     state.drafts.drop_approvals([student], paper.questions())
   }
+
+  review.age_warnings(state.bank, paper)
 }

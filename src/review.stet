@@ -3,6 +3,7 @@
 import ./bank { Bank }
 import ./drafts { Draft }
 import ./history { History }
+import ./paper { Item, Paper }
 import ./rejection { Rejection }
 import ./values { Name }
 
@@ -143,6 +144,28 @@ fn repeats(history: History, draft: Draft) -> List<Problem> {
   }
 
   problems
+}
+
+// ## Warning of a paper's age
+
+// Returns a line for each way in which the bank has moved on since the paper was committed.
+pub fn age_warnings(bank: Bank, paper: Paper) -> List<Text> {
+  questions = paper.questions()
+  corrected = paper.items.filter(item => is_corrected(bank, paper, item))
+  retired(bank, questions).map(problem => "warning {problem.describe()}")
+    + corrected.map(item => "warning corrected {item.name}")
+    + giveaways(bank, questions).map(problem => "warning {problem.describe()}")
+}
+
+// Passages are compared by their text, since a question may have been moved to another.
+fn is_corrected(bank: Bank, paper: Paper, item: Item) -> Bool {
+  (printed, current) = (item.question, bank.known(item.name).question)
+  printed_passage = if printed.passage is some(name) { paper.passages.get(name) } else { none }
+  current_passage = if current.passage is some(name) { bank.passages.get(name) } else { none }
+  printed.prompt != current.prompt
+    or printed.choices != current.choices
+    or printed.answer != current.answer
+    or printed_passage != current_passage
 }
 
 // ## Approvals
