@@ -61,7 +61,8 @@ A reply is `OK n` followed by n lines, or the one line `ERR reason explanation`.
 | `APPROVE draft question,... student,...` | Approves repeating those questions for those students |
 | `ABANDON draft` | Discards a draft |
 | `COMMIT draft` | Makes it the test with the same number, and returns `paper` and `key` lines. It's safe to send again |
-| `TESTS`, `PAPER test`, `SEEN student` | Lists the tests, reprints one, or lists what a student has seen and in which test they last did |
+| `TESTS [student,...]` | Lists the tests, or just those whose questions are all fresh for all of these students |
+| `PAPER test`, `SEEN student` | Reprints a test, or lists what a student has seen and in which test they last did. If ABSENT takes that test back, SEEN names the highest-numbered of their others |
 | `ROLL test` | Lists its roll in order of name, as `present ann` or `absent bo` |
 | `ABSENT test student,...` | Says that they never saw that paper, and replies as ROLL does. Its questions are fresh for them again, apart from any that they had in another test |
 | `GIVE test student [question,...]` | Hands the paper to one student, who becomes present, even after an ABSENT. The list approves repeats, this once. Unless it covers them all, the reply is `ERR not_ready repeats a,b`. For a student who's present already, it changes nothing |

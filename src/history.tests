@@ -206,6 +206,20 @@ test "giving a paper to a student who's present changes neither what's seen nor 
   expect views.map(request => room.send(request)) == before
 }
 
+test "TESTS lists just the papers whose questions are all fresh for all of the students" {
+  var room = classroom_after_one_test()
+  first = "test 1 ann,bo 3 questions"
+  expect room.send("TESTS cy") == first and room.send("TESTS ann,cy") == ""
+
+  room.run(["GIVE 1 cy", "ABSENT 1 bo"])
+  expect room.send("TESTS cy") == "" and room.send("TESTS bo") == first
+
+  // Di isn't on its roll, but has had one of its questions.
+  room.run(["DRAFT di math=1 easy=1", "COMMIT 2"])
+  expect room.send("TESTS di") == "" and room.send("TESTS bo,di") == ""
+  expect room.send("TESTS bo") == "{first}\ntest 2 di 1 question"
+}
+
 test "a roll grows past 100, in order of name" {
   var room = classroom_after_one_test()
   names = List.filled_by(101, i => "{i}")
@@ -228,6 +242,9 @@ test "a request about a roll is refused whole if it names what isn't there" {
     ("ABSENT 1 ann,zed", "missing"),
     ("ABSENT 1 ann,ann", "bad"),
     ("ABSENT 1 {List.filled_by(101, i => "s{i}").join(",")}", "bad"),
+    ("TESTS zed", "missing"),
+    ("TESTS ann,ann", "bad"),
+    ("TESTS {List.filled_by(101, i => "s{i}").join(",")}", "bad"),
     ("GIVE 1 cy,di", "bad"),
     ("GIVE 1 cy percent,percent", "bad"),
   )

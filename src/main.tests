@@ -108,6 +108,22 @@ test "the teacher's mistakes and blank lines leave her connected, until she quit
   })
 }
 
+test "HELP lists the requests about rolls and groups" {
+  with_server(() => {
+    sign_in("teacher")
+    help = send("teacher", "HELP")
+    for form in [
+      "ROLL test",
+      "ABSENT test student,...",
+      "GIVE test student [question,...]",
+      "TESTS [student,...]",
+      "GROUP draft student,...",
+    ] {
+      expect help.contains("\n{form}\n")
+    }
+  })
+}
+
 test "a line that's too long ends the connection" {
   with_server(() => {
     sign_in("teacher")

@@ -18,7 +18,7 @@ pub type Query =
   | read(question: Name)
   | drafts
   | show(Number)
-  | tests
+  | tests(fresh_for: List<Name>)
   | paper(Number)
   | roll(Number)
   | seen(student: Name)
@@ -68,7 +68,7 @@ pub const usages: List<Text> = [
   "APPROVE draft question,... student,...",
   "ABANDON draft",
   "COMMIT draft",
-  "TESTS",
+  "TESTS [student,...]",
   "PAPER test",
   "ROLL test",
   "ABSENT test student,...",
@@ -129,7 +129,8 @@ pub fn parse(line: [u8]) -> Request {
       :command(:approve(parse_draft(number), parse_names(questions), parse_names(students)))
     ("ABANDON", [number]) => :command(:abandon(parse_draft(number)))
     ("COMMIT", [number]) => :command(:commit(parse_draft(number)))
-    ("TESTS", []) => :query(:tests)
+    ("TESTS", []) => :query(:tests([]))
+    ("TESTS", [students]) => :query(:tests(parse_group(students)))
     ("PAPER", [number]) => :query(:paper(parse_draft(number)))
     ("ROLL", [number]) => :query(:roll(parse_draft(number)))
     ("ABSENT", [number, students]) =>

@@ -26,7 +26,7 @@ pub fn run(state: State, query: Query) -> List<Text> {
     :read(name) => read_question(state.bank, name)
     :drafts => state.drafts.open.all().map(row => draft_heading(row.key(), row.value()))
     :show(number) => show_draft(state, number)
-    :tests => state.history.papers.all().map(row => row.value().heading(row.key()))
+    :tests(students) => list_tests(state, students)
     :paper(number) => state.history.paper(number).lines(number)
     :roll(number) => list_roll(state.history, number)
     :seen(student) => {
@@ -36,6 +36,22 @@ pub fn run(state: State, query: Query) -> List<Text> {
         .map(row => "seen {row.key().1} {row.value().latest_test}")
     }
   }
+}
+
+// Lists the tests whose questions are fresh for all of these students, so every test if there are
+// none.
+fn list_tests(state: State, students: [Name]) -> List<Text> {
+  for student in students { state.roster.check_enrolled(student) }
+
+  sightings = state.history.count_sightings(students)
+  var lines = List<Text>()
+  for row in state.history.papers.all() {
+    if row.read(paper => paper.items.all(item => not sightings.has(item.name))) {
+      lines.push(row.read(paper => paper.heading(row.key())))
+    }
+  }
+
+  lines
 }
 
 pub fn list_roll(history: History, number: Number) -> List<Text> {
