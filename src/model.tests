@@ -27,6 +27,27 @@ data ModelDraft {
   approvals: List<(Text, Text, Int)> = [],
 }
 
+data ModelTest {
+  reply: Text,  // to its COMMIT
+  // Its questions and the passages, as they were then.
+  questions: List<ModelQuestion>,
+  texts: Map<Text, Text>,
+  present: List<Text> = [],
+  absent: List<Text> = [],
+}
+
+fn ModelTest.names(self) -> List<Text> { @questions.map(question => question.name) }
+
+fn ModelTest.gave(self, student: Text, question: Text) -> Bool {
+  @present.has(student) and @questions.any(it => it.name == question)
+}
+
+fn ModelTest.roll(self) -> Text {
+  (@present + @absent).sorted()
+    .map(student => "{if @present.has(student) { "present" } else { "absent" }} {student}")
+    .join("\n")
+}
+
 data ModelCursor {
   number: Text,
   unwanted: Text,
@@ -47,8 +68,8 @@ data Model {
   cursor: ModelCursor? = none,
   // The cursor of the teacher's other connection, as the server has it and as the model does.
   other_cursor: (Cursor?, ModelCursor?) = (none, none),
-  papers: Map<Text, Text> = Map(),
-  sightings: List<(Text, Text)> = [],
+  tests: Map<Text, ModelTest> = Map(),
+  named_tests: Map<(Text, Text), Text> = Map(),  // What SEEN names, by student and question.
   words_used: Int = 0,
   connection: Int = 0,
   events: List<Event> = [],
@@ -71,7 +92,7 @@ fn Model.are_marked(self, first: Text, second: Text) -> Bool {
 }
 
 fn Model.times_seen(self, student: Text, question: Text) -> Int {
-  @sightings.count(sighting => sighting == (student, question))
+  @tests.count((_, it) => it.gave(student, question))
 }
 
 fn Model.repeats(self, draft: ModelDraft, questions: [Text]) -> Int {
@@ -445,6 +466,17 @@ fn Model.approve(edit self, number: Text, take draft: ModelDraft) {
   @drafts[number] = draft
 }
 
+fn Model.approved_lines(self, draft: ModelDraft) -> List<Text> {
+  draft.questions.filter_map(name => {
+    approved = draft.students.filter(student => {
+      times = @times_seen(student, name)
+      times > 0 and draft.approvals.has((student, name, times))
+    })
+
+    if approved.is_empty() { none } else { some("{name} {approved.join(",")}") }
+  })
+}
+
 fn Model.is_ready(self, draft: ModelDraft) -> Bool {
   @is_sound(draft, draft.questions) and draft.students.all(student => draft.questions.all(name => {
     times = @times_seen(student, name)
@@ -469,10 +501,8 @@ fn Model.commit(edit self, number: Text, draft: ModelDraft) {
     for at in 1..places.size { expect places[at] == places[at - 1] + 1 }
   }
 
-  @papers[number] = reply
-  for student in draft.students {
-    for name in names { @sightings.push((student, name)) }
-  }
+  @tests[number] = ModelTest { reply, questions: names.map(name => @question(name)), texts: @texts }
+  for student in draft.students { @hand_over(number, student) }
 
   @drafts.swap_remove(number)
 }
@@ -498,6 +528,92 @@ fn Model.students_copy(self, number: Text, names: [Text]) -> Text {
   text
 }
 
+// ## Rolls
+
+fn Model.hand_over(edit self, number: Text, student: Text) {
+  @tests[number].absent.retain(other => other != student)
+  @tests[number].present.push(student)
+  for name in @tests[number].names() { @named_tests[(student, name)] = number }
+}
+
+fn Model.lapse_approvals(edit self, student: Text, names: [Text]) {
+  for number in @drafts.keys() {
+    @drafts[number].approvals.retain(approval => approval.0 != student or not names.has(approval.1))
+  }
+}
+
+fn Model.age_warnings(self, given: ModelTest) -> Text {
+  names = given.names()
+  var lines = names.filter(name => @question(name).is_retired).map(name => "warning retired {name}")
+  for printed in given.questions {
+    now = @question(printed.name)
+    if (now.prompt, now.choices, now.answer, @texts.get(now.passage))
+        != (printed.prompt, printed.choices, printed.answer, given.texts.get(printed.passage)) {
+      lines.push("warning corrected {printed.name}")
+    }
+  }
+
+  for at, second in names {
+    for first in names[..at] {
+      if @are_marked(first, second) { lines.push("warning giveaway {first} {second}") }
+    }
+  }
+
+  lines.join("\n")
+}
+
+fn Model.give(edit self, number: Text, given: ModelTest) {
+  student = students[@rng.below(students.size)]
+  names = given.names()
+  var approved = names.filter(_ => @rng.below(4) > 0)
+  if @rng.below(8) == 0 { approved.push_unique(@any_question()) }
+
+  reply = @send("GIVE {number} {student} {approved.join(",")}")
+  repeats = names.filter(name => @times_seen(student, name) > 0)
+  if not approved.all(name => names.has(name)) {
+    expect reply.starts_with("ERR missing ")
+  } else if given.present.has(student) {
+    expect reply == @age_warnings(given)
+  } else if not repeats.all(name => approved.has(name)) {
+    expect reply == "ERR not_ready repeats {repeats.join(",")}"
+  } else {
+    expect reply == @age_warnings(given)
+    @hand_over(number, student)
+    @lapse_approvals(student, names)
+  }
+}
+
+fn Model.mark_absent(edit self, number: Text, missed: ModelTest) {
+  on_roll = missed.present + missed.absent
+  group = @some_students(if @rng.below(4) == 0 { students } else { on_roll })
+  reply = @send("ABSENT {number} {group.join(",")}")
+  if not group.all(student => on_roll.has(student)) {
+    expect reply.starts_with("ERR missing ")
+    return
+  }
+
+  for student in group.filter(student => missed.present.has(student)) {
+    @tests[number].present.retain(other => other != student)
+    @tests[number].absent.push(student)
+    @lapse_approvals(student, missed.names())
+    for name in missed.names() {
+      others = @tests.keys().filter(other => @tests[other].gave(student, name))
+      if @named_tests[(student, name)] == number
+          and others.max_by(other => other.to_int() else panic("it's a number")) is some(highest) {
+        @named_tests[(student, name)] = highest
+      }
+    }
+  }
+
+  expect reply == @tests[number].roll()
+}
+
+fn Model.change_roll(edit self) {
+  number = @tests.keys()[@rng.below(@tests.size)]
+  chosen = @tests.get(number) else panic("it's one of the keys")
+  if @rng.below(2) == 0 { @give(number, chosen) } else { @mark_absent(number, chosen) }
+}
+
 // ## A session
 
 // Only the cursors are lost.
@@ -509,7 +625,8 @@ fn Model.restart(edit self) {
 }
 
 fn Model.step(edit self) {
-  action = @rng.below(27)
+  action = @rng.below(if @tests.is_empty() { 27 } else { 32 })
+  if action > 26 { return @change_roll() }
   if action == 26 { return @restart() }
   if action <= 4 { return @change_bank() }
   if action == 5 { return @switch_connection() }
@@ -533,9 +650,9 @@ fn Model.step(edit self) {
 // Whatever the last step was, the server still has all that the model does.
 fn Model.compare(edit self) {
   for student in students {
-    listed = tagged(@send("SEEN {student}"), "seen").map(line => copy line.cut(' ').0)
+    listed = tagged(@send("SEEN {student}"), "seen")
     seen = @bank.filter(question => @times_seen(student, question.name) > 0)
-    expect listed == seen.map(question => question.name)
+    expect listed == seen.map(it => "{it.name} {@named_tests[(student, it.name)]}")
   }
 
   names = @bank.map(question => question.name)
@@ -550,12 +667,22 @@ fn Model.compare(edit self) {
     expect tagged(shown, "draft") == ["{number} {draft.students.join(",")} {counts}"]
     expect questions_in(shown) == draft.questions
     expect tagged(shown, "problem").is_empty() == @is_ready(draft)
+    expect tagged(shown, "approved") == @approved_lines(draft)
   }
 
   expect tagged(@send("DRAFTS"), "draft").size == @drafts.size
-  if not @papers.is_empty() {
-    number = @papers.keys()[@rng.below(@papers.size)]
-    expect @send("{["PAPER", "COMMIT"][@rng.below(2)]} {number}") == @papers[number]
+  if not @tests.is_empty() {
+    number = @tests.keys()[@rng.below(@tests.size)]
+    expect @send("{["PAPER", "COMMIT"][@rng.below(2)]} {number}") == @tests[number].reply
+    expect @send("ROLL {number}") == @tests[number].roll()
+
+    group = @some_students(students)
+    fresh = @tests.filter_map((_, it) => {
+      is_fresh = group.all(student => it.names().all(name => @times_seen(student, name) == 0))
+      if is_fresh { some(tagged(it.reply, "test")[0]) } else { none }
+    })
+
+    expect tagged(@send("TESTS {group.join(",")}"), "test").sorted() == fresh.sorted()
   }
 }
 
