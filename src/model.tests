@@ -453,17 +453,18 @@ fn Model.switch_connection(edit self) {
 
 // ## Approving and committing
 
-fn Model.approve(edit self, number: Text, take draft: ModelDraft) {
+fn Model.approve_some(edit self, number: Text, draft: ModelDraft) {
   group = @some_students(draft.students)
-  questions = draft.questions[@rng.below(min(2, draft.questions.size))..]
+  @approve(number, group, draft.questions[@rng.below(min(2, draft.questions.size))..])
+}
+
+fn Model.approve(edit self, number: Text, group: [Text], questions: [Text]) {
   @run("APPROVE {number} {questions.join(",")} {group.join(",")}")
   for student in group {
     for name in questions {
-      draft.approvals.push((student, name, @times_seen(student, name)))
+      @drafts[number].approvals.push((student, name, @times_seen(student, name)))
     }
   }
-
-  @drafts[number] = draft
 }
 
 fn Model.approved_lines(self, draft: ModelDraft) -> List<Text> {
@@ -637,7 +638,7 @@ fn Model.step(edit self) {
   draft = @drafts.get(number) else panic("it's one of the keys")
   match action {
     6..=16 => @open_cursor(number, draft)
-    17..=19 => @approve(number, draft)
+    17..=19 => @approve_some(number, draft)
     20..=22 => @commit(number, draft)
     23..=24 => @regroup(number, draft)
     else => {
@@ -686,7 +687,7 @@ fn Model.compare(edit self) {
   }
 }
 
-pub fn run_session(seed: Int, steps: Int) -> List<Event> {
+fn first_day(seed: Int) -> Model {
   var model = Model { room: Classroom {}, rng: random.new(seed) }
   for student in students { model.run("STUDENT {student}") }
 
@@ -694,6 +695,11 @@ pub fn run_session(seed: Int, steps: Int) -> List<Event> {
 
   while model.bank.size < bank_size - 2 { model.add_question() }
 
+  model
+}
+
+pub fn run_session(seed: Int, steps: Int) -> List<Event> {
+  var model = first_day(seed)
   for _ in 0..steps {
     model.step()
     model.compare()
@@ -703,3 +709,22 @@ pub fn run_session(seed: Int, steps: Int) -> List<Event> {
 }
 
 test "the server agrees with a plain model" (seed: Int) { _ = run_session(seed, steps: 120) }
+
+// An ordinary session seldom gives a student one question in three tests, as a fallback needs.
+test "the rolls agree with the model when many tests share their questions" (seed: Int) {
+  var model = first_day(seed)
+  for _ in 0..10 { model.open_draft() }
+
+  var numbers = model.drafts.keys()
+  model.rng.shuffle(edit numbers)
+  for at, number in numbers {
+    model.approve(number, model.drafts[number].students, model.drafts[number].questions)
+    if at >= 2 { model.commit(number, model.drafts[number]) }
+  }
+
+  if model.tests.is_empty() { return }
+  for _ in 0..30 {
+    model.change_roll()
+    model.compare()
+  }
+}
