@@ -199,7 +199,7 @@ test "a stranger gets the same refusal for every request, while the teacher is s
       expect send("teacher", request).starts_with("OK")
     }
 
-    views: List<Text> = ["STUDENTS", "READ m1", "DRAFTS", "TESTS", "SEEN bo"]
+    views: List<Text> = ["STUDENTS", "READ m1", "DRAFTS", "TESTS", "SEEN bo", "ROLL 1"]
     before = views.map(request => send("teacher", request))
     near_misses: List<Text> = [
       "AUTH {token[..31]}",
@@ -213,6 +213,7 @@ test "a stranger gets the same refusal for every request, while the teacher is s
     ]
     requests: List<Text> = [
       "PAPER 1", "PAPER 9", "COMMIT 2", "ABANDON 2", "GIVEAWAY m1 m2", "HELP", "QUIT",
+      "GIVE 1 bo", "ABSENT 1 ann", "GROUP 2 ann",
     ]
     for at, first_line in near_misses + requests + views {
       reply = write_bytes("stranger {at}", "{first_line}\nPAPER 1\nCOMMIT 2\n", 1s)
@@ -349,6 +350,90 @@ test "whatever fails, a commit happens whole or not at all, and a confirmed one 
 
     expect send("later", "COMMIT 1").starts_with("OK")
     expect send("later", "TESTS") == "OK 1\ntest 1 ann,bo 2 questions"
+  })
+}
+
+// Ann and Bo have had test 1 with both questions, and draft 2 has them again, approved for Ann.
+fn set_up_roll() {
+  set_up_class()
+  for request in [
+    "STUDENT cy",
+    "DRAFT ann,bo math=2",
+    "COMMIT 1",
+    "DRAFT ann math=2",
+    "APPROVE 2 m1,m2 ann",
+  ] {
+    expect send("teacher", request).starts_with("OK")
+  }
+}
+
+test "an absence outlasts the server, and another COMMIT" {
+  with_server(() => {
+    set_up_roll()
+    paper = send("teacher", "PAPER 1")
+    roll = "OK 2\npresent ann\nabsent bo"
+    expect send("teacher", "ABSENT 1 bo") == roll and send("teacher", "COMMIT 1") == paper
+    power_loss()
+    start([])
+
+    sign_in("later")
+    expect send("later", "COMMIT 1") == paper and send("later", "ROLL 1") == roll
+    expect send("later", "SEEN bo") == "OK 0"
+  })
+}
+
+test "whatever fails, an ABSENT happens whole or not at all, and a confirmed one is kept" {
+  with_server(() => {
+    set_up_roll()
+    reply = simulate(() => send("teacher", "ABSENT 1 ann,bo"))
+
+    sign_in("later")
+    roll = send("later", "ROLL 1")
+    was_saved = roll == "OK 2\nabsent ann\nabsent bo"
+    expect was_saved or roll == "OK 2\npresent ann\npresent bo"
+    if reply.starts_with("OK") { expect was_saved }
+    if reply == "ERR down that couldn't be saved" { expect not was_saved }
+    for student in ["ann", "bo"] {
+      expect send("later", "SEEN {student}")
+        == if was_saved { "OK 0" } else { "OK 2\nseen m1 1\nseen m2 1" }
+    }
+
+    expect send("later", "GIVE 1 ann") == "OK 0"
+    expect send("later", "COMMIT 2").starts_with(if was_saved { "ERR not_ready " } else { "OK" })
+  })
+}
+
+test "whatever fails, a GIVE happens whole or not at all, and a confirmed one is kept" {
+  with_server(() => {
+    set_up_roll()
+    reply = simulate(() => send("teacher", "GIVE 1 cy"))
+
+    sign_in("later")
+    roll = send("later", "ROLL 1")
+    was_saved = roll == "OK 3\npresent ann\npresent bo\npresent cy"
+    expect was_saved or roll == "OK 2\npresent ann\npresent bo"
+    if reply.starts_with("OK") { expect was_saved }
+    if reply == "ERR down that couldn't be saved" { expect not was_saved }
+    expect send("later", "SEEN cy") == if was_saved { "OK 2\nseen m1 1\nseen m2 1" } else { "OK 0" }
+  })
+}
+
+test "when a GIVE races a commit of the same questions, the student only gets one of them" {
+  with_server(() => {
+    set_up_roll()
+    sign_in("other")
+    expect send("other", "GROUP 2 cy").starts_with("OK")
+    (given, paper) = simulate(
+      only: [],
+      () => tasks.all(() => send("teacher", "GIVE 1 cy"), () => send("other", "COMMIT 2")),
+    )
+    seen = send("teacher", "SEEN cy")
+    if given == "OK 0" {
+      expect paper.starts_with("ERR not_ready 2 problems") and seen == "OK 2\nseen m1 1\nseen m2 1"
+    } else {
+      expect given.starts_with("ERR not_ready repeats ") and paper.starts_with("OK")
+      expect seen == "OK 2\nseen m1 2\nseen m2 2"
+    }
   })
 }
 
