@@ -1,11 +1,19 @@
 #!/usr/bin/env python3
-"""Opens a data folder that has copies, from a server that didn't refuse them.
+"""Opens data folders that older servers wrote.
 
-older_data.zip is the folder that it wrote for these requests:
+older_data.zip has copies, from a server that didn't refuse them. Its requests were:
     QUESTION a math easy - "What is 7 x 8?" 54
     QUESTION b math easy - "What is 7 x 8?" 54
     PASSAGE p "Bees dance."
     PASSAGE q "Bees dance."
+
+before_rolls.zip is from a server that kept no rolls. Its requests were example/bank.txt, and then:
+    STUDENT cy
+    STUDENT di
+    DRAFT ann,bo math=1,reading=2 easy=2,medium=1
+    COMMIT 1
+    DRAFT ann reading=4
+    APPROVE 2 tides-1,tides-2 ann
 """
 import os
 import socket
@@ -15,8 +23,7 @@ from pathlib import Path
 
 TOKEN = os.urandom(16).hex()
 PORT = int(os.environ["PORT"])
-EXCHANGES = [
-    (f"AUTH {TOKEN}", "OK 0"),
+WITH_COPIES = [
     ("QUESTIONS", "OK 2\nquestion a math easy -\nquestion b math easy -"),
     ('CORRECT QUESTION b math hard - "What is 7 x 8?" 56', "OK 0"),
     ("READ a", "OK 3\nquestion a math easy -\nprompt What is 7 x 8?\nanswer 54"),
@@ -33,21 +40,42 @@ EXCHANGES = [
     ("QUESTION p1 reading easy p Who? bees", "OK 0"),
     ("QUESTION q1 reading easy q Who? bees", "OK 0"),
 ]
+BEFORE_ROLLS = [
+    ("ROLL 1", "OK 2\npresent ann\npresent bo"),
+    ("COMMIT 2", "OK 31\ntest 2 ann 4 questions\n..."),
+    ("ABSENT 2 ann", "OK 1\nabsent ann"),
+    ("SEEN ann", "OK 3\nseen percent 1\nseen tides-1 1\nseen tides-2 1"),
+    ("ABSENT 1 ann", "OK 2\nabsent ann\npresent bo"),
+    ("SEEN ann", "OK 0"),
+]
+
+
+def check(archive, exchanges):
+    """An expected reply that ends with "..." gives just its first lines."""
+    folder = Path(archive).stem
+    zipfile.ZipFile(Path(__file__).with_name(archive)).extractall(folder)
+    server = subprocess.Popen(
+        [os.environ["PROGRAM"], "--listen", f"127.0.0.1:{PORT}"],
+        cwd=folder,
+        env={**os.environ, "TEACHER_TOKEN": TOKEN, "DATA_THERE": "1"},
+        stdout=subprocess.PIPE,
+    )
+    try:
+        assert server.stdout.readline().startswith(b"listening"), "the server didn't start"
+        stream = socket.create_connection(("127.0.0.1", PORT), timeout=60).makefile("rw")
+        for request, expected in [(f"AUTH {TOKEN}", "OK 0"), *exchanges]:
+            print(request, file=stream, flush=True)
+            given = stream.readline()
+            if given.startswith("OK "):
+                given += "".join(stream.readline() for _ in range(int(given[3:])))
+            if expected.endswith("..."):
+                given = given[: len(expected) - 3] + "...\n"
+            assert given == f"{expected}\n", f"{request} gave {given!r}"
+    finally:
+        server.kill()
+        server.wait()
+
 
 os.umask(0o077)
-zipfile.ZipFile(Path(__file__).with_suffix(".zip")).extractall()
-server = subprocess.Popen(
-    [os.environ["PROGRAM"], "--listen", f"127.0.0.1:{PORT}"],
-    env={**os.environ, "TEACHER_TOKEN": TOKEN, "DATA_THERE": "1"},
-    stdout=subprocess.PIPE,
-)
-try:
-    assert server.stdout.readline().startswith(b"listening"), "the server didn't start"
-    stream = socket.create_connection(("127.0.0.1", PORT), timeout=60).makefile("rw")
-    for request, expected in EXCHANGES:
-        print(request, file=stream, flush=True)
-        for line in expected.split("\n"):
-            given = stream.readline()
-            assert given == f"{line}\n", f"{request} gave {given!r}"
-finally:
-    server.kill()
+check("older_data.zip", WITH_COPIES)
+check("before_rolls.zip", BEFORE_ROLLS)
