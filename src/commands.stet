@@ -85,10 +85,13 @@ pub fn run(edit state: State, command: Command, now: Moment) -> List<Text> {
       commit(edit state, number)
       return state.history.paper(number).lines(number)
     }
-    :give(number, student, approved) => return give(edit state, number, student, approved)
+    :give(number, student, approved) => {
+      state.roster.check_enrolled(student)
+      state.history.give(number, student, approved)
+      return review.age_warnings(state.bank, state.history.paper(number))
+    }
     :mark_absent(number, students) => {
-      newly_absent = state.history.mark_absent(number, students)
-      state.drafts.drop_approvals(newly_absent, state.history.paper(number).questions())
+      state.history.mark_absent(number, students)
       return queries.list_roll(state.history, number)
     }
   }
@@ -151,14 +154,4 @@ fn commit(edit state: State, number: Number) {
   if state.history.papers.has(number) { return }
   state.history.commit(state.bank, number, state.drafts.get(number))
   state.drafts.close(number)
-}
-
-fn give(edit state: State, number: Number, student: Name, approved: [Name]) -> List<Text> {
-  state.roster.check_enrolled(student)
-  paper = state.history.paper(number)
-  if state.history.give(number, student, approved) {
-    state.drafts.drop_approvals([student], paper.questions())
-  }
-
-  review.age_warnings(state.bank, paper)
 }

@@ -1,5 +1,6 @@
 // The drafts that are open. They're stored, so a draft outlasts its connection and the server.
 import server/store
+import ./history { Sighting }
 import ./mix { Mix }
 import ./rejection { Rejection }
 import ./values { Name }
@@ -14,11 +15,31 @@ pub data Draft {
   mix: Mix,
   questions: List<Name> = [],  // These are in the paper's order.
 
-  // The repeats that the teacher has approved, by student and question. Each names the latest test
-  // in which the student had seen the question, so it lapses if they see it yet again. A change to
-  // a roll can make an earlier test the latest again, so that removes the approval.
+  // The repeats that the teacher has approved, by student and question. Each is a copy of the
+  // sighting that it was given for, so it lapses as soon as that changes.
+  approvals: Map<(Name, Name), Sighting> = Map(),
+}
+
+pub Draft is store.Row {
+  version = 2
+
+  fn upgrade(take old: DraftV1) -> Draft {
+    var approvals = Map<(Name, Name), Sighting>()
+    for key, latest_test in old.approvals { approvals[key] = Sighting { latest_test } }
+
+    Draft { students: old.students, mix: old.mix, questions: old.questions, approvals }
+  }
+}
+
+// A draft from before there were rolls, when a sighting was just a test's number.
+data DraftV1 {
+  students: List<Name>,
+  mix: Mix,
+  questions: List<Name> = [],
   approvals: Map<(Name, Name), Number> = Map(),
 }
+
+pub DraftV1 is store.Row
 
 pub spec fn Draft.has_same_request(self, other: Draft) -> Bool {
   @students == other.students and identical(@mix, other.mix)
@@ -69,21 +90,6 @@ pub fn Drafts.next_number(edit self) -> Number {
 }
 
 pub fn Drafts.save(edit self, number: Number, take draft: Draft) { @open.put(number, draft) }
-
-pub fn Drafts.drop_approvals(edit self, students: [Name], questions: [Name]) {
-  (affected, on_paper) = (Set.of(students), Set.of(questions))
-  for number in @open.all().keys() {
-    has_any = @open.read(
-      number,
-      draft => draft.approvals.any((key, _) => affected.has(key.0) and on_paper.has(key.1)),
-    )
-    if has_any != true { continue }  // Only a draft that loses one is copied and saved again.
-
-    _ = @open.update(number, draft => {
-      draft.approvals.retain((key, _) => not (affected.has(key.0) and on_paper.has(key.1)))
-    })
-  }
-}
 
 pub fn Drafts.close(edit self, number: Number) {
   _ = @get(number)

@@ -7,7 +7,9 @@ import ./rejection { Rejection }
 import ./review
 import ./values { Name }
 
-pub data Sighting { latest_test: Number }
+// A sighting never returns to an earlier value, or an approval that had lapsed would hold again. A
+// commit's has a new test, and one that GIVE or ABSENT writes has a new revision.
+pub data Sighting { latest_test: Number, revision: Int = 0 }
 
 // The key is a student and a question.
 pub type Sightings = store.Table<(Name, Name), Sighting>
@@ -21,6 +23,7 @@ pub type History {
   // A roll is its paper's students, all present, as amended by these rows. So a test that's older
   // than the rolls has one too. The key is a test and a student.
   pub readonly amendments: store.Table<(Number, Name), Attendance> = store.Table(),
+  pub readonly revision: Int = 0,  // This goes up with each amendment.
 }
 
 pub History is store.Tables
@@ -67,7 +70,7 @@ pub fn History.commit(edit self, bank: Bank, number: Number, draft: Draft) {
   claim succeeds == review.is_ready(bank, old self, draft)
 
   claim if succeeds {
-    marks_just(@seen, old @seen, draft.students, draft.questions, number)
+    marks_just(@seen, old @seen, draft.students, draft.questions, Sighting { latest_test: number })
   }
 
   claim @papers.differs_only_at(old @papers, number)
@@ -85,11 +88,11 @@ pub fn History.commit(edit self, bank: Bank, number: Number, draft: Draft) {
   if not paper.keeps_passages_adjacent() { panic("a draft scatters a passage") }
 
   @papers.insert(number, paper)
-  for student in draft.students { mark_seen(edit @seen, student, draft.questions, number) }
+  sighting = Sighting { latest_test: number }
+  for student in draft.students { mark_seen(edit @seen, student, draft.questions, sighting) }
 }
 
-// Returns whether the roll changed, which it doesn't for a student who's present already.
-pub fn History.give(edit self, number: Number, student: Name, approved: [Name]) -> Bool {
+pub fn History.give(edit self, number: Number, student: Name, approved: [Name]) {
   questions = @paper(number).questions()
   for question in approved {
     if not questions.has(question) {
@@ -97,20 +100,18 @@ pub fn History.give(edit self, number: Number, student: Name, approved: [Name]) 
     }
   }
 
-  if @is_present(number, student) { return false }
+  if @is_present(number, student) { return }
 
   repeats = questions.filter(question => @seen.has((student, question)))
   if not repeats.all(question => approved.has(question)) {
     fail Rejection(:not_ready, "repeats {repeats.join(",")}")
   }
 
-  @amendments.put((number, student), :present)
-  mark_seen(edit @seen, student, questions, number)
-  true
+  @amend(number, student, :present)
+  mark_seen(edit @seen, student, questions, Sighting { latest_test: number, revision: @revision })
 }
 
-// Returns those who were present until now.
-pub fn History.mark_absent(edit self, number: Number, students: [Name]) -> List<Name> {
+pub fn History.mark_absent(edit self, number: Number, students: [Name]) {
   questions = @paper(number).questions()
   for student in students {
     if @attendance(number, student) is none {
@@ -118,24 +119,38 @@ pub fn History.mark_absent(edit self, number: Number, students: [Name]) -> List<
     }
   }
 
-  newly_absent = students.filter(student => @is_present(number, student))
   tests_with = @tests_with(questions)
-  for student in newly_absent {
-    @amendments.put((number, student), :absent)
-    attended = @tests_attended_by(student)
-    for question in questions {
-      if @seen.get((student, question))?.latest_test != number { continue }
-      match tests_with[question].filter(other => attended.has(other)).max() {
-        some(other) => @seen.put((student, question), Sighting { latest_test: other })
-        none => @seen.remove((student, question))
-      }
-    }
+  for student in students {
+    if @is_present(number, student) { @take_back(number, student, tests_with) }
   }
-
-  newly_absent
 }
 
-// Returns the tests that have each of these questions.
+// `tests_with` has each of the paper's questions.
+fn History.take_back(
+  edit self,
+  number: Number,
+  student: Name,
+  tests_with: Map<Name, List<Number>>,
+) {
+  @amend(number, student, :absent)
+  attended = @tests_attended_by(student)
+  for question, tests in tests_with {
+    key = (student, question)
+    named = @seen.get(key)?.latest_test else panic("those who are present have seen the paper")
+    latest = if named == number { tests.last_where(it => attended.has(it)) } else { some(named) }
+    match latest {
+      some(latest_test) => @seen.put(key, Sighting { latest_test, revision: @revision })
+      none => @seen.remove(key)
+    }
+  }
+}
+
+fn History.amend(edit self, number: Number, student: Name, attendance: Attendance) {
+  @amendments.put((number, student), attendance)
+  @revision += 1
+}
+
+// Returns the tests that have each of these questions, in order of number.
 fn History.tests_with(self, questions: [Name]) -> Map<Name, List<Number>> {
   var tests = Map.of(questions, question => (question, List<Number>()))
   for row in @papers.all() {
@@ -151,12 +166,10 @@ fn History.tests_attended_by(self, student: Name) -> Set<Number> {
   Set.of(@papers.all().keys().filter(number => @is_present(number, student)))
 }
 
-fn mark_seen(edit seen: Sightings, student: Name, questions: [Name], number: Number) {
-  claim marks_just(seen, old seen, [student], questions, number)
+fn mark_seen(edit seen: Sightings, student: Name, questions: [Name], sighting: Sighting) {
+  claim marks_just(seen, old seen, [student], questions, sighting)
 
-  for question in questions {
-    seen.put((student, question), Sighting { latest_test: number })
-  }
+  for question in questions { seen.put((student, question), sighting) }
 }
 
 // Each of these students has now seen each of these questions, and nothing else is different.
@@ -165,11 +178,11 @@ pub spec fn marks_just(
   before: Sightings,
   students: [Name],
   questions: [Name],
-  number: Number,
+  sighting: Sighting,
 ) -> Bool {
   every key: (Name, Name) {
     if students.has(key.0) and questions.has(key.1) {
-      after.row(key)?.latest_test == number
+      after.row(key) == sighting
     } else {
       after.row(key) == before.row(key)
     }

@@ -252,6 +252,27 @@ test "a request about a roll is refused whole if it names what isn't there" {
   expect room.send("ROLL 1") == "present ann\npresent bo" and room.send("SHOW 2") == shown
 }
 
+test "an approval lapses even where SEEN names another test than the one that's taken back" {
+  var room = classroom_after_one_test()
+  for number in [2, 3] {
+    room.run(["DRAFT ann reading=4", "APPROVE {number} tides-1,tides-2 ann"])
+    if number == 2 { room.run(["COMMIT 2"]) }
+  }
+
+  room.run(["ABSENT 1 ann"])
+  expect tagged(room.send("SEEN ann"), "seen").all(line => line.ends_with(" 2"))
+  expect tagged(room.send("SHOW 3"), "approved").is_empty()
+}
+
+// Saving every draft that loses an approval could be more than one change may write.
+test "a change to a roll rewrites no draft" {
+  var room = classroom_after_one_test()
+  room.run(["DRAFT ann reading=4", "APPROVE 2 tides-1,tides-2 ann"])
+  before = copy room.state.drafts
+  room.run(["ABSENT 1 ann", "GIVE 1 ann"])
+  expect room.state.drafts.open.all().to_list() == before.open.all().to_list()
+}
+
 // ## The store's rules
 
 // Returns whether the store's rules allow this edit, once Ann and then Cy have had test 1 with m1.

@@ -128,8 +128,8 @@ pub spec fn only_swaps(before: State, after: State, swapped: Number) -> Bool {
     and before.drafts.open.row(swapped) is some(earlier)
     and after.drafts.open.row(swapped) is some(draft)
     and draft.has_same_request(earlier)
-    and every key, test_number in draft.approvals {
-      draft.questions.has(key.1) and earlier.approvals.get(key) == test_number
+    and every key, approval in draft.approvals {
+      draft.questions.has(key.1) and earlier.approvals.get(key) == approval
     }
 }
 
@@ -143,7 +143,11 @@ pub spec fn commits(before: State, after: State, number: Number) -> Bool {
     and paper.is_made_from(before.bank, draft)
     and after.history.papers.differs_only_at(before.history.papers, number)
     and history.marks_just(
-      after.history.seen, before.history.seen, draft.students, draft.questions, number,
+      after.history.seen,
+      before.history.seen,
+      draft.students,
+      draft.questions,
+      history.Sighting { latest_test: number },
     )
 }
 

@@ -57,7 +57,7 @@ pub spec fn has_repeats_approved(history: History, draft: Draft) -> Bool {
   every question in draft.questions {
     every student in draft.students {
       if history.seen.row((student, question)) is some(sighting) {
-        draft.approvals.get((student, question)) == sighting.latest_test
+        draft.approvals.get((student, question)) == sighting
       }
     }
   }
@@ -74,7 +74,7 @@ pub spec fn approves_just(
 ) -> Bool {
   every key: (Name, Name) {
     if students.has(key.0) and questions.has(key.1) and history.seen.row(key) is some(sighting) {
-      after.approvals.get(key) == sighting.latest_test
+      after.approvals.get(key) == sighting
     } else {
       after.approvals.get(key) == before.approvals.get(key)
     }
@@ -174,11 +174,7 @@ pub type Standing = fresh | approved | unapproved
 
 pub fn standing(history: History, draft: Draft, student: Name, question: Name) -> Standing {
   sighting = history.seen.get((student, question)) else return :fresh
-  if draft.approvals.get((student, question)) == sighting.latest_test {
-    :approved
-  } else {
-    :unapproved
-  }
+  if draft.approvals.get((student, question)) == sighting { :approved } else { :unapproved }
 }
 
 // Approves each of these questions for those of the students who have seen it. Nothing is approved
@@ -213,7 +209,7 @@ pub fn approve(history: History, edit draft: Draft, questions: [Name], students:
       invariant approves_just(history, before, draft, [question], students[..done])
 
       sighting = history.seen.get((student, question)) else continue
-      draft.approvals[(student, question)] = sighting.latest_test
+      draft.approvals[(student, question)] = sighting
     }
   }
 }

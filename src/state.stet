@@ -49,10 +49,12 @@ pub State is saved_state.Stored {
   }
 }
 
-// A sighting names a test that the student had with that question. It only changes when they become
-// present at that test, or absent from the one that it named before.
+// A sighting names a test that the student had with that question. It only names another when they
+// become present at that one, or absent from the one that it named before.
 fn sightings_follow_rolls(before: History, after: History) -> Bool {
   after.seen.all_changes(before.seen, ((student, question), earlier, sighting) => {
+    if sighting?.latest_test == earlier?.latest_test { return true }
+
     was_taken_back =
       earlier is some(it) and after.attendance(it.latest_test, student) is some(:absent)
     number = sighting?.latest_test else return was_taken_back
