@@ -1,8 +1,10 @@
 // The commands that write. Each edits a copy of the State, which is discarded if the command is
 // rejected, so a command doesn't have to undo its earlier edits.
+import ./arrangement
 import ./assembly
 import ./bank { Bank }
 import ./drafts { Draft, Number }
+import ./history
 import ./invariants
 import ./layout
 import ./promises
@@ -18,7 +20,9 @@ import ./values { Name }
 // Returns the lines of the reply.
 pub fn run(edit state: State, command: Command, now: Moment) -> List<Text> {
   // No other command changes what anyone has seen.
-  claim if command is not :commit(_) { identical(state.history, old state.history) }
+  claim if command is not :commit(_) | :give(_, _, _) | :mark_absent(_, _) {
+    identical(state.history, old state.history)
+  }
 
   claim if succeeds { promises.marks_follow(old state.bank, state.bank, command) }
   claim if succeeds {
@@ -51,6 +55,34 @@ pub fn run(edit state: State, command: Command, now: Moment) -> List<Text> {
 
   claim if succeeds and command is :commit(number) {
     state.history.papers.row(number) is some(saved) and layout.is_printing_of(result, saved, number)
+  }
+
+  claim if succeeds and invariants.amends_only_tests((old state).history) {
+    promises.rolls_follow(old state, state, command)
+  }
+
+  // GIVE and ABSENT go through exactly when they should, and change just the sightings that they
+  // should.
+  claim if command is :give(number, student, approved) {
+    succeeds
+        == ((old state).roster.students.row(student) is not none
+          and (old state).history.may_give(number, student, approved))
+      and if succeeds {
+        history.gives_just(state.history, (old state).history, number, student)
+      }
+  }
+
+  claim if succeeds
+      and command is :give(number, _, approved)
+      and invariants.remembers_every_test((old state).history) {
+    promises.gives_no_surprise((old state).history, state.history, number, approved)
+  }
+
+  claim if command is :mark_absent(number, students) {
+    succeeds == (old state).history.may_mark_absent(number, students)
+      and if succeeds {
+        history.takes_back_just(state.history, (old state).history, number, students)
+      }
   }
 
   match command {
@@ -134,6 +166,16 @@ fn warn_of_shared_passage(bank: Bank, first: Name, second: Name) -> List<Text> {
 
 // The number seeds the search, so that asking again gives a different draft.
 fn open_draft(edit state: State, take draft: Draft) -> List<Text> {
+  claim identical(state, State { ..old state, drafts: state.drafts })
+  claim if succeeds {
+    opened = Number((old state).drafts.opened_count + 1)
+    state.drafts.opened_count == Int(opened)
+      and state.drafts.open.differs_only_at((old state).drafts.open, opened)
+      and state.drafts.open.row(opened) is some(saved)
+      and identical(saved, Draft { ..old draft, questions: saved.questions })
+      and arrangement.is_arranged(state.bank, saved.questions, saved.mix.topics)
+  }
+
   for student in draft.students { state.roster.check_enrolled(student) }
 
   number = state.drafts.next_number()

@@ -45,6 +45,15 @@ pub spec fn Draft.has_same_request(self, other: Draft) -> Bool {
   @students == other.students and identical(@mix, other.mix)
 }
 
+// It has these students, and those who stay have the approvals that they had. No one else has any.
+pub spec fn Draft.is_regrouping_of(self, earlier: Draft, students: [Name]) -> Bool {
+  @students == students
+    and identical(self, Draft { ..earlier, students: @students, approvals: @approvals })
+    and every key: (Name, Name) {
+      @approvals.get(key) == if students.has(key.0) { earlier.approvals.get(key) } else { none }
+    }
+}
+
 pub fn Draft.check_has(self, question: Name) {
   if not @questions.has(question) {
     fail Rejection(:missing, "the draft has no question {question}")
@@ -52,6 +61,8 @@ pub fn Draft.check_has(self, question: Name) {
 }
 
 pub fn Draft.regroup(edit self, take students: List<Name>) {
+  claim @is_regrouping_of(old self, old students)
+
   @approvals.retain((key, _) => students.has(key.0))
   @students = students
 }

@@ -3,7 +3,8 @@
 // copy is and has tests of its own.
 import ./bank { Bank }
 import ./drafts { Draft, Number }
-import ./history
+import ./history { Attendance, History }
+import ./invariants
 import ./protocol { Command }
 import ./review
 import ./state { State }
@@ -103,13 +104,8 @@ pub spec fn drafts_follow(before: State, after: State, command: Command) -> Bool
         and draft.students == students
         and identical(draft.mix, mix)
         and draft.approvals.is_empty()
-      :regroup(named, students) if named == number => was is some(earlier)
-        and now is some(draft)
-        and identical(draft, Draft { ..earlier, students, approvals: draft.approvals })
-        and every key: (Name, Name) {
-          draft.approvals.get(key)
-            == if students.has(key.0) { earlier.approvals.get(key) } else { none }
-        }
+      :regroup(named, students) if named == number =>
+        was is some(earlier) and now is some(draft) and draft.is_regrouping_of(earlier, students)
       :approve(named, questions, students) if named == number => was is some(earlier)
         and now is some(draft)
         and identical(draft, Draft { ..earlier, approvals: draft.approvals })
@@ -153,4 +149,45 @@ pub spec fn commits(before: State, after: State, number: Number) -> Bool {
 
 pub spec fn may_commit(state: State, number: Number) -> Bool {
   state.drafts.open.row(number) is some(draft) and review.is_ready(state.bank, state.history, draft)
+}
+
+// ## The rolls
+
+// Only COMMIT, GIVE and ABSENT change a roll, and only for their own test and students.
+pub spec fn rolls_follow(before: State, after: State, command: Command) -> Bool {
+  every key: (Number, Name) {
+    (number, student) = key
+    after.history.on_roll(number, student) == match command {
+      :commit(named)
+        if named == number
+          and before.history.papers.row(number) is none => if before.drafts.open.row(number)
+                is some(draft)
+              and draft.students.has(student) {
+                some(Attendance.present)
+              } else {
+                none
+              }
+      :give(named, given, _) if named == number and given == student => some(Attendance.present)
+      :mark_absent(named, students) if named == number and students.has(student) =>
+        some(Attendance.absent)
+      else => before.history.on_roll(number, student)
+    }
+  }
+}
+
+// If GIVE hands a student a question that another test gave them, its list named that question.
+// This compares the papers and their rolls, so it doesn't rely on the record of who has seen what.
+pub spec fn gives_no_surprise(
+  before: History,
+  after: History,
+  number: Number,
+  approved: [Name],
+) -> Bool {
+  every key: (Name, Name) {
+    if after.gave(number, key)
+        and not before.gave(number, key)
+        and invariants.was_given(before, key, except: number) {
+      approved.has(key.1)
+    }
+  }
 }

@@ -32,18 +32,21 @@ pub State is saved_state.Stored {
     kept_rolls = tx.keeps_rule("nobody leaves a roll", nobody_left)
     proved require kept_rolls
 
-    kept_sightings = tx.keeps_rule(
-      "what's seen only changes along with a roll",
-      sightings_follow_rolls(before.history, after.history),
-    )
-    proved require kept_sightings
+    follows_rolls = sightings_follow_rolls(before.history, after.history)
+    tx.guard_rule("what's seen only changes along with a roll", follows_rolls)
 
     if not tx.skips_proof {
+      proved require if invariants.amends_only_tests(before.history) { follows_rolls }
       proved require if invariants.hold_in(before) { invariants.hold_in(after) }
       proved require if invariants.hold_in(before) { invariants.keeps_counts(before, after) }
       proved require invariants.tests_come_from_ready_drafts(before, after)
       proved require if invariants.hold_in(before) {
         invariants.repeats_were_approved(before, after)
+      }
+
+      proved require invariants.nobody_leaves_a_roll(before.history, after.history)
+      proved require if invariants.hold_in(before) {
+        invariants.approvals_lapse_for_good(before, after)
       }
     }
   }
