@@ -169,7 +169,6 @@ fn History.take_back(
   attended = @tests_attended_by(student)
   spec amended = self
   for question, tests in tests_with {
-    invariant identical(self, History { ..amended, seen: @seen })
     invariant every key: (Name, Name) {
       if key.0 == student and tests_with.has(key.1) and not _rest.has(key.1) {
         is_taken_back(@seen.row(key), amended, old self, number, key)
