@@ -106,7 +106,21 @@ def check_limits():
         assert len(names_in(paper, "key")) == TEST_SIZE
         given |= picked
 
+    check_rolls(teacher, students, picked)
     return paper, given
+
+
+def check_rolls(teacher, students, questions):
+    """Test 3 has these questions. Its roll ends as it began, with everyone present."""
+    group, listed = ",".join(students), ",".join(questions)
+    teacher.ask(f"DRAFT {group} all={TEST_SIZE}")
+    assert teacher.timed(f"GROUP 4 {','.join(reversed(students))}") == teacher.ask("SHOW 4")
+    assert teacher.timed(f"TESTS {group}") == []
+    assert teacher.timed(f"ABSENT 3 {group}") == [f"absent {name}" for name in sorted(students)]
+    assert names_in(teacher.timed(f"TESTS {group}"), "test") == ["3"]
+    assert teacher.timed(f"GIVE 3 {students[0]} {listed}") == []
+    load([f"GIVE 3 {name}" for name in students])
+    assert teacher.timed("ROLL 3") == [f"present {name}" for name in sorted(students)]
 
 
 def check_data_is_private():
