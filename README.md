@@ -1,12 +1,12 @@
 # Practice test server
-A question bank for a closed classroom network. The teacher names her students and the mix of topics and difficulty that she wants. The server drafts a test from questions that they haven't seen, and offers replacements for any that she doesn't like. Committing the draft records who has seen what, and returns the paper with its answer key. It speaks lines of text over TCP.
+A question bank for a closed classroom network. The teacher names her students and the mix of topics and difficulty that she wants. The server drafts a test from questions that they haven't seen, and offers replacements for any that she doesn't like. Committing the draft records who has seen what, and returns the paper with its answer key. Each test has a roll, so she can say who missed it, and hand it to a newcomer. It speaks lines of text over TCP.
 
 ## Running it
     stet build
     export TEACHER_TOKEN=$(od -An -N16 -tx1 /dev/urandom | tr -d ' ')
     tmp/main --listen 127.0.0.1:7000 --data data &
 
-Listen on the machine's own address to serve the network. With a token under 16 bytes, the server says why and exits with 2. Keep the token random too, since wrong guesses from a private network aren't slowed. The connection isn't encrypted, so use it only where students can't capture the traffic. Everything is kept in the data folder, so back it up. After the first start, set `DATA_THERE=1`, and the server will refuse a missing or wrong folder where it would otherwise begin an empty one.
+Listen on the machine's own address to serve the network. With a token under 16 bytes, the server says why and exits with 2. Keep the token random too, since wrong guesses from a private network aren't slowed. The connection isn't encrypted, so use it only where students can't capture the traffic. Everything is kept in the data folder, so back it up. A server from before there were rolls can't open a folder that this one has used. After the first start, set `DATA_THERE=1`, and the server will refuse a missing or wrong folder where it would otherwise begin an empty one.
 
 Any line-based TCP client will do, and example/client.sh is one. Unless its input is a terminal, it stops at the first `ERR`, gives that line's number on standard error, and exits with 1. Once the server says that it's listening, this loads a small bank and makes a test:
 
@@ -80,42 +80,45 @@ Each committed test has a roll, on which its draft's students start as present. 
 
 GIVE's only lines are warnings that the paper has aged, and they block nothing. First comes `warning retired question`, and then `warning corrected question`, where the prompt, choices, answer or passage text now differs from the paper's. Each kind is in the paper's order. Last comes `warning giveaway a b` for each pair that's now marked, in SHOW's order.
 
-A test has up to 200 questions and 100 students. The server holds 20,000 questions, as many passages, 100,000 giveaway pairs, 100,000 students and 1,000 open drafts. A request may be 64 KB, and a passage 500 paragraphs. The largest draft from a full bank usually takes under a second and about 200 MB, but took 3 to 5 seconds when the search used all its steps.
+A test has up to 200 questions, and is committed for up to 100 students, though its roll may grow past that. DRAFT, GROUP, ABSENT and TESTS each take up to 100 students. The server holds 20,000 questions, as many passages, 100,000 giveaway pairs, 100,000 students and 1,000 open drafts. A request may be 64 KB, and a passage 500 paragraphs. The largest draft from a full bank usually takes under a second and about 200 MB, but took 3 to 5 seconds when the search used all its steps. With 2,000 of the largest tests stored, ROLL, ABSENT, GIVE, TESTS and GROUP each take under a second, as slow/many_tests.py shows.
 
 ## What's proved
 The numbers are those of the rules in NOTES.md.
 
-1. **Counts.** A draft has the students and the counts that DRAFT asked for, for as long as it's open. It has exactly that many different questions in each topic and no others, through any TAKE or change to the bank. COMMIT saves the draft that it names, with the bank's prompts, choices and answers.
+1. **Counts.** A draft has the counts that DRAFT asked for, for as long as it's open, and the students that DRAFT or its latest GROUP named. It has exactly that many different questions in each topic and no others, through any TAKE, GROUP or change to the bank. COMMIT saves the draft that it names, with the bank's prompts, choices and answers.
 2. **Giveaways.** A mark stays until UNMARK names that very pair, in either order. No test has a pair that was marked when it was committed.
-3. **Repeats.** If a test gives a student a question that another test gave them, its draft had an approval for that student and question, given since they last saw it. Only APPROVE gives one, and only in the draft and for the students and questions that it names.
-4. **What's seen.** A commit marks just its questions for just its students, and no other request marks anything. A student counts as having seen a question exactly when some test gave it to them.
+3. **Repeats.** If COMMIT gives a student a question that they had in another test, its draft had an approval for that student and question. If GIVE does, its list named that question. Only APPROVE gives a draft an approval, and only in the draft and for the students and questions that it names. An approval lapses for good when the student's standing changes on the roll of any test that has the question, including a new one. GROUP keeps just the approvals of those who stay.
+4. **What's seen.** A student counts as having seen a question exactly when they're present on the roll of a test that has it. COMMIT, GIVE and ABSENT change that record for just their test's questions and their own students, and no other request changes it. It names the test that COMMIT or GIVE last handed them, and if ABSENT takes that one back, the highest-numbered of their others.
 5. **Passages.** A test has all of a passage's questions that aren't retired, one after another, or none of them. The passage is printed in full above the first, as the bank had it.
-6. **Papers.** No change alters or removes a test, or forgets that a student saw a question. COMMIT and PAPER print the students' copy and the key from the saved test alone. Line n of the key has the answer to question n, and the students' copy doesn't depend on the answers. A change only gets `OK` once the store says that it's saved, and a request that fails gets `ERR`.
+6. **Papers.** No change alters or removes a test's paper or key. COMMIT and PAPER print the students' copy and the key from the saved test alone. Line n of the key has the answer to question n, and the students' copy doesn't depend on the answers. A change only gets `OK` once the store says that it's saved, and a request that fails gets `ERR`.
 7. **The token.** A connection can't read or change the stored data until its token has been accepted as TEACHER_TOKEN. So nothing that a stranger is told comes from that data.
 8. **Copies.** No request gives a question or a passage the wording of another, unless the two already shared one. Working out a wording, so that spacing and the order of choices don't count, is only tested.
+
+Rule 11, on **rolls**, is proved too. A roll starts as its draft's students, all present. GIVE makes just its student present, and ABSENT just its students absent, on the roll that it names. No other request changes a roll, and nobody leaves one. GIVE is refused exactly when it names an unknown test or student or a question that isn't on the paper, or would give an unapproved repeat. ABSENT is refused exactly when there's no such test or a name isn't on its roll.
 
 Also, COMMIT refuses an open draft exactly when it has a marked pair, an unapproved repeat, a retired question or part of a passage, and sending it again changes nothing. The bank's questions, passages and retirements are as the teacher last gave them.
 
 ### Where the proofs stop
 - They start from a request that has been parsed, and end at its reply's lines. They say nothing of a request that panics or never ends.
 - They trust the libraries: that the store keeps what it saved and discards a rejected change, and that the token is compared properly. They say nothing of timing, or of someone who can capture the traffic.
-- What's said of drafts' counts and numbers, and of the record of what's seen, is proved to hold in an empty data folder and to be kept by every change. Data that's already there isn't checked at startup.
-- The rules in invariants.stet cover any change to the store, even one that's added later. Those in promises.stet, about marks, the bank, copies and approvals, cover what `commands.run` and `commands.take_offer` do, which today is every change.
+- What's said of drafts' counts and numbers, and of the rolls, approvals and the record of what's seen, is proved to hold in an empty data folder and to be kept by every change. Data that's already there isn't checked at startup.
+- The rules in invariants.stet cover any change to the store, even one that's added later. Those in promises.stet, about marks, the bank, copies, approvals, groups, GIVE and who changes a roll, cover what `commands.run` and `commands.take_offer` do, which today is every change.
 
 ## What's also checked as it runs
 These are proved too, and are kept as a backstop. If one failed, nothing would be saved.
 - Every commit checks that the topic counts are exact, that no question is there twice, and that a passage's questions are adjacent.
-- Every change checks that no committed test was altered, and that whatever it marks as seen is in a test that it commits.
+- Every change checks that no committed test was altered, that no GIVE or ABSENT was erased from a roll, and that what's seen only changes along with a roll.
 
 ## What's only tested
 - That the search and the cursor find questions whenever the bank has them, with the fewest repeats and the nearest difficulties, and steer clear of the problems that COMMIT would refuse. Drafts and offers are compared with trying every selection in small banks.
 - That a draft or an offer without the warning has the fewest repeats (rule 10). Small searches are cut short after 0 to 79 steps and compared with every selection, and large ones are run on banks that hide a selection with no repeats.
 - That TAKE puts in the questions that were offered and refuses exactly the offers that no longer fit, and that any REPLACE closes the earlier cursor.
-- Parsing requests and the AUTH line, handing each request the stored data, sending replies, a test's heading line, the warnings, and the listings, such as SEEN and SHOW.
+- Parsing requests and the AUTH line, handing each request the stored data, sending replies, a test's heading line, the warnings, the repeats that a refused GIVE lists, and the listings, such as SEEN, SHOW, ROLL and TESTS.
+- That a cursor makes its offers for the new group after a GROUP.
 - That a misplaced quote is refused (rule 9). Every line of up to six quotes, backslashes, spaces and letters is tried.
-- That valid requests are accepted, apart from COMMIT and PAPER. Random sessions are compared with a plain model, and played to the real server on two connections and through power losses.
+- That valid requests are accepted, apart from COMMIT, PAPER, GIVE and ABSENT. Random sessions are compared with a plain model, and played to the real server on two connections and through power losses.
 - That any token that the server starts with signs in, and that a wrong token, or a request in place of AUTH, gets the same refusal and ends the connection.
-- That a data folder that already has copies opens, and that they can be corrected.
+- That a data folder that already has copies opens, and that they can be corrected. That one from before there were rolls opens, with its tests' students present and its drafts' approvals kept.
 - That example/client.sh stops at a script's first error, and that the examples above run as shown.
-- That commits stay whole through races, crashes, power losses and full disks.
+- That commits and changes to rolls stay whole through races, crashes, power losses and full disks.
 - That the built server copes with a full bank, won't start without a token of 16 bytes, and keeps its files from the machine's other users.
