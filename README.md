@@ -6,7 +6,7 @@ A question bank for a closed classroom network. The teacher names her students a
     export TEACHER_TOKEN=$(od -An -N16 -tx1 /dev/urandom | tr -d ' ')
     tmp/main --listen 127.0.0.1:7000 --data data &
 
-Listen on the machine's own address to serve the network. With a token under 16 bytes, the server says why and exits with 2. Keep the token random too, since wrong guesses from a private network aren't slowed. The connection isn't encrypted, so use it only where students can't capture the traffic. Everything is kept in the data folder, so back it up. A server from before there were rolls can't open a folder that this one has used. After the first start, set `DATA_THERE=1`, and the server will refuse a missing or wrong folder where it would otherwise begin an empty one.
+Listen on the machine's own address to serve the network. With a token under 16 bytes, the server says why and exits with 2. Keep the token random too, since wrong guesses from a private network aren't slowed. The connection isn't encrypted, so use it only where students can't capture the traffic. Everything is kept in the data folder, so back it up. A server from before there were rolls may refuse a folder that this one has used. After the first start, set `DATA_THERE=1`, and the server will refuse a missing or wrong folder where it would otherwise begin an empty one.
 
 Any line-based TCP client will do, and example/client.sh is one. Unless its input is a terminal, it stops at the first `ERR`, gives that line's number on standard error, and exits with 1. Once the server says that it's listening, this loads a small bank and makes a test:
 
