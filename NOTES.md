@@ -1,7 +1,7 @@
 # Notes
 
 ## Open questions
-There are none.
+- Should SWAP refuse a question of another topic, or one that breaks up a passage? I said that I can choose any question, but rules 1 and 5 still have to hold. For now SWAP accepts it, and the draft shows a `problem` and can't be committed until I've put that right. So I can trade one passage for another a question at a time, but I can't use SWAP to change a test's counts.
 
 ## Rules that must always hold
 1. A committed test has exactly the number of questions that I asked for in each topic, and no others.
@@ -15,16 +15,20 @@ There are none.
 9. A line with a quote out of place is refused, and changes nothing that's stored.
 10. A new draft without the warning `fewer repeats may be possible` has the fewest repeats that the bank allows.
 11. Only COMMIT, GIVE and ABSENT change a roll, and only for their own test and students. Nobody leaves a roll.
+12. When SWAP is accepted, the draft has the new question and no longer has the old one.
+13. SWAP changes no other draft, approves nothing, and marks nothing as seen.
 
 ## Other rules that a user would notice
 - A request can only name enrolled students, so a misspelled name is refused and isn't taken for a newcomer. Students, questions and tests are never removed.
 - Repeats are counted by student, so a question that one student has seen is preferred to one that ten have.
 - A repeat is the same question name. A new question on a passage that a student has read counts as fresh.
 - Copies in older data stay separate, so seeing one doesn't make the other a repeat. Either can be corrected without changing its wording. Questions under two such passages aren't copies of each other.
-- An approval belongs to one draft. It lapses for good if the student sees the question again meanwhile, if GIVE or ABSENT changes their standing on the roll of a test that has it, if GROUP leaves them out, or if the question is swapped out. Naming a student who hasn't seen the question approves nothing.
+- An approval belongs to one draft. It lapses for good if the student sees the question again meanwhile, if GIVE or ABSENT changes their standing on the roll of a test that has it, if GROUP leaves them out, or if TAKE or SWAP takes the question out, even if it's put back later. Naming a student who hasn't seen the question approves nothing.
 - Open drafts reserve nothing. If two have the same question for a student, it's a repeat in the one that's committed second.
-- A draft stays open, across disconnections and restarts, until it's committed or abandoned. Its counts can't be changed, and only GROUP changes its students.
+- A draft stays open, across disconnections and restarts, until it's committed or abandoned. The counts that it asks for can't be changed, and only GROUP changes its students.
 - A cursor ends with its connection, or at the next line whose first word is REPLACE, even if that's refused. It never offers a question twice, and only refills the gap that's left, so it may have no offer even though a different draft exists.
+- SWAP moves just the two questions that it names, even if they have passages. A passage's questions are printed in the order that I leave them in.
+- An offer has the topics of the questions that it replaces, so it doesn't mend a count that SWAP has upset. If a passage is split, all of its questions leave, and the offer goes where the first was.
 - After a GROUP, an open cursor keeps its offers, and makes its next ones for the new group.
 - An offer is checked again when it's taken, and gets `ERR stale` if it no longer fits.
 - A test has all of a passage's questions that aren't retired, one after another, or none of them. So a topic whose passages each have four questions can't supply a count of six.
