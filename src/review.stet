@@ -3,6 +3,7 @@
 import ./bank { Bank }
 import ./drafts { Draft }
 import ./history { History }
+import ./mix { Count }
 import ./paper { Item, Paper }
 import ./rejection { Rejection }
 import ./values { Name }
@@ -11,6 +12,8 @@ pub type Problem =
   | retired(question: Name)
   | giveaway(first: Name, second: Name)
   | left_out(question: Name, passage: Name)  // The draft has the passage, but not this question.
+  | split(passage: Name)                     // Another question comes between two of the passage's.
+  | miscount(topic: Name, count: Size, wanted: Count)
   | repeat(question: Name, students: List<Name>)
 
 pub fn Problem.describe(self) -> Text {
@@ -18,6 +21,8 @@ pub fn Problem.describe(self) -> Text {
     :retired(question) => "retired {question}"
     :giveaway(first, second) => "giveaway {first} {second}"
     :left_out(question, passage) => "incomplete {passage} lacks {question}"
+    :split(passage) => "split {passage}"
+    :miscount(topic, count, wanted) => "count {topic}={count} wanted {topic}={wanted}"
     :repeat(question, students) => "repeat {question} {students.join(",")}"
   }
 }
@@ -87,6 +92,8 @@ pub fn problems_with(bank: Bank, history: History, draft: Draft) -> List<Problem
   retired(bank, draft.questions)
     + giveaways(bank, draft.questions)
     + left_out(bank, draft.questions)
+    + splits(bank, draft.questions)
+    + miscounts(bank, draft.questions, draft.mix.topics)
     + repeats(history, draft)
 }
 
@@ -128,6 +135,32 @@ fn left_out(bank: Bank, questions: [Name]) -> List<Problem> {
     if not entry.is_retired and passages.has(passage) and not questions.has(name) {
       problems.push(:left_out(name, passage))
     }
+  }
+
+  problems
+}
+
+fn splits(bank: Bank, questions: [Name]) -> List<Problem> {
+  var problems = List<Problem>()
+  passages = questions.map(name => bank.known(name).question.passage)
+  for at in 1..passages.size {
+    passage = passages[at] else continue
+    if passages[at - 1] != passage and passages[..at].has(passage) {
+      problems.push_unique(:split(passage))
+    }
+  }
+
+  problems
+}
+
+// The topics that were asked for come first, and then any others in the paper's order.
+fn miscounts(bank: Bank, questions: [Name], counts: Map<Name, Count>) -> List<Problem> {
+  var problems = List<Problem>()
+  topics = questions.map(name => bank.known(name).question.topic)
+  for topic in Set.of(counts.keys() + topics) {
+    count = topics.count(it => it == topic)
+    wanted = counts.get(topic) else 0
+    if count != wanted { problems.push(:miscount(topic, count, wanted)) }
   }
 
   problems

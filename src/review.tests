@@ -16,6 +16,25 @@ test "a draft shows the problems that later changes to the bank have given it" {
   expect tagged(room.send("SHOW 1"), "problem").is_empty()
 }
 
+test "a draft that's off its counts or splits a passage says so, and can't be committed" {
+  var room = classroom(["STUDENT ann"])
+  room.add_questions("math", "-", "m1 m2")
+  room.add_questions("reading", "tides", "t1 t2 t3")
+  room.add_questions("art", "-", "a1")
+  room.run(["DRAFT ann math=2,reading=3"])
+  (names, problems) = each(
+    ("t1 m1 t2 m2 t3", "split tides"),
+    ("a1 m2 t1 t2 t3", "count math=1 wanted math=2|count art=1 wanted art=0"),
+    ("m2 t1 t2 a1 t3", "split tides|count math=1 wanted math=2|count art=1 wanted art=0"),
+  )
+  var draft = room.state.drafts.get(drafts.Number(1))
+  draft.questions = names.words().map(word => Name.of(word) else panic("it's a name"))
+  room.state.drafts.save(drafts.Number(1), draft)
+
+  expect tagged(room.send("SHOW 1"), "problem").join("|") == problems
+  expect room.send("COMMIT 1").starts_with("ERR not_ready ") and room.send("SEEN ann") == ""
+}
+
 // Everyone but Cy has seen the only two questions, and draft 2 has both.
 fn with_repeats() -> helpers.Classroom {
   var room = classroom(["STUDENT ann", "STUDENT bo", "STUDENT cy"])
