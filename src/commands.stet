@@ -98,6 +98,12 @@ pub fn run(edit state: State, command: Command, now: Moment) -> List<Text> {
     }
     :unmark_giveaway(first, second) => state.bank.unmark_giveaway(first, second)
     :open_draft(students, mix) => return open_draft(edit state, Draft { students, mix })
+    :swap_question(number, outgoing, incoming) => {
+      var draft = state.drafts.get(number)
+      draft.swap_question(state.bank, outgoing, incoming)
+      state.drafts.save(number, draft)
+      return queries.show_draft(state, number)
+    }
     :regroup(number, students) => {
       var draft = state.drafts.get(number)
       for student in students { state.roster.check_enrolled(student) }

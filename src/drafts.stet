@@ -1,5 +1,6 @@
 // The drafts that are open. They're stored, so a draft outlasts its connection and the server.
 import server/store
+import ./bank { Bank }
 import ./history { Sighting }
 import ./mix { Mix }
 import ./rejection { Rejection }
@@ -58,6 +59,18 @@ pub fn Draft.check_has(self, question: Name) {
   if not @questions.has(question) {
     fail Rejection(:missing, "the draft has no question {question}")
   }
+}
+
+// This may upset the draft's counts or its passages, which review.stet then shows as problems.
+pub fn Draft.swap_question(edit self, bank: Bank, outgoing: Name, incoming: Name) {
+  @check_has(outgoing)
+  entry = bank.entry(incoming)
+  if @questions.has(incoming) { fail Rejection(:exists, "the draft already has {incoming}") }
+  if entry.is_retired { fail Rejection(:not_ready, "retired {incoming}") }
+
+  at = @questions.find(outgoing) else panic("the draft has it")
+  @questions[at] = incoming
+  @approvals.retain((key, _) => key.1 != outgoing)
 }
 
 pub fn Draft.regroup(edit self, take students: List<Name>) {

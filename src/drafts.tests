@@ -1,4 +1,4 @@
-import ./helpers { classroom, classroom_after_one_test, questions_in, tagged }
+import ./helpers { classroom, classroom_after_one_test, example_classroom, questions_in, tagged }
 
 test "a new group keeps the draft's questions, and the approvals of those who stay" {
   var room = classroom_after_one_test()
@@ -42,4 +42,124 @@ test "a cursor keeps its offers through a GROUP, and makes its next ones for the
   expect room.send("NEXT") == "offer 2\nquestion old math medium - old?\nrepeat old bo"
   shown = room.send("TAKE 1")
   expect tagged(shown, "draft") == ["2 bo math=1"] and questions_in(shown) == ["m2"]
+}
+
+// ## Swapping
+
+test "a swap puts the new question in the old one's place, and leaves other drafts alone" {
+  var room = example_classroom()
+  expect questions_in(room.send("DRAFT ann math=1,reading=2 easy=2,medium=1"))
+    == ["percent", "tides-1", "tides-2"]
+  other = room.send("DRAFT bo reading=2,math=1 easy=2,medium=1")
+  expect questions_in(other) == ["tides-1", "tides-2", "percent"]
+
+  swapped = room.send("SWAP 1 PERCENT Area")
+  expect swapped == room.send("SHOW 1") and questions_in(swapped) == ["area", "tides-1", "tides-2"]
+  expect room.send("SHOW 2") == other
+  expect questions_in(room.send("SWAP 2 percent discount")) == ["tides-1", "tides-2", "discount"]
+}
+
+test "a repeat that's swapped in needs approval, and again if it's swapped out and back" {
+  var room = example_classroom()
+  room.run(["DRAFT ann math=1 hard=1", "COMMIT 1"])
+  expect questions_in(room.send("DRAFT ann,bo math=1 easy=1")) == ["percent"]
+  expect tagged(room.send("SWAP 2 percent solve"), "problem") == ["repeat solve ann"]
+  expect room.send("COMMIT 2").starts_with("ERR not_ready ")
+
+  room.run(["APPROVE 2 solve ann", "SWAP 2 solve area"])
+  shown = room.send("SWAP 2 area solve")
+  expect tagged(shown, "problem") == ["repeat solve ann"] and tagged(shown, "approved").is_empty()
+}
+
+test "a swap keeps the approvals for the draft's other questions" {
+  var room = example_classroom()
+  room.run(["DRAFT ann math=2 easy=1,hard=1", "COMMIT 1"])
+  expect questions_in(room.send("DRAFT ann math=3")) == ["discount", "area", "solve"]
+  room.run(["APPROVE 2 solve ann", `QUESTION tip math easy - "What is 10% of 50?" 5`])
+
+  shown = room.send("SWAP 2 area tip")
+  expect questions_in(shown) == ["discount", "tip", "solve"]
+  expect tagged(shown, "approved") == ["solve ann"] and tagged(shown, "problem").is_empty()
+  room.run(["COMMIT 2"])
+}
+
+test "a swap is refused for a missing name, then for a question twice, then for a retired one" {
+  var room = example_classroom()
+  shown = room.send("DRAFT ann math=2 easy=1,hard=1")
+  expect questions_in(shown) == ["percent", "solve"]
+  for arguments in ["2 solve area", "1 discount area", "1 discount solve", "1 solve nope"] {
+    expect room.send("SWAP {arguments}").starts_with("ERR missing ")
+  }
+
+  expect room.send("SWAP 1 solve percent").starts_with("ERR exists ")
+  expect room.send("SWAP 1 solve solve").starts_with("ERR exists ")
+  expect room.send("SWAP 1 solve") == "ERR bad write SWAP draft old new"
+
+  room.run(["RETIRE area", "RETIRE percent"])
+  expect room.send("SWAP 1 solve area") == "ERR not_ready retired area"
+  expect room.send("SWAP 1 discount area").starts_with("ERR missing ")
+  expect room.send("SWAP 1 solve percent").starts_with("ERR exists ")
+  room.run(["RESTORE percent"])
+  expect room.send("SHOW 1") == shown
+
+  room.run(["RESTORE area", "COMMIT 1"])
+  expect room.send("SWAP 1 solve area").starts_with("ERR missing ")
+}
+
+test "a swap leaves the cursor open, and makes its offer stale if that no longer fits" {
+  var room = example_classroom()
+  expect questions_in(room.send("DRAFT ann math=1 easy=1")) == ["percent"]
+  offer = questions_in(room.send("REPLACE 1 percent"))
+  room.run(["SWAP 1 percent solve"])
+  expect room.send("TAKE 1").starts_with("ERR stale ")
+  expect questions_in(room.send("SHOW 1")) == ["solve"]
+
+  room.run(["SWAP 1 solve percent"])
+  expect offer.size == 1 and questions_in(room.send("TAKE 1")) == offer
+}
+
+test "a swap may break the rules for a test, but the draft can't be committed until that's undone" {
+  var room = example_classroom()
+  shown = room.send("DRAFT ann math=2,reading=2 easy=2,medium=1,hard=1")
+  expect questions_in(shown) == ["percent", "solve", "tides-1", "tides-2"]
+  room.add_questions("art", "-", "paint")
+  room.add_questions("reading", "-", "spell")
+  (outgoing, incoming, problems) = each(
+    ("solve", "discount", "giveaway percent discount"),
+    ("solve", "paint", "count math=1 wanted math=2|count art=1 wanted art=0"),
+    ("solve", "spell", "count math=1 wanted math=2|count reading=3 wanted reading=2"),
+    ("tides-1", "spell", "incomplete tides lacks tides-1"),
+    ("tides-2", "bees-1", "incomplete bees lacks bees-2|incomplete tides lacks tides-2"),
+  )
+  expect tagged(room.send("SWAP 1 {outgoing} {incoming}"), "problem").join("|") == problems
+  expect room.send("COMMIT 1").starts_with("ERR not_ready ") and room.send("SEEN ann") == ""
+
+  expect room.send("SWAP 1 {incoming} {outgoing}") == shown
+  room.run(["COMMIT 1"])
+}
+
+test "one passage can be traded for another, a question at a time" {
+  var room = example_classroom()
+  room.run([
+    "DRAFT ann reading=2 easy=1,medium=1",
+    "SWAP 1 tides-2 bees-2",
+    "SWAP 1 tides-1 bees-1",
+  ])
+  paper = room.send("COMMIT 1")
+  expect tagged(paper, "key") == ["1. A (bees-1)", "2. B (bees-2)"]
+  expect paper.count("A bee that finds flowers") == 1 and not paper.contains("moon")
+}
+
+test "a passage that swaps have split can't be committed, but can be replaced whole" {
+  var room = classroom(["STUDENT ann"])
+  room.add_questions("reading", "-", "r1 r2 r3")
+  picked = questions_in(room.send("DRAFT ann reading=3"))
+  room.add_questions("reading", "tides", "t1 t2")
+  room.run(["SWAP 1 {picked[0]} t1", "SWAP 1 {picked[2]} t2"])
+  expect room.send("COMMIT 1") == "ERR not_ready 1 problem, first: split tides"
+
+  expect tagged(room.send("REPLACE 1 t2"), "replacing") == ["t1,t2"]
+  taken = questions_in(room.send("TAKE 1"))
+  expect taken.sorted() == picked.sorted() and taken[2] == picked[1]
+  room.run(["COMMIT 1"])
 }

@@ -6,7 +6,7 @@ import ./queries
 import ./replacement { Cursor }
 import ./state { State }
 
-const example_bank: Str = embed "../example/bank.txt"
+pub const example_bank: Str = embed "../example/bank.txt"
 
 pub data Classroom { state: State = State {}, cursor: Cursor? = none }
 

@@ -2,6 +2,7 @@
 import shlex
 import tasks
 import server/scenarios { close, power_loss, set_disk_fault, start, wait, write_bytes }
+import ./helpers
 import ./model
 
 with scenarios
@@ -108,7 +109,7 @@ test "the teacher's mistakes and blank lines leave her connected, until she quit
   })
 }
 
-test "HELP lists the requests about rolls and groups" {
+test "HELP lists the requests about rolls, groups and swaps" {
   with_server(() => {
     sign_in("teacher")
     help = send("teacher", "HELP")
@@ -118,6 +119,7 @@ test "HELP lists the requests about rolls and groups" {
       "GIVE test student [question,...]",
       "TESTS [student,...]",
       "GROUP draft student,...",
+      "SWAP draft old new",
     ] {
       expect help.contains("\n{form}\n")
     }
@@ -213,7 +215,7 @@ test "a stranger gets the same refusal for every request, while the teacher is s
     ]
     requests: List<Text> = [
       "PAPER 1", "PAPER 9", "COMMIT 2", "ABANDON 2", "GIVEAWAY m1 m2", "HELP", "QUIT",
-      "GIVE 1 bo", "ABSENT 1 ann", "GROUP 2 ann",
+      "GIVE 1 bo", "ABSENT 1 ann", "GROUP 2 ann", "SWAP 2 m1 m2",
     ]
     for at, first_line in near_misses + requests + views {
       reply = write_bytes("stranger {at}", "{first_line}\nPAPER 1\nCOMMIT 2\n", 1s)
@@ -239,6 +241,29 @@ test "a draft outlasts its connection and the server, but its cursor doesn't, an
     expect send("later", "TAKE 1").starts_with("ERR missing there's no cursor")
     expect send("later", "SHOW 1") == shown
     expect send("later", "SEEN ann") == "OK 0"
+  })
+}
+
+test "a swap outlasts the server, and nothing is seen until its draft is committed" {
+  with_server(() => {
+    sign_in("teacher")
+    for request in helpers.example_bank.lines() { expect send("teacher", request) == "OK 0" }
+
+    expect send("teacher", "DRAFT ann,bo math=1 easy=1").contains("\nquestion percent ")
+    shown = """
+      OK 3
+      draft 1 ann,bo math=1
+      difficulty easy=0,medium=0,hard=1 wanted easy=1,medium=0,hard=0
+      question solve math hard - Solve 3x + 5 = 26.
+      """
+    expect send("teacher", "SWAP 1 percent solve") == shown
+    power_loss()
+    start([])
+
+    sign_in("later")
+    expect send("later", "SHOW 1") == shown and send("later", "SEEN ann") == "OK 0"
+    expect send("later", "COMMIT 1").ends_with("\nkey 1. x = 7 (solve)")
+    expect send("later", "SEEN ann") == "OK 1\nseen solve 1"
   })
 }
 

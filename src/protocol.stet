@@ -37,6 +37,7 @@ pub type Command =
   | mark_giveaway(Name, Name)
   | unmark_giveaway(Name, Name)
   | open_draft(students: List<Name>, mix: Mix)
+  | swap_question(Number, outgoing: Name, incoming: Name)
   | regroup(Number, students: List<Name>)
   | approve(Number, questions: List<Name>, students: List<Name>)
   | abandon(Number)
@@ -64,6 +65,7 @@ pub const usages: List<Text> = [
   "REPLACE draft question",
   "NEXT",
   "TAKE offer",
+  "SWAP draft old new",
   "GROUP draft student,...",
   "APPROVE draft question,... student,...",
   "ABANDON draft",
@@ -124,6 +126,8 @@ pub fn parse(line: [u8]) -> Request {
     ("REPLACE", [number, name]) => :browse(:replace(parse_draft(number), parse_name(name)))
     ("NEXT", []) => :browse(:next)
     ("TAKE", [offer]) => :take_offer(parse_number(offer))
+    ("SWAP", [number, outgoing, incoming]) =>
+      :command(:swap_question(parse_draft(number), parse_name(outgoing), parse_name(incoming)))
     ("GROUP", [number, students]) => :command(:regroup(parse_draft(number), parse_group(students)))
     ("APPROVE", [number, questions, students]) =>
       :command(:approve(parse_draft(number), parse_names(questions), parse_names(students)))
