@@ -25,6 +25,7 @@ data ModelDraft {
   questions: List<Text> = [],
   // A student, a question, and how often they had seen it when the repeat was approved.
   approvals: List<(Text, Text, Int)> = [],
+  swapped_in: List<Text> = [],  // The teacher chose where these go.
 }
 
 data ModelTest {
@@ -338,6 +339,33 @@ fn Model.regroup(edit self, number: Text, take draft: ModelDraft) {
   @drafts[number] = draft
 }
 
+// Most swaps are within a topic, or few drafts could be committed.
+fn Model.swap_question(edit self, number: Text, take draft: ModelDraft) {
+  own = draft.questions[@rng.below(draft.questions.size)]
+  outgoing = if @rng.below(8) == 0 { @any_question() } else { own }
+  alike = @bank.filter(it => it.topic == @question(own).topic and not draft.questions.has(it.name))
+  incoming = if alike.is_empty() or @rng.below(2) == 0 {
+    "q{@rng.below(@bank.size + 1)}"
+  } else {
+    alike[@rng.below(alike.size)].name
+  }
+
+  reply = @send("SWAP {number} {outgoing} {incoming}")
+  if not draft.questions.has(outgoing) or @bank.all(it => it.name != incoming) {
+    expect reply.starts_with("ERR missing ")
+  } else if draft.questions.has(incoming) {
+    expect reply.starts_with("ERR exists ")
+  } else if @question(incoming).is_retired {
+    expect reply == "ERR not_ready retired {incoming}"
+  } else {
+    expect reply == @send("SHOW {number}")
+    draft.questions = draft.questions.map(name => if name == outgoing { incoming } else { name })
+    draft.approvals.retain(approval => approval.1 != outgoing)
+    draft.swapped_in.push(incoming)
+    @drafts[number] = draft
+  }
+}
+
 // ## Replacing
 
 fn Model.leaves_with(self, draft: ModelDraft, unwanted: Text) -> List<Text> {
@@ -418,7 +446,8 @@ fn Model.take_offer(edit self, cursor: ModelCursor) {
   at = draft.questions.find(cursor.outgoing[0]) else panic("the draft has it")
   incoming = copy questions_in(reply)[at..at + offer.size]
   expect incoming.sorted() == offer.sorted()
-  draft.questions = draft.questions[..at] + incoming + draft.questions[at + offer.size..]
+  rest = draft.questions[at..].filter(name => not cursor.outgoing.has(name))
+  draft.questions = draft.questions[..at] + incoming + rest
   expect questions_in(reply) == draft.questions and not draft.questions.has(cursor.unwanted)
   if was_sound { expect @is_sound(draft, draft.questions) }
 
@@ -478,7 +507,31 @@ fn Model.approved_lines(self, draft: ModelDraft) -> List<Text> {
   })
 }
 
+// Returns where the draft has this passage's questions, in the order that they were added.
+fn Model.places_of(self, draft: ModelDraft, passage: Text) -> List<Size> {
+  @bank.filter(it => it.passage == passage).filter_map(it => draft.questions.find(it.name))
+}
+
+// Returns the problems that only a swap can cause.
+fn Model.upsets(self, draft: ModelDraft) -> List<Text> {
+  var lines = List<Text>()
+  for passage in passages {
+    places = @places_of(draft, passage).sorted()
+    if not places.is_empty() and places[places.size - 1] - places[0] >= places.size {
+      lines.push("split {passage}")
+    }
+  }
+
+  for (topic, wanted) in [("math", draft.math), ("art", draft.art)] {
+    count = @count_in(topic, draft.questions)
+    if count != wanted { lines.push("count {topic}={count} wanted {topic}={wanted}") }
+  }
+
+  lines
+}
+
 fn Model.is_ready(self, draft: ModelDraft) -> Bool {
+  if not @upsets(draft).is_empty() { return false }
   @is_sound(draft, draft.questions) and draft.students.all(student => draft.questions.all(name => {
     times = @times_seen(student, name)
     times == 0 or draft.approvals.has((student, name, times))
@@ -498,7 +551,8 @@ fn Model.commit(edit self, number: Text, draft: ModelDraft) {
     == List.filled_by(names.size, i => "{i + 1}. {@question(names[i]).answer} ({names[i]})")
   expect tagged(reply, "paper").join("\n") == @students_copy(number, names)
   for passage in passages {
-    places = @bank.filter(it => it.passage == passage).filter_map(it => names.find(it.name))
+    var places = @places_of(draft, passage)
+    if places.any(at => draft.swapped_in.has(names[at])) { places.sort() }
     for at in 1..places.size { expect places[at] == places[at - 1] + 1 }
   }
 
@@ -626,9 +680,9 @@ fn Model.restart(edit self) {
 }
 
 fn Model.step(edit self) {
-  action = @rng.below(if @tests.is_empty() { 27 } else { 32 })
-  if action > 26 { return @change_roll() }
-  if action == 26 { return @restart() }
+  action = @rng.below(if @tests.is_empty() { 30 } else { 35 })
+  if action > 29 { return @change_roll() }
+  if action == 29 { return @restart() }
   if action <= 4 { return @change_bank() }
   if action == 5 { return @switch_connection() }
   if action <= 10 and copy @cursor is some(cursor) { return @use_cursor(cursor) }
@@ -641,6 +695,7 @@ fn Model.step(edit self) {
     17..=19 => @approve_some(number, draft)
     20..=22 => @commit(number, draft)
     23..=24 => @regroup(number, draft)
+    25..=27 => @swap_question(number, draft)
     else => {
       @run("ABANDON {number}")
       @drafts.swap_remove(number)
@@ -669,6 +724,9 @@ fn Model.compare(edit self) {
     expect questions_in(shown) == draft.questions
     expect tagged(shown, "problem").is_empty() == @is_ready(draft)
     expect tagged(shown, "approved") == @approved_lines(draft)
+    upsets = tagged(shown, "problem").filter(line => line.cut(' ').0 is "split" | "count")
+    expect upsets.sorted() == @upsets(draft).sorted()
+    if draft.swapped_in.is_empty() { expect upsets.is_empty() }
   }
 
   expect tagged(@send("DRAFTS"), "draft").size == @drafts.size
