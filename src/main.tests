@@ -338,7 +338,7 @@ test "when a commit races a swap or an abandonment, what's seen is what's on the
       expect send("other", request).starts_with("OK")
     }
 
-    rival = each("TAKE 1", "ABANDON 1")
+    rival = each("TAKE 1", "SWAP 1 m1 m2", "ABANDON 1")
     (paper, answer) = simulate(
       only: [],
       () => tasks.all(() => send("teacher", "COMMIT 1"), () => send("other", rival)),
@@ -349,9 +349,26 @@ test "when a commit races a swap or an abandonment, what's seen is what's on the
     } else if rival == "TAKE 1" {
       expect paper.ends_with("(m2)") and seen == "OK 1\nseen m2 1"
       expect send("other", "NEXT").starts_with("ERR missing there's no cursor")
+    } else if rival == "SWAP 1 m1 m2" {
+      expect paper.ends_with("(m2)") and seen == "OK 1\nseen m2 1"
     } else {
       expect paper == "ERR missing there's no open draft 1" and seen == "OK 0"
     }
+  })
+}
+
+test "when two swaps bring the same question into a draft at once, only one goes through" {
+  with_server(() => {
+    set_up_class()
+    for request in ["DRAFT ann math=2", "QUESTION m3 math easy - 2+2? 4"] {
+      expect send("teacher", request).starts_with("OK")
+    }
+
+    for name in ["0", "1"] { sign_in(name) }
+
+    replies = simulate(only: [], () => tasks.map_index(2, i => send("{i}", "SWAP 1 m{i + 1} m3")))
+    expect replies.has("ERR exists the draft already has m3")
+    expect replies.has(send("teacher", "SHOW 1"))
   })
 }
 
@@ -440,6 +457,23 @@ test "whatever fails, a GIVE happens whole or not at all, and a confirmed one is
     if reply.starts_with("OK") { expect was_saved }
     if reply == "ERR down that couldn't be saved" { expect not was_saved }
     expect send("later", "SEEN cy") == if was_saved { "OK 2\nseen m1 1\nseen m2 1" } else { "OK 0" }
+  })
+}
+
+test "whatever fails, a SWAP happens whole or not at all, and a confirmed one is kept" {
+  with_server(() => {
+    set_up_roll()
+    expect send("teacher", "QUESTION m3 math easy - 2+2? 4") == "OK 0"
+    before = send("teacher", "SHOW 2")
+    reply = simulate(() => send("teacher", "SWAP 2 m1 m3"))
+
+    sign_in("later")
+    shown = send("later", "SHOW 2")
+    if reply.starts_with("OK") { expect shown == reply }
+    if reply == "ERR down that couldn't be saved" { expect shown == before }
+    if shown != before {
+      expect send("later", "SWAP 2 m3 m1").ends_with("\napproved m2 ann\nproblem repeat m1 ann")
+    }
   })
 }
 

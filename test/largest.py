@@ -107,6 +107,7 @@ def check_limits():
         given |= picked
 
     check_rolls(teacher, students, picked)
+    check_swaps(teacher, group, picked)
     return paper, given
 
 
@@ -121,6 +122,19 @@ def check_rolls(teacher, students, questions):
     assert teacher.timed(f"GIVE 3 {students[0]} {listed}") == []
     load([f"GIVE 3 {name}" for name in students])
     assert teacher.timed("ROLL 3") == [f"present {name}" for name in sorted(students)]
+
+
+def check_swaps(teacher, group, seen):
+    """Fills draft 4 with approved repeats, which makes it as large as a draft can be."""
+    questions = names_in(teacher.ask("SHOW 4"), "question")
+    for at, new in enumerate(sorted(seen)):
+        shown = teacher.ask(f"SWAP 4 {questions[at]} {new}")
+    assert names_in(shown, "question") == sorted(seen)
+    teacher.ask(f"APPROVE 4 {','.join(seen)} {group}")
+
+    shown = teacher.timed(f"SWAP 4 {min(seen)} {questions[0]}")
+    assert names_in(shown, "question") == [questions[0], *sorted(seen)[1:]]
+    assert names_in(shown, "approved") == sorted(seen)[1:]
 
 
 def check_data_is_private():
