@@ -1,14 +1,17 @@
 // What a list of questions has to be, for the claims that a draft has its counts and its order from
-// the moment that it's opened.
+// the moment that it's opened, unless SWAP upsets them.
 import ./bank { Bank }
 import ./mix { Count }
 import ./values { Name }
 
 pub spec fn is_arranged(bank: Bank, names: [Name], counts: Map<Name, Count>) -> Bool {
-  names.all_distinct(name => name)
-    and (every name in names { bank.entries.row(name) is not none })
+  are_different_questions(bank, names)
     and (every topic: Name { count_in(bank, names, topic) == (counts.get(topic) else 0) })
     and are_together(bank, names)
+}
+
+pub spec fn are_different_questions(bank: Bank, names: [Name]) -> Bool {
+  names.all_distinct(name => name) and every name in names { bank.entries.row(name) is not none }
 }
 
 pub spec fn topic_of(bank: Bank, name: Name) -> Name? { bank.entries.row(name)?.question.topic }

@@ -39,8 +39,26 @@ pub fn run(edit state: State, command: Command, now: Moment) -> List<Text> {
 
   claim if succeeds { promises.makes_no_copy(old state.bank, state.bank) }
   claim if succeeds { promises.drafts_follow(old state, state, command) }
-  claim if succeeds and invariants.has_arranged_drafts(old state) {
-    invariants.has_arranged_drafts(state)
+  claim if succeeds and invariants.has_no_question_twice(old state) {
+    invariants.has_no_question_twice(state)
+  }
+
+  // Only SWAP can upset a draft's counts or split a passage, and only in the draft that it names.
+  claim if succeeds {
+    every number: Number {
+      (command is :swap_question(named, _, _) and named == number)
+        or promises.keeps_arranged(old state, state, number)
+    }
+  }
+
+  // SWAP takes any question that isn't retired or in the draft already.
+  claim if command is :swap_question(number, outgoing, incoming) {
+    succeeds == promises.may_swap(old state, number, outgoing, incoming)
+      and if succeeds {
+        state.drafts.open.row(number) is some(draft)
+          and draft.questions.has(incoming)
+          and not draft.questions.has(outgoing)
+      }
   }
 
   // COMMIT goes through exactly when the draft that it names is ready, and is safe to send again.
@@ -141,8 +159,12 @@ pub fn take_offer(edit state: State, swap: Swap) -> List<Text> {
   claim identical(state.history, old state.history)
   claim identical(state.bank, old state.bank)
   claim if succeeds { promises.only_swaps(old state, state, swap.target.draft) }
-  claim if succeeds and invariants.has_arranged_drafts(old state) {
-    invariants.has_arranged_drafts(state)
+  claim if succeeds and invariants.has_no_question_twice(old state) {
+    invariants.has_no_question_twice(state)
+  }
+
+  claim if succeeds {
+    every number: Number { promises.keeps_arranged(old state, state, number) }
   }
 
   state.drafts.save(swap.target.draft, replacement.after_swap(state, swap))

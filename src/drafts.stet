@@ -1,5 +1,6 @@
 // The drafts that are open. They're stored, so a draft outlasts its connection and the server.
 import server/store
+import ./arrangement { are_different_questions }
 import ./bank { Bank }
 import ./history { Sighting }
 import ./mix { Mix }
@@ -55,6 +56,19 @@ pub spec fn Draft.is_regrouping_of(self, earlier: Draft, students: [Name]) -> Bo
     }
 }
 
+// The new question is where the old one was, and the old one's approvals are gone. Nothing else is
+// different.
+pub spec fn Draft.is_swap_of(self, earlier: Draft, outgoing: Name, incoming: Name) -> Bool {
+  identical(self, Draft { ..earlier, questions: @questions, approvals: @approvals })
+    and @questions.size == earlier.questions.size
+    and (every at, name in earlier.questions {
+      @questions[at] == if name == outgoing { incoming } else { name }
+    })
+    and every key: (Name, Name) {
+      @approvals.get(key) == if key.1 == outgoing { none } else { earlier.approvals.get(key) }
+    }
+}
+
 pub fn Draft.check_has(self, question: Name) {
   if not @questions.has(question) {
     fail Rejection(:missing, "the draft has no question {question}")
@@ -63,13 +77,26 @@ pub fn Draft.check_has(self, question: Name) {
 
 // This may upset the draft's counts or its passages, which review.stet then shows as problems.
 pub fn Draft.swap_question(edit self, bank: Bank, outgoing: Name, incoming: Name) {
+  claim succeeds
+    == ((old @questions).has(outgoing)
+      and not (old @questions).has(incoming)
+      and bank.entries.row(incoming)?.is_retired == false)
+
+  claim if succeeds { @is_swap_of(old self, outgoing, incoming) }
+  claim if succeeds { @questions.has(incoming) and not @questions.has(outgoing) }
+  claim if succeeds and are_different_questions(bank, old @questions) {
+    are_different_questions(bank, @questions)
+  }
+
   @check_has(outgoing)
   entry = bank.entry(incoming)
   if @questions.has(incoming) { fail Rejection(:exists, "the draft already has {incoming}") }
   if entry.is_retired { fail Rejection(:not_ready, "retired {incoming}") }
 
-  at = @questions.find(outgoing) else panic("the draft has it")
-  @questions[at] = incoming
+  for edit name in @questions {
+    if name == outgoing { name = incoming }
+  }
+
   @approvals.retain((key, _) => key.1 != outgoing)
 }
 

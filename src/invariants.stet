@@ -14,7 +14,7 @@ pub spec fn hold_in(state: State) -> Bool {
     and remembers_every_test(state.history)
     and amends_only_tests(state.history)
     and has_nothing_ahead(state)
-    and has_arranged_drafts(state)
+    and has_no_question_twice(state)
 }
 
 pub proof fn hold_at_first() { claim hold_in(State {}) }
@@ -29,11 +29,11 @@ spec fn has_distinct_numbers(state: State) -> Bool {
   }
 }
 
-// Every open draft has its exact counts, no question twice, and each passage's questions together.
-pub spec fn has_arranged_drafts(state: State) -> Bool {
+// Every open draft's questions are in the bank, and none is there twice.
+pub spec fn has_no_question_twice(state: State) -> Bool {
   every number: Number {
     if state.drafts.open.row(number) is some(draft) {
-      arrangement.is_arranged(state.bank, draft.questions, draft.mix.topics)
+      arrangement.are_different_questions(state.bank, draft.questions)
     }
   }
 }

@@ -1,6 +1,7 @@
 // What each command may do to the stored data, in the words of NOTES.md. commands.run is proved to
 // keep these. They call none of the code that they judge, apart from `wording`, which says what a
 // copy is and has tests of its own.
+import ./arrangement
 import ./bank { Bank }
 import ./drafts { Draft, Number }
 import ./history { Attendance, History }
@@ -104,6 +105,9 @@ pub spec fn drafts_follow(before: State, after: State, command: Command) -> Bool
         and draft.students == students
         and identical(draft.mix, mix)
         and draft.approvals.is_empty()
+      :swap_question(named, outgoing, incoming) if named == number => was is some(earlier)
+        and now is some(draft)
+        and draft.is_swap_of(earlier, outgoing, incoming)
       :regroup(named, students) if named == number =>
         was is some(earlier) and now is some(draft) and draft.is_regrouping_of(earlier, students)
       :approve(named, questions, students) if named == number => was is some(earlier)
@@ -115,6 +119,25 @@ pub spec fn drafts_follow(before: State, after: State, command: Command) -> Bool
       else => identical(now, was)
     }
   }
+}
+
+// A new draft has its exact counts and each passage's questions together, and a draft that had them
+// still does.
+pub spec fn keeps_arranged(before: State, after: State, number: Number) -> Bool {
+  if is_arranged_if_open(before, number) { is_arranged_if_open(after, number) }
+}
+
+spec fn is_arranged_if_open(state: State, number: Number) -> Bool {
+  if state.drafts.open.row(number) is some(draft) {
+    arrangement.is_arranged(state.bank, draft.questions, draft.mix.topics)
+  }
+}
+
+pub spec fn may_swap(state: State, number: Number, outgoing: Name, incoming: Name) -> Bool {
+  state.drafts.open.row(number) is some(draft)
+    and draft.questions.has(outgoing)
+    and not draft.questions.has(incoming)
+    and state.bank.entries.row(incoming)?.is_retired == false
 }
 
 // TAKE changes the questions of its cursor's draft, and nothing else. It may drop an approval, but

@@ -57,6 +57,12 @@ pub fn after_swap(state: State, swap: Swap) -> Draft {
     }
   }
 
+  claim if succeeds and state.drafts.open.row(swap.target.draft) is some(earlier) {
+    if arrangement.are_different_questions(state.bank, earlier.questions) {
+      arrangement.are_different_questions(state.bank, result.questions)
+    }
+  }
+
   var draft = current_draft(state, swap.target)
   gap = gap_left_by(state.bank, draft, swap.target)
 

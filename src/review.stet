@@ -1,5 +1,6 @@
 // Finds what the teacher has to settle before a draft can be committed. The bank and the history
 // may have changed since the draft was picked, so this is worked out afresh each time.
+import ./arrangement
 import ./bank { Bank }
 import ./drafts { Draft }
 import ./history { History }
@@ -33,6 +34,8 @@ pub spec fn is_ready(bank: Bank, history: History, draft: Draft) -> Bool {
   has_none_retired(bank, draft.questions)
     and has_no_giveaway(bank, draft.questions)
     and has_whole_passages(bank, draft.questions)
+    and has_no_split(bank, draft.questions)
+    and has_counts(bank, draft.questions, draft.mix.topics)
     and has_repeats_approved(history, draft)
 }
 
@@ -56,6 +59,26 @@ spec fn is_left_out(bank: Bank, questions: [Name], name: Name) -> Bool {
     and entry.question.passage is some(passage)
     and bank.uses_passage(questions, passage)
     and not questions.has(name)
+}
+
+// Whatever comes between two questions of a passage is of that passage too.
+pub spec fn has_no_split(bank: Bank, questions: [Name]) -> Bool {
+  every last in 0..questions.size {
+    every first in 0..last {
+      passage = passage_of(bank, questions[first])
+      if passage is not none and passage_of(bank, questions[last]) == passage {
+        every between in first..last { passage_of(bank, questions[between]) == passage }
+      }
+    }
+  }
+}
+
+spec fn passage_of(bank: Bank, name: Name) -> Name? { bank.entries.row(name)?.question.passage }
+
+pub spec fn has_counts(bank: Bank, questions: [Name], counts: Map<Name, Count>) -> Bool {
+  every topic: Name {
+    arrangement.count_in(bank, questions, topic) == (counts.get(topic) else 0)
+  }
 }
 
 pub spec fn has_repeats_approved(history: History, draft: Draft) -> Bool {
@@ -141,6 +164,8 @@ fn left_out(bank: Bank, questions: [Name]) -> List<Problem> {
 }
 
 fn splits(bank: Bank, questions: [Name]) -> List<Problem> {
+  claim result.is_empty() == has_no_split(bank, questions)
+
   var problems = List<Problem>()
   passages = questions.map(name => bank.known(name).question.passage)
   for at in 1..passages.size {
@@ -155,9 +180,24 @@ fn splits(bank: Bank, questions: [Name]) -> List<Problem> {
 
 // The topics that were asked for come first, and then any others in the paper's order.
 fn miscounts(bank: Bank, questions: [Name], counts: Map<Name, Count>) -> List<Problem> {
+  claim result.is_empty() == has_counts(bank, questions, counts)
+
   var problems = List<Problem>()
   topics = questions.map(name => bank.known(name).question.topic)
-  for topic in Set.of(counts.keys() + topics) {
+  prove every topic: Name {
+    topics.count(it => it == topic) == arrangement.count_in(bank, questions, topic)
+  }
+
+  involved = Set.of(counts.keys() + topics).keys()
+  prove every topic: Name {
+    involved.has(topic) or (not counts.has(topic) and topics.count(it => it == topic) == 0)
+  }
+
+  for at, topic in involved {
+    invariant problems.is_empty() == every earlier in involved[..at] {
+      arrangement.count_in(bank, questions, earlier) == (counts.get(earlier) else 0)
+    }
+
     count = topics.count(it => it == topic)
     wanted = counts.get(topic) else 0
     if count != wanted { problems.push(:miscount(topic, count, wanted)) }
