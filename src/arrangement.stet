@@ -74,12 +74,15 @@ proof fn remove_block(bank: Bank, names: [Name], block: Block, at: Int, kept: [N
 
   end = at + (names[at..].find_where(name => block_of(bank, name) != block) else names.size - at)
   prove every name in names[end..] { block_of(bank, name) != block }
+
+  // The filter keeps the part before the block and the part after it, and nothing in between.
   prove names[..at].filter(name => block_of(bank, name) != block) == names[..at]
   prove names[at..end].filter(name => block_of(bank, name) != block).size == 0
   prove names[end..].filter(name => block_of(bank, name) != block) == names[end..]
 
-  // What's left is the part before the block and the part after it, which have no block in common.
   prove kept == names[..at] + names[end..]
+
+  // Those two parts have no block in common.
   prove share_no_block(bank, names[..at], names[end..])
 }
 
