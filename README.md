@@ -1,5 +1,5 @@
 # Practice test server
-A question bank for a closed classroom network. The teacher names her students and the mix of topics and difficulty that she wants. The server drafts a test from questions that they haven't seen, and offers replacements for any that she doesn't like. Committing the draft records who has seen what, and returns the paper with its answer key. Each test has a roll, so she can say who missed it, and hand it to a newcomer. It speaks lines of text over TCP.
+A question bank for a closed classroom network. The teacher names her students and the mix of topics and difficulty that she wants. The server drafts a test from questions that they haven't seen, and offers replacements for any that she doesn't like, or she can swap in a question by name. Committing the draft records who has seen what, and returns the paper with its answer key. Each test has a roll, so she can say who missed it, and hand it to a newcomer. It speaks lines of text over TCP.
 
 ## Running it
     stet build
@@ -57,6 +57,7 @@ A reply is `OK n` followed by n lines, or the one line `ERR reason explanation`.
 | `REPLACE draft question` | Opens this connection's cursor, and shows the first offer. A passage's questions leave together. Even if it's refused, it closes the earlier cursor |
 | `NEXT` | Shows the next offer, or `end` |
 | `TAKE offer` | Puts any offer so far into the draft, and closes the cursor |
+| `SWAP draft old new` | Puts the question `new` where `old` was, and replies as SHOW does. The approvals for `old` are gone for good. It needs no cursor, and closes none |
 | `GROUP draft student,...` | Replaces its students and keeps its questions, and replies as SHOW does. Those who leave lose their approvals |
 | `APPROVE draft question,... student,...` | Approves repeating those questions for those students |
 | `ABANDON draft` | Discards a draft |
@@ -74,18 +75,20 @@ A passage can't be used while two of its questions give each other away. GIVEAWA
 
 The server first meets the topic counts, with passages whole and giveaways apart. Then it repeats as little as it can, and then gets as near the difficulties as it can. `ERR short` means that the bank can't meet the counts. The search has a limit on its steps, so it may answer `ERR gave_up`, or settle for more repeats or a worse mix than it had to. That has been seen where most passages have questions in several topics. If a new draft or an offer has repeats, and the search stopped before it could rule out fewer, the reply ends with `warning fewer repeats may be possible`. That doesn't block a commit, and SHOW doesn't give it again. A worse mix gets no warning.
 
-A draft can't be committed while it shows a `problem`: a `repeat` that isn't approved, a `retired` question, a `giveaway` pair or an `incomplete` passage. The last three only come from changing the bank after the draft was opened.
+SWAP takes any question in the bank, whatever its topic, passage or difficulty, and whoever has seen it. Its refusals are checked in this order: `ERR missing` if there's no such open draft, the draft lacks `old` or the bank lacks `new`, then `ERR exists` if the draft has `new` already, and then `ERR not_ready retired new`.
+
+A draft can't be committed while it shows a `problem`: a `repeat` that isn't approved, a `retired` question, a `giveaway` pair, an `incomplete` passage, a `split` passage or a wrong `count`. The last five only come from a SWAP, or from changing the bank after the draft was opened. Only a SWAP causes the last two. `problem split tides` means that another question comes between two of that passage's, and `problem count math=1 wanted math=2` that a topic doesn't have the number that DRAFT asked for. Further swaps can put either right.
 
 Each committed test has a roll, on which its draft's students start as present. Drafts, offers, problems and SEEN all go by the rolls. When GIVE or ABSENT changes a student's standing, their approvals for that test's questions lapse for good, in every open draft.
 
 GIVE's only lines are warnings that the paper has aged, and they block nothing. First comes `warning retired question`, and then `warning corrected question`, where the prompt, choices, answer or passage text now differs from the paper's. Each kind is in the paper's order. Last comes `warning giveaway a b` for each pair that's now marked, in SHOW's order.
 
-A test has up to 200 questions, and is committed for up to 100 students, though its roll may grow past that. DRAFT, GROUP, ABSENT and TESTS each take up to 100 students. The server holds 20,000 questions, as many passages, 100,000 giveaway pairs, 100,000 students and 1,000 open drafts. A request may be 64 KB, and a passage 500 paragraphs. The largest draft from a full bank usually takes under a second and about 200 MB, but took 3 to 5 seconds when the search used all its steps. With 2,000 of the largest tests stored, ROLL, ABSENT, GIVE, TESTS and GROUP each take under a second, as slow/many_tests.py shows.
+A test has up to 200 questions, and is committed for up to 100 students, though its roll may grow past that. DRAFT, GROUP, ABSENT and TESTS each take up to 100 students. The server holds 20,000 questions, as many passages, 100,000 giveaway pairs, 100,000 students and 1,000 open drafts. A request may be 64 KB, and a passage 500 paragraphs. The largest draft from a full bank usually takes under a second and about 200 MB, but took 3 to 5 seconds when the search used all its steps. A SWAP in that draft took under 0.1 s, and 0.4 s when every question in the bank was 64 KB. With 2,000 of the largest tests stored, ROLL, ABSENT, GIVE, TESTS and GROUP each take under a second, as slow/many_tests.py shows.
 
 ## What's proved
 The numbers are those of the rules in NOTES.md.
 
-1. **Counts.** A draft has the counts that DRAFT asked for, for as long as it's open, and the students that DRAFT or its latest GROUP named. It has exactly that many different questions in each topic and no others, through any TAKE, GROUP or change to the bank. COMMIT saves the draft that it names, with the bank's prompts, choices and answers.
+1. **Counts.** A draft wants the counts that DRAFT asked for, for as long as it's open, and has the students that DRAFT or its latest GROUP named. A committed test has exactly that many different questions in each topic and no others. So does a new draft, and only a SWAP in that draft can upset that or split a passage. No draft ever has a question twice. COMMIT saves the draft that it names, with the bank's prompts, choices and answers.
 2. **Giveaways.** A mark stays until UNMARK names that very pair, in either order. No test has a pair that was marked when it was committed.
 3. **Repeats.** If COMMIT gives a student a question that they had in another test, its draft had an approval for that student and question. If GIVE does, its list named that question. Only APPROVE gives a draft an approval, and only in the draft and for the students and questions that it names. An approval lapses for good when the student's standing changes on the roll of any test that has the question, including a new one. GROUP keeps just the approvals of those who stay.
 4. **What's seen.** A student counts as having seen a question exactly when they're present on the roll of a test that has it. COMMIT, GIVE and ABSENT change that record for just their test's questions and their own students, and no other request changes it. It names the test that COMMIT or GIVE last handed them, and if ABSENT takes that one back, the highest-numbered of their others.
@@ -96,13 +99,15 @@ The numbers are those of the rules in NOTES.md.
 
 Rule 11, on **rolls**, is proved too. A roll starts as its draft's students, all present. GIVE makes just its student present, and ABSENT just its students absent, on the roll that it names. No other request changes a roll, and nobody leaves one. GIVE is refused exactly when it names an unknown test or student or a question that isn't on the paper, or would give an unapproved repeat. ABSENT is refused exactly when there's no such test or a name isn't on its roll.
 
-Also, COMMIT refuses an open draft exactly when it has a marked pair, an unapproved repeat, a retired question or part of a passage, and sending it again changes nothing. The bank's questions, passages and retirements are as the teacher last gave them.
+So are rules 12 and 13, on **swaps**. SWAP is accepted exactly when the draft is open, has `old` and lacks `new`, and `new` is in the bank and isn't retired. The draft then has `new` where `old` was, no longer has `old`, and has lost just the approvals for `old`. SWAP changes no other draft, approves nothing, and marks nothing as seen.
+
+Also, COMMIT refuses an open draft exactly when it has a marked pair, an unapproved repeat, a retired question, part of a passage, a split passage or a wrong count, and sending it again changes nothing. The bank's questions, passages and retirements are as the teacher last gave them.
 
 ### Where the proofs stop
 - They start from a request that has been parsed, and end at its reply's lines. They say nothing of a request that panics or never ends.
 - They trust the libraries: that the store keeps what it saved and discards a rejected change, and that the token is compared properly. They say nothing of timing, or of someone who can capture the traffic.
-- What's said of drafts' counts and numbers, and of the rolls, approvals and the record of what's seen, is proved to hold in an empty data folder and to be kept by every change. Data that's already there isn't checked at startup.
-- The rules in invariants.stet cover any change to the store, even one that's added later. Those in promises.stet, about marks, the bank, copies, approvals, groups, GIVE and who changes a roll, cover what `commands.run` and `commands.take_offer` do, which today is every change.
+- What's said of drafts' questions and numbers, and of the rolls, approvals and the record of what's seen, is proved to hold in an empty data folder and to be kept by every change. Data that's already there isn't checked at startup.
+- The rules in invariants.stet cover any change to the store, even one that's added later. Those in promises.stet, about marks, the bank, copies, approvals, groups, swaps, an open draft's counts and order, GIVE and who changes a roll, cover what `commands.run` and `commands.take_offer` do, which today is every change.
 
 ## What's also checked as it runs
 These are proved too, and are kept as a backstop. If one failed, nothing would be saved.
@@ -114,11 +119,12 @@ These are proved too, and are kept as a backstop. If one failed, nothing would b
 - That a draft or an offer without the warning has the fewest repeats (rule 10). Small searches are cut short after 0 to 79 steps and compared with every selection, and large ones are run on banks that hide a selection with no repeats.
 - That TAKE puts in the questions that were offered and refuses exactly the offers that no longer fit, and that any REPLACE closes the earlier cursor.
 - Parsing requests and the AUTH line, handing each request the stored data, sending replies, a test's heading line, the warnings, the repeats that a refused GIVE lists, and the listings, such as SEEN, SHOW, ROLL and TESTS.
-- That a cursor makes its offers for the new group after a GROUP.
+- That a cursor makes its offers for the new group after a GROUP, and stays open through a SWAP.
+- Which refusal a SWAP gets, and what a `problem` line says.
 - That a misplaced quote is refused (rule 9). Every line of up to six quotes, backslashes, spaces and letters is tried.
-- That valid requests are accepted, apart from COMMIT, PAPER, GIVE and ABSENT. Random sessions are compared with a plain model, and played to the real server on two connections and through power losses.
+- That valid requests are accepted, apart from COMMIT, PAPER, GIVE, ABSENT and SWAP. Random sessions are compared with a plain model, and played to the real server on two connections and through power losses.
 - That any token that the server starts with signs in, and that a wrong token, or a request in place of AUTH, gets the same refusal and ends the connection.
 - That a data folder that already has copies opens, and that they can be corrected. That one from before there were rolls opens, with its tests' students present and its drafts' approvals kept.
 - That example/client.sh stops at a script's first error, and that the examples above run as shown.
-- That commits and changes to rolls stay whole through races, crashes, power losses and full disks.
+- That commits, swaps and changes to rolls stay whole through races, crashes, power losses and full disks.
 - That the built server copes with a full bank, won't start without a token of 16 bytes, and keeps its files from the machine's other users.
