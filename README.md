@@ -73,7 +73,7 @@ QUESTION, PASSAGE and CORRECT refuse to make a copy, with `ERR exists` and the o
 
 A passage can't be used while two of its questions give each other away. GIVEAWAY warns of that, as in `warning passage bees can only be used if solve or bees-1 is retired`. So does a CORRECT that moves a question into a partner's passage, with one line for each such partner, in order of name.
 
-The server first meets the topic counts, with passages whole and giveaways apart. Then it repeats as little as it can, and then gets as near the difficulties as it can. `ERR short` means that the bank can't meet the counts. The search has a limit on its steps, so it may answer `ERR gave_up`, or settle for more repeats or a worse mix than it had to. That has been seen where most passages have questions in several topics. If a new draft or an offer has repeats, and the search stopped before it could rule out fewer, the reply ends with `warning fewer repeats may be possible`. That doesn't block a commit, and SHOW doesn't give it again. A worse mix gets no warning.
+The server first meets the topic counts, with passages whole and giveaways apart. Then it repeats as little as it can, and then gets as near the difficulties as it can. `ERR short` means that the bank can't meet the counts. The search has a limit on its steps, so it may answer `ERR gave_up`, or settle for more repeats or a worse mix than it had to. That has been seen where most passages have questions in several topics, and where giveaways leave no question to spare. If a new draft or an offer has repeats, and the search stopped before it could rule out fewer, the reply ends with `warning fewer repeats may be possible`. That doesn't block a commit, and SHOW doesn't give it again. A worse mix gets no warning.
 
 SWAP takes any question in the bank, whatever its topic, passage or difficulty, and whoever has seen it. Its refusals are checked in this order: `ERR missing` if there's no such open draft, the draft lacks `old` or the bank lacks `new`, then `ERR exists` if the draft has `new` already, and then `ERR not_ready retired new`.
 
@@ -86,28 +86,31 @@ GIVE's only lines are warnings that the paper has aged, and they block nothing. 
 A test has up to 200 questions, and is committed for up to 100 students, though its roll may grow past that. DRAFT, GROUP, ABSENT and TESTS each take up to 100 students. The server holds 20,000 questions, as many passages, 100,000 giveaway pairs, 100,000 students and 1,000 open drafts. A request may be 64 KB, and a passage 500 paragraphs. The largest draft from a full bank usually takes under a second and about 200 MB, but took 3 to 5 seconds when the search used all its steps. A SWAP in that draft took under 0.1 s, and 0.4 s when every question in the bank was 64 KB. With 2,000 of the largest tests stored, ROLL, ABSENT, GIVE, TESTS and GROUP each take under a second, as slow/many_tests.py shows.
 
 ## What's proved
-The numbers are those of the rules in NOTES.md.
+The numbers are those of the rules in NOTES.md. Rules 9 and 10 are only tested.
 
-1. **Counts.** A draft wants the counts that DRAFT asked for, for as long as it's open, and has the students that DRAFT or its latest GROUP named. A committed test has exactly that many different questions in each topic and no others. So does a new draft, and only a SWAP in that draft can upset that or split a passage. No draft ever has a question twice. COMMIT saves the draft that it names, with the bank's prompts, choices and answers.
-2. **Giveaways.** A mark stays until UNMARK names that very pair, in either order. No test has a pair that was marked when it was committed.
-3. **Repeats.** If COMMIT gives a student a question that they had in another test, its draft had an approval for that student and question. If GIVE does, its list named that question. Only APPROVE gives a draft an approval, and only in the draft and for the students and questions that it names. An approval lapses for good when the student's standing changes on the roll of any test that has the question, including a new one. GROUP keeps just the approvals of those who stay.
-4. **What's seen.** A student counts as having seen a question exactly when they're present on the roll of a test that has it. COMMIT, GIVE and ABSENT change that record for just their test's questions and their own students, and no other request changes it. It names the test that COMMIT or GIVE last handed them, and if ABSENT takes that one back, the highest-numbered of their others.
-5. **Passages.** A test has all of a passage's questions that aren't retired, one after another, or none of them. The passage is printed in full above the first, as the bank had it.
-6. **Papers.** No change alters or removes a test's paper or key. COMMIT and PAPER print the students' copy and the key from the saved test alone. Line n of the key has the answer to question n, and the students' copy doesn't depend on the answers. A change only gets `OK` once the store says that it's saved, and a request that fails gets `ERR`.
+1. **Counts.** A committed test has exactly as many different questions in each topic as DRAFT asked for, and no others. So does an open draft, unless a SWAP in that draft has upset its counts. No draft ever has a question twice.
+2. **Giveaways.** No test is committed with a pair that's marked as giving each other away. A mark stays until UNMARK names that very pair, in either order.
+3. **Repeats.** COMMIT only gives a student a question that they had in another test if its draft has an approval for that student and question. GIVE only does if its list names that question. Only APPROVE adds an approval, and just for the draft, students and questions that it names. An approval lapses for good when the student becomes present or absent on the roll of any test that has the question, including a new test. GROUP keeps just the approvals of those who stay.
+4. **What's seen.** A student counts as having seen a question exactly when they're present on the roll of a test that has it. Only COMMIT, GIVE and ABSENT change that, and just for their own students and their test's questions. The test on record for a seen question is the one that COMMIT or GIVE last handed the student. If ABSENT takes that test back, it's the highest-numbered of their others with that question.
+5. **Passages.** A test has all of a passage's questions that aren't retired, one after another, or none of them. The passage is printed in full above the first. In an open draft, only a SWAP in that draft can split a passage.
+6. **Papers.** COMMIT saves the draft that it names, with the bank's passages, prompts, choices and answers, for the students that DRAFT or its latest GROUP named. No change alters or removes a test's paper or key. COMMIT and PAPER print the students' copy and the key from the saved test alone. Line n of the key has the answer to question n, and the students' copy doesn't depend on the answers. A change only gets `OK` once the store says that it's saved, and a request that fails gets `ERR`.
 7. **The token.** A connection can't read or change the stored data until its token has been accepted as TEACHER_TOKEN. So nothing that a stranger is told comes from that data.
-8. **Copies.** No request gives a question or a passage the wording of another, unless the two already shared one. Working out a wording, so that spacing and the order of choices don't count, is only tested.
+8. **Copies.** No request gives a question or a passage the wording of another, unless the two already shared one. What counts as the same wording, such as ignoring extra spaces and the order of choices, is only tested.
 
 Rule 11, on **rolls**, is proved too. A roll starts as its draft's students, all present. GIVE makes just its student present, and ABSENT just its students absent, on the roll that it names. No other request changes a roll, and nobody leaves one. GIVE is refused exactly when it names an unknown test or student or a question that isn't on the paper, or would give an unapproved repeat. ABSENT is refused exactly when there's no such test or a name isn't on its roll.
 
-So are rules 12 and 13, on **swaps**. SWAP is accepted exactly when the draft is open, has `old` and lacks `new`, and `new` is in the bank and isn't retired. The draft then has `new` where `old` was, no longer has `old`, and has lost just the approvals for `old`. SWAP changes no other draft, approves nothing, and marks nothing as seen.
+Rules 12 and 13, on **swaps**, are proved too. SWAP is accepted exactly when the draft is open, has `old` and lacks `new`, and `new` is in the bank and isn't retired. The draft then has `new` where `old` was, no longer has `old`, and has lost just the approvals for `old`. SWAP changes no other draft, approves nothing, and marks nothing as seen.
 
 Also, COMMIT refuses an open draft exactly when it has a marked pair, an unapproved repeat, a retired question, part of a passage, a split passage or a wrong count, and sending it again changes nothing. The bank's questions, passages and retirements are as the teacher last gave them.
 
 ### Where the proofs stop
-- They start from a request that has been parsed, and end at its reply's lines. They say nothing of a request that panics or never ends.
-- They trust the libraries: that the store keeps what it saved and discards a rejected change, and that the token is compared properly. They say nothing of timing, or of someone who can capture the traffic.
-- What's said of drafts' questions and numbers, and of the rolls, approvals and the record of what's seen, is proved to hold in an empty data folder and to be kept by every change. Data that's already there isn't checked at startup.
-- The rules in invariants.stet cover any change to the store, even one that's added later. Those in promises.stet, about marks, the bank, copies, approvals, groups, swaps, an open draft's counts and order, GIVE and who changes a roll, cover what `commands.run` and `commands.take_offer` do, which today is every change.
+- Rules 1, 2 and 5 go by the bank as it was when the test was committed. PAPER and GIVE still hand out a test whose questions have since been marked as a pair, corrected or retired, or whose passage has gained a question.
+- Rules 3 and 4 know a question by its name. If a near copy gets into the bank under another name, it counts as fresh.
+- The proofs start from a request that has been parsed, and end at its reply's lines. They say nothing of a request that panics or never ends.
+- Where a request is accepted or refused "exactly when", what's proved is the decision. That every valid request reaches that decision is only tested, and an accepted one still gets `ERR down` if it can't be saved.
+- The proofs trust the libraries: that the store keeps what it saved and discards a rejected change, and that the token is compared properly. They say nothing of timing, or of someone who can capture the traffic.
+- The rules about drafts, rolls, approvals and what's seen are proved for a data folder that starts empty and is only changed by this server. Data that's already there, such as an older server's, isn't checked at startup.
+- Every request that changes the data today is covered. If a programmer adds a way to change it outside `commands.run` and `commands.take_offer`, the rules in invariants.stet will cover that too. Those in promises.stet won't: they're about marks, the bank, copies, approvals, groups, swaps, an open draft's counts and order, GIVE and who changes a roll.
 
 ## What's also checked as it runs
 These are proved too, and are kept as a backstop. If one failed, nothing would be saved.
@@ -117,12 +120,12 @@ These are proved too, and are kept as a backstop. If one failed, nothing would b
 ## What's only tested
 - That the search and the cursor find questions whenever the bank has them, with the fewest repeats and the nearest difficulties, and steer clear of the problems that COMMIT would refuse. Drafts and offers are compared with trying every selection in small banks.
 - That a draft or an offer without the warning has the fewest repeats (rule 10). Small searches are cut short after 0 to 79 steps and compared with every selection, and large ones are run on banks that hide a selection with no repeats.
-- That TAKE puts in the questions that were offered and refuses exactly the offers that no longer fit, and that any REPLACE closes the earlier cursor.
+- That TAKE puts in the questions that were offered, keeps the draft's others, and refuses exactly the offers that no longer fit, and that any REPLACE closes the earlier cursor. REVIEWS.md has a case where TAKE refuses an offer that still fits.
 - Parsing requests and the AUTH line, handing each request the stored data, sending replies, a test's heading line, the warnings, the repeats that a refused GIVE lists, and the listings, such as SEEN, SHOW, ROLL and TESTS.
 - That a cursor makes its offers for the new group after a GROUP, and stays open through a SWAP.
 - Which refusal a SWAP gets, and what a `problem` line says.
 - That a misplaced quote is refused (rule 9). Every line of up to six quotes, backslashes, spaces and letters is tried.
-- That valid requests are accepted, apart from COMMIT, PAPER, GIVE, ABSENT and SWAP. Random sessions are compared with a plain model, and played to the real server on two connections and through power losses.
+- That valid requests are accepted, though the decision itself is proved for COMMIT, PAPER, GIVE, ABSENT and SWAP. Random sessions are compared with a plain model, and played to the real server on two connections and through power losses.
 - That any token that the server starts with signs in, and that a wrong token, or a request in place of AUTH, gets the same refusal and ends the connection.
 - That a data folder that already has copies opens, and that they can be corrected. That one from before there were rolls opens, with its tests' students present and its drafts' approvals kept.
 - That example/client.sh stops at a script's first error, and that the examples above run as shown.
