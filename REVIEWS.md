@@ -36,3 +36,32 @@ All of it was on the built server, and nothing else went wrong.
 - Eight connections that drafted, swapped and committed for one student at once. No question was given twice.
 - Strangers, odd tokens, odd quoting, huge numbers and `TAKE 0`.
 - A data folder that was cut short, missing a file, reached through a link, replaced while in use, or opened by two servers.
+
+## 2027-01-07, a second review, at d962c4a
+The code is as it was for the review above, so its bug and its questions stand. I found no new bug in the server, and one minor bug in example/client.sh.
+
+### Bug: at a terminal, the client cuts a request off at 4,095 bytes
+Start from an empty data folder, run example/client.sh with a terminal as its input, and paste the line that this prints. It has 5,042 bytes, like a passage of about 850 words.
+
+    python3 -c 'print("PASSAGE moon", *(f"\"{c * 500}\"" for c in "abcdefghij"))'
+
+**Right answer:** `OK 0`, with all ten paragraphs stored, as when the line is piped to the client. README.md offers the client for use at a terminal, and says that a request may be 64 KB. Failing that, it should say that the line is too long.
+
+**What it did:** `ERR bad a quote or backslash is out of place`, though none is. If the cut happens to fall between two paragraphs, which is rare, text is lost without warning: with the name `tides` and 580 in place of 500, it got `OK 0` and stored seven of the ten paragraphs.
+
+### For the owner to decide
+1. **Should the client say when it has lost the server?** I stopped the server during a script of 5,000 STUDENT lines. The client exited with 1 after 527 of them, with no message or line number, so the last thing on the screen was `OK 0`. At a terminal, it ends as silently at the next request. The server also sends nothing when it closes a connection after 30 idle minutes.
+2. **Should a passage that a student has read count against a draft?** NOTES.md says that a new question on it is fresh. With example/bank.txt, send `DRAFT ann reading=2 easy=1,medium=1` and `COMMIT 1`, retire tides-1 and tides-2, and add a question tides-3 on that passage. `DRAFT ann reading=1` and `COMMIT 2` then hand Ann the same passage, and nothing tells you so.
+3. **Should a mix that could have been better get a warning?** README.md says that it gets none. I made banks of 60 passages, each with 5 to 7 questions spread over 8 topics, and asked for the counts and difficulties of 8 of those passages, so an exact answer existed. Of 40 drafts, 22 missed the mix by 1 to 4 questions, and one got `ERR gave_up`. With 5 topics, one in 40 missed it.
+4. **Should a request have more than a minute to arrive?** NOTES.md gives a signed-in connection 30 minutes of silence, but it's closed without a reply a minute after a line's first byte. I sent a QUESTION at one character every 1.5 s, and was cut off after about 60 s. This only affects a client that sends each key as it's typed.
+5. **Should the server warn when other users can read its data?** It creates its files private. But when I made the folder 755 and its files 644, as restoring a backup can, it started without a word and went on saving to files that anyone on the machine could read.
+
+### What I tried
+All of it was on the built server, and nothing else went wrong.
+- 2,000 drafts over ten-week terms, in banks of 150 to 800 questions with one topic to a passage, against an exact solver of my own. Each had the fewest repeats and the nearest mix, or was rightly `ERR short`.
+- 700 banks that hid a fresh, exact selection among seen questions, marks and passages of mixed topics. It was found in 697. The other three had 600 marks on 200 questions: two had repeats, with the warning, and one had a worse mix.
+- 80 random data folders written by the servers at 16e14c0 and 46cc1cb. The listings, drafts and papers were the same after the upgrade, and GIVE and ABSENT worked on the old tests. Going back to the old server never lost a roll, since it refused any folder in which one had changed.
+- A full bank of 20,000 questions and 20,000 passages, each near 64 KB. The largest DRAFT, TAKE and COMMIT each took under a second. It used 3 GB, restarted in 11 s, and kept its paper.
+- 25 stops and kills amid heavy writing, each just after a copy of the live folder. No confirmed test was missing from the folder or the copy.
+- A write that the system refuses, and memory filled to `STET_MEMORY`. Each gave `ERR down` and lost nothing. With only 128 MB, less than README.md says it needs, the largest DRAFT resets its connection, and the server carries on.
+- Five questions that are each marked against the rest of a full bank, real waits on both sides of the 30 minutes, lines at 64 KB, half-sent and pipelined lines, backslashes, `#`, invisible characters, and scripts with odd bytes or line endings.
