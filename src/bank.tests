@@ -52,6 +52,33 @@ test "a text in one kind of quotes can have the other kind" {
   expect tagged(shown, "choice") == ["A. Ann's", "B. Bo's"]
 }
 
+test "a text in curly quotes is refused, with how to write it, and changes nothing" {
+  var room = example_classroom()
+  before = (room.send("QUESTIONS"), room.send("READ tides-1"))
+  reply = room.send(
+    each(
+      `QUESTION room math easy - "How big is a 3 m by 4 m room?" B “7 m²” “12 m²” “14 m²”`,
+      `QUESTION room math easy - "How big?" B ‘7 m²’ ‘12 m²’`,
+      `QUESTION prime math easy - “Name a prime number.” 7`,
+      `QUESTION coat grammar easy - "Whose coat?" B Ann’s Bo’s`,
+      `PASSAGE moon “The moon pulls the sea.”`,
+      `CORRECT PASSAGE tides “The moon pulls the sea.”`,
+    )
+  )
+  expect reply.starts_with("ERR bad ") and reply.contains("in straight quotes")
+  expect (room.send("QUESTIONS"), room.send("READ tides-1")) == before
+  expect room.send("CORRECT PASSAGE moon text").starts_with("ERR missing ")
+}
+
+test "inside straight quotes, curly ones stand for themselves" {
+  var room = classroom([
+    `QUESTION said grammar easy - "She said, “It’s late.” Who spoke?" A 'Ann’s aunt' Bo`,
+  ])
+  shown = room.send("READ said")
+  expect tagged(shown, "prompt") == ["She said, “It’s late.” Who spoke?"]
+  expect tagged(shown, "choice") == ["A. Ann’s aunt", "B. Bo"]
+}
+
 test "a bad passage or question is rejected" {
   var room = classroom(["PASSAGE p text", "QUESTION q math easy - prompt answer"])
   for (request, reason) in [
