@@ -36,7 +36,7 @@ test "without the token, nothing is read or changed" {
 }
 
 test "the teacher can sign in with a passphrase, or with the longest token" {
-  chosen = each("correct horse battery staple", "x".repeat(16_384))
+  chosen = each("correct horse battery staple", "“Ann’s horse” and ‘Bo’", "x".repeat(16_384))
   with_token(chosen, () => {
     expect send("teacher", "AUTH {chosen}") == "OK 0"
     expect send("teacher", "STUDENTS") == "OK 0"

@@ -18,6 +18,8 @@ test "a topic can't be asked for more than a test holds" {
 
 // ## Quoting
 
+const quotes_and_backslash = `"'“”‘’\`
+
 fn is_proper_word(word: Str) -> Bool {
   if word.strip_prefix("'")?.strip_suffix("'") is some(inside) { return not inside.has('\'') }
   if word.strip_prefix(`"`)?.strip_suffix(`"`) is some(inside) {
@@ -25,7 +27,8 @@ fn is_proper_word(word: Str) -> Bool {
     return not unescaped.has('"') and not unescaped.ends_with(`\`)
   }
 
-  word.bytes.all(c => not c.is_space() and c is not '"' | '\'' | '\\')
+  word.bytes.all(c => not c.is_space())
+    and word.chars.all(c => not quotes_and_backslash.contains("{c}"))
 }
 
 // Tries every way of cutting the text at its spaces.
@@ -40,8 +43,8 @@ fn is_proper_line(text: Str) -> Bool {
   false
 }
 
-// Tries these characters, and every way of adding up to `room` more.
-fn check_quoting(text: Str, room: Size) {
+// Tries this text, and every way of adding up to `room` characters from the alphabet.
+fn check_quoting(text: Str, alphabet: Str, room: Size) {
   line = "PASSAGE p first {text}"
   words = shlex.split("first {text}")
   if is_proper_line(text) and words is some(texts) and texts.all(it => Line.of(it) is not none) {
@@ -52,10 +55,28 @@ fn check_quoting(text: Str, room: Size) {
   }
 
   if room > 0 {
-    for added in ["a", "$", " ", "\r", `"`, "'", `\`] { check_quoting(text + added, room - 1) }
+    for added in alphabet.chars { check_quoting("{text}{added}", alphabet, room - 1) }
   }
 }
 
 test "a line is read as a shell would if each word is bare or wholly quoted, and else refused" {
-  check_quoting("", 6)
+  check_quoting("", "a$ \r\"'\\", 6)
+  check_quoting("", "a {quotes_and_backslash}", 5)
+}
+
+// This range has the Latin scripts, and the punctuation whose bytes begin as a curly quote's do.
+test "no other character is taken for a quote" {
+  for code in 0..0x2100 {
+    check_quoting("a", "{Char.of(u32(code)) else panic("it's a character")}", 2)
+  }
+}
+
+test "whatever the request, a curly quote outside straight ones is out of place" {
+  quote = each("“", "”", "‘", "’")
+  for usage in usages {
+    for at in 0..=usage.size {
+      expect parse("{usage[..at]}{quote}{usage[at..]}") fails Rejection { reason: :bad, detail }
+        and detail.contains("in straight quotes")
+    }
+  }
 }
