@@ -12,7 +12,7 @@
 6. Once I have a paper, the server never forgets or changes it or its key.
 7. Nobody without my token can read or change anything.
 8. No request ever makes a question or a passage a copy of another.
-9. A line with a quote out of place is refused, and changes nothing that's stored.
+9. A request with a quote out of place is refused, and changes nothing that's stored. A curly quote is out of place anywhere outside straight quotes.
 10. A new draft without the warning `fewer repeats may be possible` has the fewest repeats that the bank allows.
 11. Only COMMIT, GIVE and ABSENT change a roll, and only for their own test and students. Nobody leaves a roll.
 12. When SWAP is accepted, the draft has the new question and no longer has the old one.

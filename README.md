@@ -39,7 +39,7 @@ Approving the repeat lets it through:
     END
 
 ## The protocol
-A request is one line of UTF-8. The first has to be `AUTH token`, where the token is the rest of the line, without any quoting. In the others, spaces separate the words. A word is either wholly inside one pair of straight quotes, or has no straight quote, apostrophe or backslash at all, and any other line gets `ERR bad`. So put a text that has any of those, or spaces, in double quotes. Inside them, write `\"` for a double quote and `\\` for a backslash. Inside single quotes, every character stands for itself. A name has up to 40 letters, digits and `- _ .`, begins with a letter or digit, and ignores case. Lists have commas and no spaces.
+A request is one line of UTF-8. The first has to be `AUTH token`, where the token is the rest of the line, without any quoting. In the others, spaces separate the words. A word is either wholly inside one pair of straight quotes, or has no quote, apostrophe or backslash at all, and any other line gets `ERR bad`. That includes the curly `“ ” ‘ ’` that a word processor writes. So put a text that has any of those, or spaces, in straight double quotes. Inside them, write `\"` for a double quote and `\\` for a backslash, and curly quotes stand for themselves. Inside single quotes, every character does. Missing quotes can't be noticed: a text with no quotes at all is taken as separate words. A name has up to 40 letters, digits and `- _ .`, begins with a letter or digit, and ignores case. Lists have commas and no spaces.
 
 A reply is `OK n` followed by n lines, or the one line `ERR reason explanation`. A rejected request changes nothing that's stored. The exception is `ERR down`, which closes the connection and says whether the change may have been saved.
 
@@ -124,7 +124,7 @@ These are proved too, and are kept as a backstop. If one failed, nothing would b
 - Parsing requests and the AUTH line, handing each request the stored data, sending replies, a test's heading line, the warnings, the repeats that a refused GIVE lists, and the listings, such as SEEN, SHOW, ROLL and TESTS.
 - That a cursor makes its offers for the new group after a GROUP, and stays open through a SWAP.
 - Which refusal a SWAP gets, and what a `problem` line says.
-- That a misplaced quote is refused (rule 9). Every line of up to six quotes, backslashes, spaces and letters is tried.
+- That a misplaced quote is refused (rule 9). Every line of up to six straight quotes, backslashes, spaces and letters is tried, and every line of up to five with curly quotes too.
 - That valid requests are accepted, though the decision itself is proved for COMMIT, PAPER, GIVE, ABSENT and SWAP. Random sessions are compared with a plain model, and played to the real server on two connections and through power losses.
 - That any token that the server starts with signs in, and that a wrong token, or a request in place of AUTH, gets the same refusal and ends the connection.
 - That a data folder that already has copies opens, and that they can be corrected. That one from before there were rolls opens, with its tests' students present and its drafts' approvals kept.

@@ -152,8 +152,8 @@ pub fn parse(line: [u8]) -> Request {
 fn misplaced_quote() -> Rejection {
   Rejection(
     :bad,
-    "a quote or backslash is out of place, so put the whole text in double quotes, "
-      + `and inside them write \" for a double quote and \\ for a backslash`,
+    "a quote or backslash is out of place, so put the whole text in straight quotes, "
+      + `and in double quotes write \" for a double quote and \\ for a backslash`,
   )
 }
 
