@@ -237,3 +237,32 @@ test "a passage can't be entered twice, or corrected into a copy" {
     == "ERR exists that would be a copy of passage tides"
   expect room.send("CORRECT PASSAGE tides {text}") == ""
 }
+
+test "a copy is recognized with other kinds of spaces and quotes" {
+  var room = example_classroom()
+  room.run([`QUESTION ebb words easy - 'What does "ebb" mean?' Recede`])
+  area = `QUESTION area-2 math medium - "What is the area of a 6 m by 7 m room?" A`
+  ebb = `QUESTION ebb-2 words easy - "What does “ebb” mean?" Recede`
+  (request, original) = each(
+    ("QUESTION again math easy - \"What is 25%\u{a0}of 80?\" 20", "question percent"),
+    ("{area} \"42\u{202f}m²\" \"13 \u{2009}m²\" \"26 m²\u{a0}\"", "question area"),
+    ("PASSAGE moon {pasted_tides}", "passage tides"),
+    (ebb, "question ebb"),
+  )
+  expect room.send(request) == "ERR exists that would be a copy of {original}"
+
+  expect room.send(`QUESTION ebb-2 words easy - "What does ebb mean?" Recede`) == ""
+  expect room.send("CORRECT {ebb}") == "ERR exists that would be a copy of question ebb"
+}
+
+// The bank has this with a straight apostrophe.
+const pasted_tides =
+  `"The moon’s gravity pulls on the sea." "Most coasts get two high tides a day."`
+
+test "changing just the kind of quote is a correction, which is stored as it's written" {
+  var room = example_classroom()
+  room.run(["DRAFT ann reading=2 easy=1,medium=1", "COMMIT 1"])
+  expect room.send("CORRECT PASSAGE tides {pasted_tides}") == ""
+  expect room.send("READ tides-1").contains("moon’s") and room.send("PAPER 1").contains("moon's")
+  expect room.send("GIVE 1 bo") == "warning corrected tides-1\nwarning corrected tides-2"
+}

@@ -14,6 +14,12 @@ before_rolls.zip is from a server that kept no rolls. Its requests were example/
     COMMIT 1
     DRAFT ann reading=4
     APPROVE 2 tides-1,tides-2 ann
+
+pasted_copies.zip is from a server that told the kinds of spaces and quotes apart. Its requests were
+example/bank.txt, and then:
+    QUESTION again math easy - "What is 25%\u00a0of 80?" 21
+    QUESTION age math easy - "What’s 9\u00a0+ 9?" 18
+    PASSAGE moon "The moon’s gravity pulls on the sea." "Most coasts get two high tides a day."
 """
 import os
 import socket
@@ -48,6 +54,18 @@ BEFORE_ROLLS = [
     ("ABSENT 1 ann", "OK 2\nabsent ann\npresent bo"),
     ("SEEN ann", "OK 0"),
 ]
+COPY = "ERR exists that would be a copy of"
+TIDES = '"The moon\'s gravity pulls on the sea." "Most coasts get two high tides a day."'
+PASTED_COPIES = [
+    ("READ again", "OK 3\nquestion again math easy -\nprompt What is 25%\u00a0of 80?\nanswer 21"),
+    ("READ age", "OK 3\nquestion age math easy -\nprompt What’s 9\u00a0+ 9?\nanswer 18"),
+    ('CORRECT QUESTION again math easy - "What is 25%\u00a0of 80?" 20', "OK 0"),
+    ('QUESTION age-2 math easy - "What\'s 9 + 9?" 18', f"{COPY} question age"),
+    ('QUESTION age-2 math easy - "What’s 9\u00a0+ 9?" 18', f"{COPY} question age"),
+    (f"PASSAGE sea {TIDES}", f"{COPY} passage moon"),
+    (f"CORRECT PASSAGE moon {TIDES}", "OK 0"),
+    ('QUESTION moon-1 reading easy moon "What pulls on the sea?" B "The wind" "The moon"', "OK 0"),
+]
 
 
 def check(archive, exchanges):
@@ -79,3 +97,4 @@ def check(archive, exchanges):
 os.umask(0o077)
 check("older_data.zip", WITH_COPIES)
 check("before_rolls.zip", BEFORE_ROLLS)
+check("pasted_copies.zip", PASTED_COPIES)
