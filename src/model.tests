@@ -71,7 +71,7 @@ data Model {
   other_cursor: (Cursor?, ModelCursor?) = (none, none),
   tests: Map<Text, ModelTest> = Map(),
   named_tests: Map<(Text, Text), Text> = Map(),  // What SEEN names, by student and question.
-  words_used: Int = 0,
+  texts_used: Int = 0,
   connection: Int = 0,
   events: List<Event> = [],
 }
@@ -155,20 +155,58 @@ fn Model.any_question(edit self) -> Text {
 }
 
 // Every new text is different, so one that's out of date or out of place is noticed.
-fn Model.new_word(edit self) -> Text {
-  @words_used += 1
-  "word-{@words_used}"
+fn Model.new_text(edit self) -> Text {
+  @texts_used += 1
+  @retype("it's \"text {@texts_used}\"")
+}
+
+// Each plain character, and all that count as it. These spaces are all that a text may have.
+const kinds: List<(Text, Text)> = [
+  (
+    " ",
+    " \u{a0}\u{1680}\u{2000}\u{2001}\u{2002}\u{2003}\u{2004}\u{2005}\u{2006}\u{2007}\u{2008}"
+      + "\u{2009}\u{200a}\u{202f}\u{205f}\u{3000}",
+  ),
+  ("'", "'‘’"),
+  (`"`, `"“”`),
+]
+
+// Two texts count as the same if they're read alike.
+pub fn as_read(text: Str) -> Text {
+  var plain = ""
+  for c in text.chars {
+    match kinds.first_where(kind => kind.1.chars.any(other => other == c)) {
+      some(kind) => plain.add(kind.0)
+      none => plain.push_char(c)
+    }
+  }
+
+  plain.words().list().join(" ")
+}
+
+// Returns the same text, with any kinds of spaces and quotes.
+fn Model.retype(edit self, text: Str) -> Text {
+  var typed = as_read(text).replace(" ", " ".repeat(1 + @rng.below(2)))
+  for (plain, alike) in kinds {
+    typed = typed.replace(plain, "{alike.char_list()[@rng.below(alike.char_count())]}")
+  }
+
+  typed
+}
+
+fn in_quotes(texts: [Text]) -> Text {
+  texts.map(text => `"` + text.replace(`"`, `\"`) + `"`).join(" ")
 }
 
 // Returns a question, and the request that adds it. Most have new words, but some have those of a
-// question in the bank, with the choices shuffled.
+// question in the bank, retyped and with the choices shuffled.
 fn Model.compose(edit self, name: Text) -> (ModelQuestion, Text) {
-  var prompt = @new_word(), choices = List<Text>()
-  for _ in 0..[0, 2, 4][@rng.below(3)] { choices.push(@new_word()) }
+  var prompt = @new_text(), choices = List<Text>()
+  for _ in 0..[0, 2, 4][@rng.below(3)] { choices.push(@new_text()) }
 
-  if @bank.get(@rng.below(4 * bank_size)) is some(other) {
-    prompt = other.prompt
-    choices = other.choices
+  if copy @bank.get(@rng.below(4 * bank_size)) is some(other) {
+    prompt = @retype(other.prompt)
+    choices = other.choices.map(choice => @retype(choice))
     @rng.shuffle(edit choices)
   }
 
@@ -177,12 +215,12 @@ fn Model.compose(edit self, name: Text) -> (ModelQuestion, Text) {
     topic: ["math", "art"][@rng.below(2)],
     passage: ["-", "-", "-", "p1", "p2"][@rng.below(5)],
     prompt,
-    answer: if choices.is_empty() { @new_word() } else { letter(@rng.below(choices.size)) },
+    answer: if choices.is_empty() { @new_text() } else { letter(@rng.below(choices.size)) },
     choices,
   }
 
   difficulty = ["easy", "medium", "hard"][@rng.below(3)]
-  words = "{question.prompt} {question.answer} {question.choices.join(" ")}"
+  words = in_quotes([question.prompt, question.answer][..] + question.choices)
   (question, "QUESTION {name} {question.topic} {difficulty} {question.passage} {words}")
 }
 
@@ -193,8 +231,9 @@ fn Model.refusal_of(self, question: ModelQuestion) -> Text? {
   original = try @bank.first_where(other => {
     other.name != question.name
       and other.passage == question.passage
-      and other.prompt == question.prompt
-      and Set.of(other.choices) == Set.of(question.choices)
+      and as_read(other.prompt) == as_read(question.prompt)
+      and Set.of(other.choices.map(it => as_read(it)))
+        == Set.of(question.choices.map(it => as_read(it)))
   })
 
   "ERR exists that would be a copy of question {original.name}"
@@ -231,12 +270,12 @@ fn Model.put(edit self, question: ModelQuestion) {
 
 fn Model.write_passage(edit self, verb: Str, name: Text) {
   if @rng.below(4) == 0 and @texts.keys().first_where(other => other != name) is some(other) {
-    text = @texts[other].replace("\n", " ")
+    text = in_quotes((copy @texts[other]).lines().map(paragraph => @retype(paragraph)))
     expect @send("{verb} {name} {text}") == "ERR exists that would be a copy of passage {other}"
   }
 
-  paragraphs = [@new_word(), @new_word()]
-  @run("{verb} {name} {paragraphs.join(" ")}")
+  paragraphs = [@new_text(), @new_text()]
+  @run("{verb} {name} {in_quotes(paragraphs)}")
   @texts[name] = paragraphs.join("\n")
 }
 

@@ -1,6 +1,8 @@
 import random
+import ./model { as_read }
 
-// Texts with the same number are the same but for their spaces. The others differ only slightly.
+// Texts with the same number are the same but for their spaces and their kinds of quotes. The
+// others differ only slightly.
 const texts: List<(Line, Int)> = [
   ("a b", 0),
   ("a   b", 0),
@@ -11,7 +13,10 @@ const texts: List<(Line, Int)> = [
   ("  b", 2),
   ("ab", 3),
   ("A b", 4),
-  ("a\u{a0}b", 5),
+  ("a\u{a0}b", 0),
+  ("\u{3000}a \u{2009}b\u{202f}", 0),
+  ("a'", 5),
+  ("a’ ", 5),
   ("-", 6),
 ]
 
@@ -67,3 +72,25 @@ test "a passage's wording is just its paragraphs in their order" (seed: Int) {
 
   expect_same_pattern(drawn)
 }
+
+fn expect_worded_as_read(text: Str) {
+  if Line.of(text) is some(line) {
+    expect Passage { paragraphs: [line] }.wording() == as_read(text)
+  }
+}
+
+test "every space and curly quote counts as a plain one, and every other character as itself" {
+  for code in 0..=0x10ffff {
+    if Char.of(u32(code)) is some(c) { expect_worded_as_read("a{c}b") }
+  }
+}
+
+// Tries this text, and every way of adding up to `room` more characters.
+fn check_wordings(text: Str, room: Size) {
+  expect_worded_as_read(text)
+  if room > 0 {
+    for added in "a² \u{a0}\u{2009}’”—".chars { check_wordings("{text}{added}", room - 1) }
+  }
+}
+
+test "that holds however they're mixed, and wherever they are in a text" { check_wordings("", 6) }
