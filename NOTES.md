@@ -11,7 +11,7 @@
 5. Questions that share a passage come together, under that passage.
 6. Once I have a paper, the server never forgets or changes it or its key.
 7. Nobody without my token can read or change anything.
-8. No request ever makes a question or a passage a copy of another.
+8. No request ever makes a question or a passage a copy of another, whichever kinds of spaces and quotes it's written with.
 9. A request with a quote out of place is refused, and changes nothing that's stored. A curly quote is out of place anywhere outside straight quotes.
 10. A new draft without the warning `fewer repeats may be possible` has the fewest repeats that the bank allows.
 11. Only COMMIT, GIVE and ABSENT change a roll, and only for their own test and students. Nobody leaves a roll.
@@ -22,7 +22,7 @@
 - A request can only name enrolled students, so a misspelled name is refused and isn't taken for a newcomer. Students, questions and tests are never removed.
 - Repeats are counted by student, so a question that one student has seen is preferred to one that ten have.
 - A repeat is the same question name. A new question on a passage that a student has read counts as fresh.
-- Copies in older data stay separate, so seeing one doesn't make the other a repeat. Either can be corrected without changing its wording. Questions under two such passages aren't copies of each other.
+- Copies in older data, including pairs that differ only in their kinds of spaces or quotes, stay separate, so seeing one doesn't make the other a repeat. Either can be corrected without changing its wording. Questions under two such passages aren't copies of each other.
 - An approval belongs to one draft. It lapses for good if the student sees the question again meanwhile, if GIVE or ABSENT changes their standing on the roll of a test that has it, if GROUP leaves them out, or if TAKE or SWAP takes the question out, even if it's put back later. Naming a student who hasn't seen the question approves nothing.
 - Open drafts reserve nothing. If two have the same question for a student, it's a repeat in the one that's committed second.
 - A draft stays open, across disconnections and restarts, until it's committed or abandoned. The counts that it asks for can't be changed, and only GROUP changes its students.
@@ -42,5 +42,5 @@
 - A test's roll starts with its draft's students present, even if it was committed before there were rolls. It may grow past 100. The test's heading always names the students that it was committed for, and sending COMMIT again leaves the roll alone.
 - SEEN names the test that COMMIT or GIVE last handed the student with that question. If ABSENT takes that one back, it names the highest-numbered of the others in which they had it.
 - GIVE's list approves repeats for that one request, and a draft's approvals don't count toward it. The list may name questions that aren't repeats, but only the paper's, even if the student is present already.
-- GIVE's `warning corrected` compares texts exactly, so spacing and the order of choices count. A question's topic, its difficulty and the name of its passage don't.
+- GIVE's `warning corrected` compares texts exactly, so spacing, the kinds of spaces and quotes, and the order of choices count. A question's topic, its difficulty and the name of its passage don't.
 - A connection is closed if its first line isn't the right AUTH, after a minute of silence before that, or after 30 minutes of silence once it's signed in. Blank lines after AUTH get no reply.

@@ -69,7 +69,7 @@ A reply is `OK n` followed by n lines, or the one line `ERR reason explanation`.
 | `GIVE test student [question,...]` | Hands the paper to one student, who becomes present, even after an ABSENT. The list approves repeats, this once. Unless it covers them all, the reply is `ERR not_ready repeats a,b`. For a student who's present already, it changes nothing |
 | `HELP`, `QUIT` | Lists the requests, or disconnects |
 
-QUESTION, PASSAGE and CORRECT refuse to make a copy, with `ERR exists` and the other's name. Two questions are copies if they have the same passage (or none), the same prompt, and the same choices in any order, whatever their topic, difficulty, answer or retirement. Two passages are copies if they have the same paragraphs. Texts are compared exactly, except that a run of spaces counts as one, and spaces at either end don't count. So a reworded copy, or wording that has since been corrected, isn't recognized.
+QUESTION, PASSAGE and CORRECT refuse to make a copy, with `ERR exists` and the other's name. Two questions are copies if they have the same passage (or none), the same prompt, and the same choices in any order, whatever their topic, difficulty, answer or retirement. Two passages are copies if they have the same paragraphs. Texts are compared exactly, except for their spaces and quotes. Any Unicode space, such as a no-break space, counts as a space, a run of spaces counts as one, and spaces at either end don't count. `‘ ’` count as `'`, and `“ ”` as `"`. Other look-alikes, such as dashes or zero-width characters, aren't recognized, and nor is a reworded copy, or wording that has since been corrected. Texts are always stored and printed as they were written.
 
 A passage can't be used while two of its questions give each other away. GIVEAWAY warns of that, as in `warning passage bees can only be used if solve or bees-1 is retired`. So does a CORRECT that moves a question into a partner's passage, with one line for each such partner, in order of name.
 
@@ -95,7 +95,7 @@ The numbers are those of the rules in NOTES.md. Rules 9 and 10 are only tested.
 5. **Passages.** A test has all of a passage's questions that aren't retired, one after another, or none of them. The passage is printed in full above the first. In an open draft, only a SWAP in that draft can split a passage.
 6. **Papers.** COMMIT saves the draft that it names, with the bank's passages, prompts, choices and answers, for the students that DRAFT or its latest GROUP named. No change alters or removes a test's paper or key. COMMIT and PAPER print the students' copy and the key from the saved test alone. Line n of the key has the answer to question n, and the students' copy doesn't depend on the answers. A change only gets `OK` once the store says that it's saved, and a request that fails gets `ERR`.
 7. **The token.** A connection can't read or change the stored data until its token has been accepted as TEACHER_TOKEN. So nothing that a stranger is told comes from that data.
-8. **Copies.** No request gives a question or a passage the wording of another, unless the two already shared one. What counts as the same wording, such as ignoring extra spaces and the order of choices, is only tested.
+8. **Copies.** No request gives a question or a passage the wording of another, unless the two already shared one. What counts as the same wording, such as ignoring extra spaces, the kinds of spaces and quotes, and the order of choices, is only tested.
 
 Rule 11, on **rolls**, is proved too. A roll starts as its draft's students, all present. GIVE makes just its student present, and ABSENT just its students absent, on the roll that it names. No other request changes a roll, and nobody leaves one. GIVE is refused exactly when it names an unknown test or student or a question that isn't on the paper, or would give an unapproved repeat. ABSENT is refused exactly when there's no such test or a name isn't on its roll.
 
@@ -127,7 +127,7 @@ These are proved too, and are kept as a backstop. If one failed, nothing would b
 - That a misplaced quote is refused (rule 9). Every line of up to six straight quotes, backslashes, spaces and letters is tried, and every line of up to five with curly quotes too.
 - That valid requests are accepted, though the decision itself is proved for COMMIT, PAPER, GIVE, ABSENT and SWAP. Random sessions are compared with a plain model, and played to the real server on two connections and through power losses.
 - That any token that the server starts with signs in, and that a wrong token, or a request in place of AUTH, gets the same refusal and ends the connection.
-- That a data folder that already has copies opens, and that they can be corrected. That one from before there were rolls opens, with its tests' students present and its drafts' approvals kept.
+- That a data folder that already has copies opens, including ones with other kinds of spaces or quotes, and that they can be corrected. That one from before there were rolls opens, with its tests' students present and its drafts' approvals kept.
 - That example/client.sh stops at a script's first error, and that the examples above run as shown.
 - That commits, swaps and changes to rolls stay whole through races, crashes, power losses and full disks.
 - That the built server copes with a full bank, won't start without a token of 16 bytes, and keeps its files from the machine's other users.

@@ -1,4 +1,5 @@
 // What the bank holds, and what a test is made of.
+import unicode
 import ./values { Difficulty, Line, Name }
 
 const letters = "ABCDEFGHIJKLMNOPQRSTUVWXYZ"
@@ -38,16 +39,45 @@ pub fn Question.summary(self) -> Text {
 
 pub fn Question.wording(self) -> Text {
   passage = if @passage is some(name) { name } else { "-" }
-  choices = @choices.map(choice => single_spaced(choice)).sorted()
-  "{passage}\n{single_spaced(@prompt)}\n{choices.join("\n")}"
+  choices = @choices.map(choice => plain_form(choice)).sorted()
+  "{passage}\n{plain_form(@prompt)}\n{choices.join("\n")}"
 }
 
 pub fn Passage.wording(self) -> Text {
-  @paragraphs.map(paragraph => single_spaced(paragraph)).join("\n")
+  @paragraphs.map(paragraph => plain_form(paragraph)).join("\n")
 }
 
-// Most texts have no run of spaces, and splitting a long one into words would slow a bank's
-// loading.
-fn single_spaced(text: Line) -> Text {
-  if text.contains("  ") { text.words().list().join(" ") } else { text.trim() }
+// Returns the text with straight quotes, and with one plain space between its words. Most of it is
+// copied in stretches, since going through each character would double a bank's loading time.
+simd fn plain_form(text: Line) -> Text {
+  var plain = "", rest = unicode.trim(text)
+  plain.reserve(rest.size)
+  while find_possible_change(rest) is some(at) {
+    plain.add(rest[..at])
+    rest = rest[at..]
+    c = counts_as(rest.next_char() else panic("a character begins there"))
+    if c != ' ' or not plain.ends_with(" ") { plain.push_char(c) }
+    if c == ' ' { rest = rest.trim_start() }
+  }
+
+  plain.add(rest)
+  plain
+}
+
+fn counts_as(c: Char) -> Char {
+  match c {
+    '‘' | '’' => '\''
+    '“' | '”' => '"'
+    else => if c.is_space() { ' ' } else { c }
+  }
+}
+
+// Finds two spaces, or two bytes that could begin a character that `counts_as` changes.
+inline fn find_possible_change(bytes: [u8]) -> Int? {
+  for at in 0..bytes.size - 1 {
+    pair = (u16(bytes[at]) << 8) | u16(bytes[at + 1])
+    if pair is 0x2020 | 0xc2a0 | 0xe19a | 0xe280 | 0xe281 | 0xe380 { return at }
+  }
+
+  none
 }
