@@ -118,6 +118,23 @@ test "a swap leaves the cursor open, and makes its offer stale if that no longer
   expect offer.size == 1 and questions_in(room.send("TAKE 1")) == offer
 }
 
+test "an offer still fits after swaps have reordered the passage that it replaces" {
+  var room = example_classroom()
+  room.run(["DRAFT ann reading=2 easy=1,medium=1", "REPLACE 1 tides-1"])
+  room.run(["SWAP 1 tides-1 solve", "SWAP 1 tides-2 tides-1"])
+  expect room.send("TAKE 1").starts_with("ERR stale ")
+  room.run(["SWAP 1 solve tides-2"])
+  expect room.send("NEXT") == "end"
+  taken = room.send("TAKE 1")
+  expect taken.lines().size == 4 and questions_in(taken) == ["bees-1", "bees-2"]
+
+  room.run(["DRAFT ann math=1,reading=2 easy=2,medium=1", "REPLACE 2 tides-1"])
+  room.run(["SWAP 2 tides-1 area", "SWAP 2 tides-2 tides-1"])
+  expect questions_in(room.send("SWAP 2 percent tides-2")) == ["tides-2", "area", "tides-1"]
+  joined = room.send("TAKE 1")
+  expect joined.lines().size == 5 and questions_in(joined) == ["bees-1", "bees-2", "area"]
+}
+
 test "a swap may break the rules for a test, but the draft can't be committed until that's undone" {
   var room = example_classroom()
   shown = room.send("DRAFT ann math=2,reading=2 easy=2,medium=1,hard=1")
