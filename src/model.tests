@@ -379,7 +379,7 @@ fn Model.regroup(edit self, number: Text, take draft: ModelDraft) {
 }
 
 // Most swaps are within a topic, or few drafts could be committed.
-fn Model.swap_question(edit self, number: Text, take draft: ModelDraft) {
+fn Model.swap_any(edit self, number: Text, draft: ModelDraft) {
   own = draft.questions[@rng.below(draft.questions.size)]
   outgoing = if @rng.below(8) == 0 { @any_question() } else { own }
   alike = @bank.filter(it => it.topic == @question(own).topic and not draft.questions.has(it.name))
@@ -389,6 +389,11 @@ fn Model.swap_question(edit self, number: Text, take draft: ModelDraft) {
     alike[@rng.below(alike.size)].name
   }
 
+  @swap_question(number, outgoing, incoming)
+}
+
+fn Model.swap_question(edit self, number: Text, outgoing: Text, incoming: Text) {
+  var draft = @drafts[number]
   reply = @send("SWAP {number} {outgoing} {incoming}")
   if not draft.questions.has(outgoing) or @bank.all(it => it.name != incoming) {
     expect reply.starts_with("ERR missing ")
@@ -433,7 +438,7 @@ fn Model.browsed_draft(self, cursor: ModelCursor, reply: Str) -> ModelDraft? {
     return none
   }
 
-  if @leaves_with(draft, cursor.unwanted) == cursor.outgoing
+  if Set.of(@leaves_with(draft, cursor.unwanted)) == Set.of(cursor.outgoing)
       and draft.questions.has(cursor.unwanted) {
     return draft
   }
@@ -480,9 +485,9 @@ fn Model.take_offer(edit self, cursor: ModelCursor) {
     return
   }
 
-  // The offer goes just where the questions that it replaces were.
+  // The offer goes where the first of the questions that it replaces now is.
   was_sound = @is_sound(draft, draft.questions)
-  at = draft.questions.find(cursor.outgoing[0]) else panic("the draft has it")
+  at = draft.questions.find_where(name => cursor.outgoing.has(name)) else panic("the draft has it")
   incoming = copy questions_in(reply)[at..at + offer.size]
   expect incoming.sorted() == offer.sorted()
   rest = draft.questions[at..].filter(name => not cursor.outgoing.has(name))
@@ -734,7 +739,7 @@ fn Model.step(edit self) {
     17..=19 => @approve_some(number, draft)
     20..=22 => @commit(number, draft)
     23..=24 => @regroup(number, draft)
-    25..=27 => @swap_question(number, draft)
+    25..=27 => @swap_any(number, draft)
     else => {
       @run("ABANDON {number}")
       @drafts.swap_remove(number)
@@ -822,6 +827,27 @@ test "the rolls agree with the model when many tests share their questions" (see
   if model.tests.is_empty() { return }
   for _ in 0..30 {
     model.change_roll()
+    model.compare()
+  }
+}
+
+// An ordinary session seldom reorders a draft, since two questions need three swaps to trade
+// places.
+test "a cursor agrees with the model however swaps rearrange its draft" (seed: Int) {
+  var model = first_day(seed)
+  for _ in 0..10 { model.open_draft() }
+
+  for number, draft in copy model.drafts {
+    model.open_cursor(number, draft)
+    spare = model.bank.map(it => it.name).filter(name => not draft.questions.has(name))[0]
+    for first in draft.questions {
+      second = draft.questions[model.rng.below(draft.questions.size)]
+      for (outgoing, incoming) in [(first, spare), (second, first), (spare, second)] {
+        model.swap_question(number, outgoing, incoming)
+      }
+    }
+
+    if copy model.cursor is some(cursor) { model.use_cursor(cursor) }
     model.compare()
   }
 }
