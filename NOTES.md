@@ -28,9 +28,9 @@
 - A draft stays open, across disconnections and restarts, until it's committed or abandoned. The counts that it asks for can't be changed, and only GROUP changes its students.
 - A cursor ends with its connection, or at the next line whose first word is REPLACE, even if that's refused. It never offers a question twice, and only refills the gap that's left, so it may have no offer even though a different draft exists.
 - SWAP moves just the two questions that it names, even if they have passages. A passage's questions are printed in the order that I leave them in.
-- An offer has the topics of the questions that it replaces, so it doesn't mend a count that SWAP has upset. If a passage is split, all of its questions leave, and the offer goes where the first was.
+- An offer has the topics of the questions that it replaces, so it doesn't mend a count that SWAP has upset. If a passage is split, all of its questions leave, and the offer goes where the first of them is when it's taken.
 - After a GROUP, an open cursor keeps its offers, and makes its next ones for the new group.
-- An offer is checked again when it's taken, and gets `ERR stale` if it no longer fits.
+- An offer is checked again when it's taken, and gets `ERR stale` if it no longer fits. Where the outgoing questions now stand, and in what order, never makes a cursor stale.
 - A test has all of a passage's questions that aren't retired, one after another, or none of them. So a topic whose passages each have four questions can't supply a count of six.
 - If two questions of one passage give each other away, that passage isn't used until one of the two is retired or the mark is removed. The warning comes even if one of them is retired already, so RESTORE gives none, and nor does a correction that leaves a question in its passage.
 - The difficulty mix is a goal, for the whole test and not for each topic. It gives way to avoiding repeats, and missing it doesn't stop a commit.

@@ -120,9 +120,9 @@ These are proved too, and are kept as a backstop. If one failed, nothing would b
 ## What's only tested
 - That the search and the cursor find questions whenever the bank has them, with the fewest repeats and the nearest difficulties, and steer clear of the problems that COMMIT would refuse. Drafts and offers are compared with trying every selection in small banks.
 - That a draft or an offer without the warning has the fewest repeats (rule 10). Small searches are cut short after 0 to 79 steps and compared with every selection, and large ones are run on banks that hide a selection with no repeats.
-- That TAKE puts in the questions that were offered, keeps the draft's others, and refuses exactly the offers that no longer fit, and that any REPLACE closes the earlier cursor. REVIEWS.md has a case where TAKE refuses an offer that still fits.
+- That TAKE puts in the questions that were offered, keeps the draft's others, and refuses exactly the offers that no longer fit, and that any REPLACE closes the earlier cursor.
 - Parsing requests and the AUTH line, handing each request the stored data, sending replies, a test's heading line, the warnings, the repeats that a refused GIVE lists, and the listings, such as SEEN, SHOW, ROLL and TESTS.
-- That a cursor makes its offers for the new group after a GROUP, and stays open through a SWAP.
+- That a cursor makes its offers for the new group after a GROUP, stays open through a SWAP, and isn't made stale by the order of its draft's questions.
 - Which refusal a SWAP gets, and what a `problem` line says.
 - That a misplaced quote is refused (rule 9). Every line of up to six straight quotes, backslashes, spaces and letters is tried, and every line of up to five with curly quotes too.
 - That valid requests are accepted, though the decision itself is proved for COMMIT, PAPER, GIVE, ABSENT and SWAP. Random sessions are compared with a plain model, and played to the real server on two connections and through power losses.

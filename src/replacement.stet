@@ -88,9 +88,23 @@ pub fn after_swap(state: State, swap: Swap) -> Draft {
       swap.target.outgoing.has(name) == (block_of(state.bank, name) == block)
     }
 
+    // The order of the outgoing questions makes no difference to their topics' counts.
+    spec leaving = draft.questions.filter(name => block_of(state.bank, name) == block)
+    prove is_permutation(leaving, swap.target.outgoing)
+    prove every topic: Name {
+      count_in(state.bank, leaving, topic) == count_in(state.bank, swap.target.outgoing, topic)
+    }
+
     arrangement.replace_block(
       state.bank, draft.questions, draft.mix.topics, block, at, gap.kept, incoming, gap.topics,
     )
+  }
+
+  prove if draft.questions.all_distinct(name => name) and at <= gap.kept.size {
+    (gap.kept[..at] + incoming + gap.kept[at..]).all_distinct(name => name)
+  } by {
+    prove gap.kept.all_distinct(name => name)
+    prove every name in incoming { not gap.kept.has(name) }
   }
 
   questions = gap.kept[..at] + incoming + gap.kept[at..]
@@ -99,11 +113,12 @@ pub fn after_swap(state: State, swap: Swap) -> Draft {
   draft
 }
 
-// Another connection may have changed the draft since the cursor was opened.
+// The draft may have changed since the cursor was opened. The same questions have to be leaving,
+// but they may now be anywhere in it.
 fn current_draft(state: State, target: Target) -> Draft {
   draft = state.drafts.get(target.draft)
   if not draft.questions.has(target.question)
-      or leaves_with(state.bank, draft, target.question) != target.outgoing {
+      or leaves_with(state.bank, draft, target.question).sorted() != target.outgoing.sorted() {
     fail Rejection(:stale, "that part of the draft has changed")
   }
 
