@@ -1,7 +1,7 @@
 # Notes
 
 ## Open questions
-- Should SWAP refuse a question of another topic, or one that breaks up a passage? I said that I can choose any question, but rules 1 and 5 still have to hold. For now SWAP accepts it, and the draft shows a `problem` and can't be committed until I've put that right. So I can trade one passage for another a question at a time, but I can't use SWAP to change a test's counts.
+None.
 
 ## Rules that must always hold
 1. A committed test has exactly the number of questions that I asked for in each topic, and no others.
@@ -27,6 +27,7 @@
 - Open drafts reserve nothing. If two have the same question for a student, it's a repeat in the one that's committed second.
 - A draft stays open, across disconnections and restarts, until it's committed or abandoned. The counts that it asks for can't be changed, and only GROUP changes its students.
 - A cursor ends with its connection, or at the next line whose first word is REPLACE, even if that's refused. It never offers a question twice, and only refills the gap that's left, so it may have no offer even though a different draft exists.
+- SWAP accepts a question of another topic, or part of a passage, and the `problem` that it causes blocks COMMIT. So I can trade one passage for another a question at a time, but I can't use SWAP to change a test's counts.
 - SWAP moves just the two questions that it names, even if they have passages. A passage's questions are printed in the order that I leave them in.
 - An offer has the topics of the questions that it replaces, so it doesn't mend a count that SWAP has upset. If a passage is split, all of its questions leave, and the offer goes where the first of them is when it's taken.
 - After a GROUP, an open cursor keeps its offers, and makes its next ones for the new group.
