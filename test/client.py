@@ -7,6 +7,7 @@ import re
 import subprocess
 import textwrap
 from pathlib import Path
+from subprocess import PIPE
 
 PROJECT = Path(__file__).resolve().parent.parent
 PORT = os.environ["PORT"]
@@ -84,6 +85,25 @@ def check_terminal_carries_on():
     assert ended.returncode == 0 and ended.stderr == b"", ended
 
 
+def lost_at(line):
+    return f"lost the server at line {line}, which may or may not have been carried out\n".encode()
+
+
+def check_server_is_killed():
+    client = subprocess.Popen(CLIENT, stdin=PIPE, stdout=PIPE, stderr=PIPE, bufsize=0)
+    client.stdin.write(b"STUDENT gus\n\n")
+    assert client.stdout.readline() == b"OK 0\n"
+    server.kill()
+    server.wait()
+    printed = client.communicate(b"STUDENT di\nSTUDENT ed\n", timeout=60)
+    assert printed == (b"", lost_at(3)) and client.returncode == 1, printed
+
+
+def check_quit():
+    ended = pipe(b"STUDENTS\nQUIT\n\n")
+    assert ended.returncode == 0 and ended.stderr == b"", ended
+
+
 server = subprocess.Popen(
     [os.environ["PROGRAM"], "--listen", f"127.0.0.1:{PORT}"], stdout=subprocess.PIPE
 )
@@ -93,5 +113,7 @@ try:
     check_any_script_stops_at_its_first_mistake()
     check_misspelled_giveaway()
     check_terminal_carries_on()
+    check_quit()
+    check_server_is_killed()
 finally:
     server.kill()
