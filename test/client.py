@@ -4,14 +4,18 @@ import os
 import pty
 import random
 import re
+import socket
+import struct
 import subprocess
 import textwrap
+from itertools import product
 from pathlib import Path
 from subprocess import PIPE
 
 PROJECT = Path(__file__).resolve().parent.parent
 PORT = os.environ["PORT"]
 CLIENT = [PROJECT / "example/client.sh", "127.0.0.1", PORT]
+NO_LINGER = struct.pack("ii", 1, 0)  # Closing a socket with this resets its connection.
 os.environ.update(TEACHER_TOKEN=os.urandom(16).hex(), LC_ALL="C.UTF-8")
 
 # Each is a line, and how its reply begins.
@@ -99,7 +103,62 @@ def check_server_is_killed():
     assert printed == (b"", lost_at(3)) and client.returncode == 1, printed
 
 
+def check_any_loss_is_reported():
+    """Plays a server that closes or resets the connection after each byte of its replies."""
+    script = b"STUDENTS\n\nSTUDENT cy\nSTUDNET\n"
+    replies = [
+        (b"OK 0\n", b"lost the server while signing in\n"),
+        (b"OK 3\na\n\nc\n", lost_at(1)),
+        (b"OK 0\n", lost_at(3)),
+        (b"ERR unknown\n", lost_at(4)),
+    ]
+    for at, (reply, message) in enumerate(replies):
+        for size, is_reset, is_typed in product(range(len(reply)), [False, True], [False, True]):
+            ours, theirs = pty.openpty() if is_typed else reversed(os.pipe())
+            os.write(ours, script)
+            client, connection = connect_client(theirs)
+            sent = [whole for whole, _ in replies[:at]] + [reply[:size]]
+            with connection, connection.makefile("rb") as requests:
+                for piece in sent:
+                    requests.readline()
+                    connection.sendall(piece)
+                if is_reset:
+                    connection.setsockopt(socket.SOL_SOCKET, socket.SO_LINGER, NO_LINGER)
+                else:
+                    connection.shutdown(socket.SHUT_WR)
+                    assert requests.read() == b"", sent
+
+            printed, complaint = client.communicate(timeout=60)
+            assert complaint == message and client.returncode == 1, (sent, complaint)
+            assert b"".join(sent[1:]).startswith(printed), (sent, printed)
+            os.close(ours)
+            os.close(theirs)
+
+
+def check_loss_while_sending():
+    client, connection = connect_client(PIPE)
+    with connection, connection.makefile("rb") as requests:
+        requests.readline()
+        connection.sendall(b"OK 0\n")
+
+    printed = client.communicate(b"PASSAGE long " + b"x" * 65_000 + b"\n", timeout=60)
+    assert printed == (b"", lost_at(1)) and client.returncode == 1, printed
+
+
+def connect_client(stdin):
+    """Returns a new client, and the server's end of its connection."""
+    with socket.create_server(("127.0.0.1", 0)) as listener:
+        listener.settimeout(60)
+        command = [*CLIENT[:2], str(listener.getsockname()[1])]
+        client = subprocess.Popen(command, stdin=stdin, stdout=PIPE, stderr=PIPE)
+        connection, _ = listener.accept()
+    connection.settimeout(60)
+    return client, connection
+
+
 def check_quit():
+    early = pipe(b"QUIT\nSTUDENTS\n")
+    assert early.returncode == 1 and early.stderr == lost_at(2), early
     ended = pipe(b"STUDENTS\nQUIT\n\n")
     assert ended.returncode == 0 and ended.stderr == b"", ended
 
@@ -113,6 +172,8 @@ try:
     check_any_script_stops_at_its_first_mistake()
     check_misspelled_giveaway()
     check_terminal_carries_on()
+    check_any_loss_is_reported()
+    check_loss_while_sending()
     check_quit()
     check_server_is_killed()
 finally:
