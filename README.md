@@ -8,7 +8,9 @@ A question bank for a closed classroom network. The teacher names her students a
 
 Listen on the machine's own address to serve the network. With a token under 16 bytes, the server says why and exits with 2. Keep the token random too, since wrong guesses from a private network aren't slowed. The connection isn't encrypted, so use it only where students can't capture the traffic. Everything is kept in the data folder, so back it up. A server from before there were rolls may refuse a folder that this one has used. After the first start, set `DATA_THERE=1`, and the server will refuse a missing or wrong folder where it would otherwise begin an empty one.
 
-Any line-based TCP client will do, and example/client.sh is one. Unless its input is a terminal, it stops at the first `ERR`, gives that line's number on standard error, and exits with 1. Once the server says that it's listening, this loads a small bank and makes a test:
+Any line-based TCP client will do, and example/client.sh is one. Unless its input is a terminal, it stops at the first `ERR`, gives that line's number on standard error, and exits with 1. If the connection ends before a request's whole reply has come, even at a terminal, it sends nothing more and exits with 1. On standard error it then writes `lost the server at line N, which may or may not have been carried out`, or `lost the server while signing in`.
+
+Once the server says that it's listening, this loads a small bank and makes a test:
 
     example/client.sh 127.0.0.1 7000 < example/bank.txt
     example/client.sh 127.0.0.1 7000 <<END
@@ -128,6 +130,6 @@ These are proved too, and are kept as a backstop. If one failed, nothing would b
 - That valid requests are accepted, though the decision itself is proved for COMMIT, PAPER, GIVE, ABSENT and SWAP. Random sessions are compared with a plain model, and played to the real server on two connections and through power losses.
 - That any token that the server starts with signs in, and that a wrong token, or a request in place of AUTH, gets the same refusal and ends the connection.
 - That a data folder that already has copies opens, including ones with other kinds of spaces or quotes, and that they can be corrected. That one from before there were rolls opens, with its tests' students present and its drafts' approvals kept.
-- That example/client.sh stops at a script's first error, and that the examples above run as shown.
+- That example/client.sh stops at a script's first error and says when it loses the server, and that the examples above run as shown.
 - That commits, swaps and changes to rolls stay whole through races, crashes, power losses and full disks.
 - That the built server copes with a full bank, won't start without a token of 16 bytes, and keeps its files from the machine's other users.
