@@ -3,16 +3,19 @@
 import fcntl
 import os
 import pty
+import random
+import re
 import signal
 import subprocess
 import termios
+import time
 from pathlib import Path
 from subprocess import PIPE
 
 PORT = os.environ["PORT"]
 CLIENT = [Path(__file__).resolve().parent.parent / "example/client.sh", "127.0.0.1", PORT]
 os.environ.update(TEACHER_TOKEN=os.urandom(16).hex(), LC_ALL="C.UTF-8")
-BACKSPACE, CTRL_C, CTRL_D = "\x7f", "\x03", "\x04"
+BACKSPACE, CTRL_C, CTRL_D, CTRL_H, CTRL_U, CTRL_W = "\x7f\x03\x04\x08\x15\x17"
 UNKNOWN = ["ERR unknown HELP lists the commands"]
 
 
@@ -93,6 +96,87 @@ def check_ordinary_use():
     terminal.check_ends(-signal.SIGINT)
 
 
+def check_any_length():
+    """Pastes all of the lines at once, so most arrive while the client waits for a reply."""
+    rng = random.Random(1)
+    texts = {}
+    for size in [4_095, 4_094, 4_096, 65_536, *rng.sample(range(30, 20_000), 6)]:
+        room = size - len(passage(f"p{size}", [""]))
+        drawn = "".join(rng.choices("ab '!*$é’😀", k=room)).encode()[:room].decode(errors="ignore")
+        texts[f"p{size}"] = drawn + "." * (room - len(drawn.encode()))
+
+    terminal = signed_in()
+    terminal.type("".join(f"{passage(name, [text])}\r" for name, text in texts.items()))
+    assert all(terminal.reply() == ["OK 0"] for _ in texts)
+    for name, text in texts.items():
+        check_stored(terminal, name, [text])
+    assert terminal.ask("PASSAGE over ".ljust(65_537, "x")) == ["ERR bad the line is too long"]
+    terminal.type(CTRL_D)
+    terminal.check_ends(0)
+
+
+def check_any_editing():
+    """What's stored has to be what the keys leave, however many bytes a character has."""
+    erased_by = {BACKSPACE: ".$", CTRL_H: ".$", CTRL_W: "[^ ]* *$"}
+    rng = random.Random(2)
+    terminal = signed_in()
+    for trial in range(30):
+        keys = line = f'PASSAGE e{trial} "{trial} ' + "word " * rng.choice([40, 40, 900])
+        for key in rng.choices([*"ab  é’😀", *erased_by], k=30):
+            keys += key
+            line = re.sub(erased_by[key], "", line) if key in erased_by else line + key
+        assert terminal.ask(f'{BACKSPACE}{CTRL_W}a slip’{CTRL_U}{keys}"') == ["OK 0"]
+        check_stored(terminal, f"e{trial}", [line.partition('"')[2]])
+    terminal.type(CTRL_D)
+    terminal.check_ends(0)
+
+
+def check_unfinished_lines():
+    for keys, code in [(CTRL_C, -signal.SIGINT), (f"{CTRL_D * 3}{CTRL_U}{CTRL_D}", 0)]:
+        terminal = signed_in()
+        terminal.type(f"STUDENT half{keys}")
+        terminal.check_ends(code)
+
+    terminal = signed_in()
+    assert "student half" not in terminal.ask("STUDENTS")
+    terminal.client.terminate()
+    terminal.check_ends(-signal.SIGTERM)
+
+
+def check_line_cut_before_the_start():
+    terminal = Terminal()
+    terminal.type(f"PASSAGE early {'x' * 5_000}\rSTUDNET\r")
+    time.sleep(0.5)  # The terminal takes in the keys in the background.
+    terminal.start()
+    assert terminal.reply() == UNKNOWN
+    terminal.type(CTRL_D)
+    terminal.check_ends(0, "line 1 wasn't sent, since it was cut off before the client started\n")
+
+
+def check_suspending():
+    """After Ctrl-Z, the shell puts its own settings back, and `fg` leaves them there."""
+    terminal = signed_in()
+    in_use = termios.tcgetattr(terminal.device)
+    terminal.client.send_signal(signal.SIGSTOP)
+    os.waitpid(terminal.client.pid, os.WUNTRACED)
+    termios.tcsetattr(terminal.device, termios.TCSANOW, terminal.settings)
+    terminal.client.send_signal(signal.SIGCONT)
+    while termios.tcgetattr(terminal.device) != in_use:
+        time.sleep(0.01)
+    assert terminal.ask(passage("resumed", ["r" * 9_000])) == ["OK 0"]
+    check_stored(terminal, "resumed", ["r" * 9_000])
+    terminal.type(CTRL_D)
+    terminal.check_ends(0)
+
+
+def check_server_is_killed():
+    terminal = signed_in()
+    server.kill()
+    server.wait()
+    terminal.type("STUDENTS\r")
+    terminal.check_ends(1, "lost the server at line 2, which may or may not have been carried out\n")
+
+
 def time_out(*_):
     raise TimeoutError("the client is stuck")
 
@@ -103,6 +187,12 @@ server = subprocess.Popen([os.environ["PROGRAM"], "--listen", f"127.0.0.1:{PORT}
 try:
     assert server.stdout.readline().startswith(b"listening"), "the server didn't start"
     check_ordinary_use()
+    check_any_length()
     check_long_passages()
+    check_any_editing()
+    check_unfinished_lines()
+    check_line_cut_before_the_start()
+    check_suspending()
+    check_server_is_killed()
 finally:
     server.kill()
