@@ -17,6 +17,7 @@ None.
 11. Only COMMIT, GIVE and ABSENT change a roll, and only for their own test and students. Nobody leaves a roll.
 12. When SWAP is accepted, the draft has the new question and no longer has the old one.
 13. SWAP changes no other draft, approves nothing, and marks nothing as seen.
+14. The example client never sends part of a line as if it were all of it, and never stops short of its input's end without saying why.
 
 ## Other rules that a user would notice
 - A request can only name enrolled students, so a misspelled name is refused and isn't taken for a newcomer. Students, questions and tests are never removed.
@@ -45,3 +46,4 @@ None.
 - GIVE's list approves repeats for that one request, and a draft's approvals don't count toward it. The list may name questions that aren't repeats, but only the paper's, even if the student is present already.
 - GIVE's `warning corrected` compares texts exactly, so spacing, the kinds of spaces and quotes, and the order of choices count. A question's topic, its difficulty and the name of its passage don't.
 - A connection is closed if its first line isn't the right AUTH, after a minute of silence before that, or after 30 minutes of silence once it's signed in. Blank lines after AUTH get no reply.
+- The example client sends a script's last line even if no line break follows it. At a terminal, it ignores Ctrl-D in the middle of a line.

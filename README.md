@@ -10,6 +10,8 @@ Listen on the machine's own address to serve the network. With a token under 16 
 
 Any line-based TCP client will do, and example/client.sh is one. Unless its input is a terminal, it stops at the first `ERR`, gives that line's number on standard error, and exits with 1. If the connection ends before a request's whole reply has come, even at a terminal, it sends nothing more and exits with 1. On standard error it then writes `lost the server at line N, which may or may not have been carried out`, or `lost the server while signing in`.
 
+At a terminal, the client takes a typed or pasted line of any length that a request may have, and sends it at Enter. Backspace, Ctrl-W and Ctrl-U erase, and Ctrl-D on an empty line ends it. Start it before you paste, since until then the terminal keeps only 4,095 bytes of a line. If it finds a finished line that was cut off like that, it says so and doesn't send it.
+
 Once the server says that it's listening, this loads a small bank and makes a test:
 
     example/client.sh 127.0.0.1 7000 < example/bank.txt
@@ -88,7 +90,7 @@ GIVE's only lines are warnings that the paper has aged, and they block nothing. 
 A test has up to 200 questions, and is committed for up to 100 students, though its roll may grow past that. DRAFT, GROUP, ABSENT and TESTS each take up to 100 students. The server holds 20,000 questions, as many passages, 100,000 giveaway pairs, 100,000 students and 1,000 open drafts. A request may be 64 KB, and a passage 500 paragraphs. The largest draft from a full bank usually takes under a second and about 200 MB, but took 3 to 5 seconds when the search used all its steps. A SWAP in that draft took under 0.1 s, and 0.4 s when every question in the bank was 64 KB. With 2,000 of the largest tests stored, ROLL, ABSENT, GIVE, TESTS and GROUP each take under a second, as slow/many_tests.py shows.
 
 ## What's proved
-The numbers are those of the rules in NOTES.md. Rules 9 and 10 are only tested.
+The numbers are those of the rules in NOTES.md. Rules 9, 10 and 14 are only tested.
 
 1. **Counts.** A committed test has exactly as many different questions in each topic as DRAFT asked for, and no others. So does an open draft, unless a SWAP in that draft has upset its counts. No draft ever has a question twice.
 2. **Giveaways.** No test is committed with a pair that's marked as giving each other away. A mark stays until UNMARK names that very pair, in either order.
@@ -131,5 +133,6 @@ These are proved too, and are kept as a backstop. If one failed, nothing would b
 - That any token that the server starts with signs in, and that a wrong token, or a request in place of AUTH, gets the same refusal and ends the connection.
 - That a data folder that already has copies opens, including ones with other kinds of spaces or quotes, and that they can be corrected. That one from before there were rolls opens, with its tests' students present and its drafts' approvals kept.
 - That example/client.sh stops at a script's first error and says when it loses the server, and that the examples above run as shown.
+- That a line typed, pasted or edited at a terminal reaches the server whole, and that the client leaves the terminal as it found it.
 - That commits, swaps and changes to rolls stay whole through races, crashes, power losses and full disks.
 - That the built server copes with a full bank, won't start without a token of 16 bytes, and keeps its files from the machine's other users.

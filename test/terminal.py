@@ -9,8 +9,10 @@ import signal
 import subprocess
 import termios
 import time
+from contextlib import suppress
 from pathlib import Path
 from subprocess import PIPE
+from threading import Thread
 
 PORT = os.environ["PORT"]
 CLIENT = [Path(__file__).resolve().parent.parent / "example/client.sh", "127.0.0.1", PORT]
@@ -23,6 +25,13 @@ class Terminal:
     def __init__(self):
         self.keyboard, self.device = pty.openpty()
         self.settings = termios.tcgetattr(self.device)
+        self.screen = Thread(target=self.discard_echo, daemon=True)
+        self.screen.start()
+
+    def discard_echo(self):
+        with suppress(OSError):  # That comes once the device is closed.
+            while os.read(self.keyboard, 4096):
+                pass
 
     def start(self):
         self.client = subprocess.Popen(
@@ -32,6 +41,12 @@ class Terminal:
 
     def type(self, keys):
         os.write(self.keyboard, keys.encode())
+
+    def pause(self):
+        """If a signal comes just as bash begins to wait for a key, it only acts after that key."""
+        time.sleep(0.05)
+        while Path(f"/proc/{self.client.pid}/stat").read_text().split()[2] != "S":
+            time.sleep(0.05)
 
     def reply(self):
         lines = [self.client.stdout.readline()]
@@ -48,8 +63,9 @@ class Terminal:
         assert printed == (b"", complaint.encode()), printed
         assert self.client.returncode == code, self.client.returncode
         assert termios.tcgetattr(self.device) == self.settings, "the terminal was left changed"
-        os.close(self.keyboard)
         os.close(self.device)
+        self.screen.join()
+        os.close(self.keyboard)
 
 
 def take_terminal():
@@ -92,6 +108,7 @@ def check_ordinary_use():
     assert "prompt Is Ann’s room 9 m²?" in terminal.reply()
     assert terminal.ask(f"STUDENT cx{BACKSPACE}y") == ["OK 0"]
     assert terminal.ask("STUDENTS") == ["OK 1", "student cy"]
+    terminal.pause()
     terminal.type(CTRL_C)
     terminal.check_ends(-signal.SIGINT)
 
@@ -134,11 +151,14 @@ def check_any_editing():
 def check_unfinished_lines():
     for keys, code in [(CTRL_C, -signal.SIGINT), (f"{CTRL_D * 3}{CTRL_U}{CTRL_D}", 0)]:
         terminal = signed_in()
-        terminal.type(f"STUDENT half{keys}")
+        terminal.type("STUDENT half")
+        terminal.pause()
+        terminal.type(keys)
         terminal.check_ends(code)
 
     terminal = signed_in()
     assert "student half" not in terminal.ask("STUDENTS")
+    terminal.pause()
     terminal.client.terminate()
     terminal.check_ends(-signal.SIGTERM)
 
@@ -150,12 +170,13 @@ def check_line_cut_before_the_start():
     terminal.start()
     assert terminal.reply() == UNKNOWN
     terminal.type(CTRL_D)
-    terminal.check_ends(0, "line 1 wasn't sent, since it was cut off before the client started\n")
+    terminal.check_ends(0, "line 1 wasn't sent, since the terminal cut it off\n")
 
 
 def check_suspending():
     """After Ctrl-Z, the shell puts its own settings back, and `fg` leaves them there."""
     terminal = signed_in()
+    terminal.pause()
     in_use = termios.tcgetattr(terminal.device)
     terminal.client.send_signal(signal.SIGSTOP)
     os.waitpid(terminal.client.pid, os.WUNTRACED)
@@ -174,7 +195,8 @@ def check_server_is_killed():
     server.kill()
     server.wait()
     terminal.type("STUDENTS\r")
-    terminal.check_ends(1, "lost the server at line 2, which may or may not have been carried out\n")
+    message = "lost the server at line 2, which may or may not have been carried out\n"
+    terminal.check_ends(1, message)
 
 
 def time_out(*_):
