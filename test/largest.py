@@ -106,9 +106,20 @@ def check_limits():
         assert len(names_in(paper, "key")) == TEST_SIZE
         given |= picked
 
+    check_pasted_copies(teacher, rng)
     check_rolls(teacher, students, picked)
     check_swaps(teacher, group, picked)
     return paper, given
+
+
+def check_pasted_copies(teacher, rng):
+    """Only the built server searches a text with vectors, so this varies a long one throughout."""
+    text = " ".join(rng.choices(["a", "it's", "m²", "—", "x" * 70], k=3_000))
+    teacher.ask(f'PASSAGE typed "{text}"')
+    kinds = {" ": [" ", "  ", "\u00a0", "\u1680", " \u2009", "\u205f", "\u3000 "], "'": "'‘’"}
+    for _ in range(10):
+        pasted = "".join(rng.choice(kinds.get(c, c)) for c in text)
+        assert teacher.status_of(f'PASSAGE pasted "{pasted}"').endswith(" passage typed\n")
 
 
 def check_rolls(teacher, students, questions):
