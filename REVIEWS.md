@@ -1,4 +1,5 @@
 # Reviews
+Each review describes the program as it was then. Both of their bugs have since been fixed, and so have curly quotes, copies with other kinds of spaces or quotes, and the client's silence when it loses the server. The owner has decided that the other questions call for no change in behavior.
 
 ## 2027-01-07, at 4fc62f7
 I found one minor bug, which loses nothing and can't reach a paper. Each input below starts from a new data folder with example/bank.txt loaded, unless it gives its own bank.
