@@ -58,7 +58,7 @@ A reply is `OK n` followed by n lines, or the one line `ERR reason explanation`.
 | `RETIRE question`, `RESTORE question` | Keeps a question out of new tests, or lets it back |
 | `DRAFT student,... topic=count,... [easy=count,medium=count,hard=count]` | Opens a numbered draft. The difficulties add up to the same total, and are thirds by default |
 | `DRAFTS`, `SHOW draft` | Lists the open drafts, or shows one with its problems |
-| `REPLACE draft question` | Opens this connection's cursor, and shows the first offer. A passage's questions leave together. Even if it's refused, it closes the earlier cursor |
+| `REPLACE draft question` | Opens this connection's cursor, and shows the first offer. A passage's questions leave together. Any line whose first word is REPLACE closes the earlier cursor, even if it's refused. A cursor also ends with its connection |
 | `NEXT` | Shows the next offer, or `end` |
 | `TAKE offer` | Puts any offer so far into the draft, and closes the cursor |
 | `SWAP draft old new` | Puts the question `new` where `old` was, and replies as SHOW does. The approvals for `old` are gone for good. It needs no cursor, and closes none |
@@ -70,7 +70,7 @@ A reply is `OK n` followed by n lines, or the one line `ERR reason explanation`.
 | `PAPER test`, `SEEN student` | Reprints a test, or lists what a student has seen and in which test they last did. If ABSENT takes that test back, SEEN names the highest-numbered of their others |
 | `ROLL test` | Lists its roll in order of name, as `present ann` or `absent bo` |
 | `ABSENT test student,...` | Says that they never saw that paper, and replies as ROLL does. Its questions are fresh for them again, apart from any that they had in another test |
-| `GIVE test student [question,...]` | Hands the paper to one student, who becomes present, even after an ABSENT. The list approves repeats, this once. Unless it covers them all, the reply is `ERR not_ready repeats a,b`. For a student who's present already, it changes nothing |
+| `GIVE test student [question,...]` | Hands the paper to one student, who becomes present, even after an ABSENT. The list approves repeats, this once, and may name any of the paper's questions. A draft's approvals don't count. Unless the list covers every repeat, the reply is `ERR not_ready repeats a,b`. For a student who's present already, it changes nothing |
 | `HELP`, `QUIT` | Lists the requests, or disconnects |
 
 QUESTION, PASSAGE and CORRECT refuse to make a copy, with `ERR exists` and the other's name. Two questions are copies if they have the same passage (or none), the same prompt, and the same choices in any order, whatever their topic, difficulty, answer or retirement. Two passages are copies if they have the same paragraphs. Texts are compared exactly, except for their spaces and quotes. Any Unicode space, such as a no-break space, counts as a space, a run of spaces counts as one, and spaces at either end don't count. `‘ ’` count as `'`, and `“ ”` as `"`. Other look-alikes, such as dashes or zero-width characters, aren't recognized, and nor is a reworded copy, or wording that has since been corrected. Texts are always stored and printed as they were written.
@@ -90,22 +90,24 @@ GIVE's only lines are warnings that the paper has aged, and they block nothing. 
 A test has up to 200 questions, and is committed for up to 100 students, though its roll may grow past that. DRAFT, GROUP, ABSENT and TESTS each take up to 100 students. The server holds 20,000 questions, as many passages, 100,000 giveaway pairs, 100,000 students and 1,000 open drafts. A request may be 64 KB, and a passage 500 paragraphs. The largest draft from a full bank usually takes under a second and about 200 MB, but took 3 to 5 seconds when the search used all its steps. A SWAP in that draft took under 0.1 s, and 0.4 s when every question in the bank was 64 KB. With 2,000 of the largest tests stored, ROLL, ABSENT, GIVE, TESTS and GROUP each take under a second, as slow/many_tests.py shows.
 
 ## What's proved
-The numbers are those of the rules in NOTES.md. Rules 9, 10 and 14 are only tested.
+The compiler proves these for every request. The numbers are those of the rules in NOTES.md, and a rule that isn't here is under "What's only tested".
 
-1. **Counts.** A committed test has exactly as many different questions in each topic as DRAFT asked for, and no others. So does an open draft, unless a SWAP in that draft has upset its counts. No draft ever has a question twice.
-2. **Giveaways.** No test is committed with a pair that's marked as giving each other away. A mark stays until UNMARK names that very pair, in either order.
-3. **Repeats.** COMMIT only gives a student a question that they had in another test if its draft has an approval for that student and question. GIVE only does if its list names that question. Only APPROVE adds an approval, and just for the draft, students and questions that it names. An approval lapses for good when the student becomes present or absent on the roll of any test that has the question, including a new test. GROUP keeps just the approvals of those who stay.
-4. **What's seen.** A student counts as having seen a question exactly when they're present on the roll of a test that has it. Only COMMIT, GIVE and ABSENT change that, and just for their own students and their test's questions. The test on record for a seen question is the one that COMMIT or GIVE last handed the student. If ABSENT takes that test back, it's the highest-numbered of their others with that question.
-5. **Passages.** A test has all of a passage's questions that aren't retired, one after another, or none of them. The passage is printed in full above the first. In an open draft, only a SWAP in that draft can split a passage.
-6. **Papers.** COMMIT saves the draft that it names, with the bank's passages, prompts, choices and answers, for the students that DRAFT or its latest GROUP named. No change alters or removes a test's paper or key. COMMIT and PAPER print the students' copy and the key from the saved test alone. Line n of the key has the answer to question n, and the students' copy doesn't depend on the answers. A change only gets `OK` once the store says that it's saved, and a request that fails gets `ERR`.
-7. **The token.** A connection can't read or change the stored data until its token has been accepted as TEACHER_TOKEN. So nothing that a stranger is told comes from that data.
-8. **Copies.** No request gives a question or a passage the wording of another, unless the two already shared one. What counts as the same wording, such as ignoring extra spaces, the kinds of spaces and quotes, and the order of choices, is only tested.
+- **Counts (rule 1).** A committed test has exactly as many different questions in each topic as DRAFT asked for, and no others. So does an open draft, unless a SWAP in that draft has upset its counts. No draft ever has a question twice.
+- **Giveaways (rule 2).** No test is committed with a pair that's marked as giving each other away. A mark stays until UNMARK names that very pair, in either order.
+- **Repeats (rule 3).** COMMIT only gives a student a question that they had in another test if its draft has an approval for that student and question. GIVE only does if its list names that question. Only APPROVE adds an approval, and just for the draft, students and questions that it names. An approval lapses for good when the student becomes present or absent on the roll of any test that has the question, including a new test. GROUP keeps just the approvals of those who stay.
+- **What's seen, and the rolls (rule 4).** A student counts as having seen a question exactly when they're present on the roll of a test that has it. A roll starts as its draft's students, all present. GIVE makes just its student present, and ABSENT just its students absent, on the roll that it names. No other request changes a roll or what's seen, and nobody leaves a roll. The test on record for a seen question is the one that COMMIT or GIVE last handed the student. If ABSENT takes that test back, it's the highest-numbered of their others with that question.
+- **Passages (rule 5).** A test has all of a passage's questions that aren't retired, one after another, or none of them. The passage is printed in full above the first. In an open draft, only a SWAP in that draft can split a passage.
+- **Papers (rule 6).** COMMIT saves the draft that it names, with the bank's passages, prompts, choices and answers, for the students that DRAFT or its latest GROUP named. No change alters or removes a test's paper or key. COMMIT and PAPER print the students' copy and the key from the saved test alone. Line n of the key has the answer to question n, and the students' copy doesn't depend on the answers. A change only gets `OK` once the store says that it's saved, and a request that fails gets `ERR`.
+- **The token (rule 7).** A connection can't read or change the stored data until its token has been accepted as TEACHER_TOKEN. So nothing that a stranger is told comes from that data.
+- **Copies (rule 8).** No request gives a question or a passage the wording of another, unless the two already shared one. What counts as the same wording, such as ignoring extra spaces, the kinds of spaces and quotes, and the order of choices, is only tested.
+- **Swaps (rule 11).** After a SWAP, the draft has `new` where `old` was, no longer has `old`, and has lost just the approvals for `old`. Its other questions stay where they were. SWAP changes no other draft, and approves nothing.
+- **The bank.** Its questions, passages and retirements are as the teacher last gave them.
 
-Rule 11, on **rolls**, is proved too. A roll starts as its draft's students, all present. GIVE makes just its student present, and ABSENT just its students absent, on the roll that it names. No other request changes a roll, and nobody leaves one. GIVE is refused exactly when it names an unknown test or student or a question that isn't on the paper, or would give an unapproved repeat. ABSENT is refused exactly when there's no such test or a name isn't on its roll.
-
-Rules 12 and 13, on **swaps**, are proved too. SWAP is accepted exactly when the draft is open, has `old` and lacks `new`, and `new` is in the bank and isn't retired. The draft then has `new` where `old` was, no longer has `old`, and has lost just the approvals for `old`. SWAP changes no other draft, approves nothing, and marks nothing as seen.
-
-Also, COMMIT refuses an open draft exactly when it has a marked pair, an unapproved repeat, a retired question, part of a passage, a split passage or a wrong count, and sending it again changes nothing. The bank's questions, passages and retirements are as the teacher last gave them.
+It's also proved when these four requests are refused:
+- COMMIT refuses an open draft exactly when it has a marked pair, an unapproved repeat, a retired question, part of a passage, a split passage or a wrong count. Sending it again changes nothing.
+- SWAP is accepted exactly when the draft is open, has `old` and lacks `new`, and `new` is in the bank and isn't retired.
+- GIVE is refused exactly when it names an unknown test or student or a question that isn't on the paper, or would give an unapproved repeat.
+- ABSENT is refused exactly when there's no such test or a name isn't on its roll.
 
 ### Where the proofs stop
 - Rules 1, 2 and 5 go by the bank as it was when the test was committed. PAPER and GIVE still hand out a test whose questions have since been marked as a pair, corrected or retired, or whose passage has gained a question.
@@ -132,7 +134,7 @@ These are proved too, and are kept as a backstop. If one failed, nothing would b
 - That valid requests are accepted, though the decision itself is proved for COMMIT, PAPER, GIVE, ABSENT and SWAP. Random sessions are compared with a plain model, and played to the real server on two connections and through power losses.
 - That any token that the server starts with signs in, and that a wrong token, or a request in place of AUTH, gets the same refusal and ends the connection.
 - That a data folder that already has copies opens, including ones with other kinds of spaces or quotes, and that they can be corrected. That one from before there were rolls opens, with its tests' students present and its drafts' approvals kept.
-- That example/client.sh stops at a script's first error and says when it loses the server, and that the examples above run as shown.
-- That a line typed, pasted or edited at a terminal reaches the server whole, and that the client leaves the terminal as it found it.
+- That example/client.sh stops at a script's first error and says when it loses the server (rule 12), and that the examples above run as shown.
+- That a line typed, pasted or edited at a terminal reaches the server whole (rule 12), and that the client leaves the terminal as it found it.
 - That commits, swaps and changes to rolls stay whole through races, crashes, power losses and full disks.
 - That the built server copes with a full bank, won't start without a token of 16 bytes, and keeps its files from the machine's other users.
