@@ -172,6 +172,23 @@ test "a question can be retired and restored" {
   expect room.send("RETIRE b").starts_with("ERR missing ")
 }
 
+test "a request that has nothing to change or to list is still accepted" {
+  var room = helpers.example_classroom()
+  for request in [
+    "UNMARK solve area", "RESTORE area", "RETIRE solve", "RETIRE solve", "QUESTIONS art",
+  ] {
+    expect room.send(request) == ""
+  }
+
+  listed = """
+    question area math medium -
+    question discount math medium -
+    question percent math easy -
+    question solve math hard - retired
+    """
+  expect room.send("QUESTIONS math") == listed
+}
+
 test "a correction reaches later papers but not committed ones, and isn't a fresh question" {
   var room = classroom([
     "STUDENT ann",

@@ -146,6 +146,25 @@ test "a silent stranger is dropped after a minute, and the teacher after half an
   })
 }
 
+test "a line has a minute to arrive, and one that takes longer gets no reply and isn't run" {
+  with_server(() => {
+    for connection in ["prompt", "late"] { sign_in(connection) }
+
+    for request in helpers.example_bank.lines() { expect send("prompt", request) == "OK 0" }
+
+    expect write_bytes("prompt", "STUDENT c", 100ms).bytes().is_empty()
+    expect write_bytes("late", "STUDENT d", 100ms).bytes().is_empty()
+    wait(30s)
+    expect send("prompt", "y") == "OK 0"
+    expect not write_bytes("late", "", 100ms).is_closed()
+
+    wait(40s)
+    ended = write_bytes("late", "", 100ms)
+    expect ended.is_closed() and ended.bytes().is_empty()
+    expect send("prompt", "STUDENTS") == "OK 3\nstudent ann\nstudent bo\nstudent cy"
+  })
+}
+
 test "a confirmed write survives a power failure, and one that wasn't saved isn't visible" {
   with_server(() => {
     sign_in("before")

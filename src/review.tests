@@ -35,6 +35,33 @@ test "a draft that's off its counts or splits a passage says so, and can't be co
   expect room.send("COMMIT 1").starts_with("ERR not_ready ") and room.send("SEEN ann") == ""
 }
 
+test "a draft with every kind of problem lists them in order, after its approvals" {
+  var room = helpers.example_classroom()
+  room.run([
+    "QUESTION paint art easy - Who? Goya",
+    "DRAFT ann art=1",
+    "COMMIT 1",
+    "DRAFT ann,bo reading=2,math=1 easy=2,medium=1",
+    "SWAP 2 tides-2 paint",
+    "SWAP 2 percent tides-2",
+    "QUESTION tides-3 reading easy tides Why? Gravity",
+    "RETIRE tides-1",
+    "GIVEAWAY tides-2 paint",
+  ])
+  first_six = """
+    problem retired tides-1
+    problem giveaway paint tides-2
+    problem incomplete tides lacks tides-3
+    problem split tides
+    problem count math=0 wanted math=1
+    problem count art=1 wanted art=0
+    """
+  shown = room.send("SHOW 2")
+  expect shown.lines().size == 12 and shown.ends_with("\n{first_six}\nproblem repeat paint ann")
+  expect room.send("COMMIT 2") == "ERR not_ready 7 problems, first: retired tides-1"
+  expect room.send("APPROVE 2 paint ann,bo").ends_with("\napproved paint ann\n{first_six}")
+}
+
 // Everyone but Cy has seen the only two questions, and draft 2 has both.
 fn with_repeats() -> helpers.Classroom {
   var room = classroom(["STUDENT ann", "STUDENT bo", "STUDENT cy"])
