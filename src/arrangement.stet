@@ -5,12 +5,12 @@ import ./mix { Count }
 import ./values { Name }
 
 pub spec fn is_arranged(bank: Bank, names: [Name], counts: Map<Name, Count>) -> Bool {
-  are_different_questions(bank, names)
+  are_distinct_bank_questions(bank, names)
     and (every topic: Name { count_in(bank, names, topic) == (counts.get(topic) else 0) })
     and are_together(bank, names)
 }
 
-pub spec fn are_different_questions(bank: Bank, names: [Name]) -> Bool {
+pub spec fn are_distinct_bank_questions(bank: Bank, names: [Name]) -> Bool {
   names.all_distinct(name => name) and every name in names { bank.entries.row(name) is not none }
 }
 

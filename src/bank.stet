@@ -8,6 +8,7 @@ import ./values { Name, Spread }
 
 // Opening a draft takes time and memory in proportion to these.
 const max_questions = 20_000
+const max_passages = 20_000
 const max_giveaways = 100_000
 
 pub data Entry {
@@ -37,7 +38,7 @@ pub EntryIndexes is store.Indexes<Name, Entry> {
 
 pub type Bank {
   pub readonly passages: store.Table<Name, Passage, store.InMemory, PassageIndexes> =
-    store.Table(max_rows: max_questions),
+    store.Table(max_rows: max_passages),
   pub readonly entries: store.Table<Name, Entry, store.InMemory, EntryIndexes> =
     store.Table(max_rows: max_questions),
   // Each pair of questions that give each other away is here in both orders.
@@ -86,7 +87,7 @@ pub fn Bank.spread_of(self, names: [Name]) -> Spread {
 
 pub fn Bank.add_passage(edit self, name: Name, take passage: Passage) {
   if @passages.has(name) { fail Rejection(:exists, "there's already a passage {name}") }
-  if @passages.size() >= max_questions { fail Rejection(:full, "there are too many passages") }
+  if @passages.size() >= max_passages { fail Rejection(:full, "there are too many passages") }
   @check_passage_is_new(passage)
   @passages.insert(name, passage)
 }

@@ -2,7 +2,7 @@
 import ./protocol { Browse }
 import ./queries
 import ./rejection { Rejection }
-import ./replacement { Cursor, Swap }
+import ./replacement { Cursor, Offer }
 import ./state { State }
 
 // Call this before the line is parsed. However a REPLACE is refused, a TAKE that follows mustn't
@@ -26,8 +26,8 @@ pub fn run(state: State, edit cursor: Cursor?, request: Browse) -> List<Text> {
   }
 }
 
-pub fn swap_for(cursor: Cursor?, offer: Int) -> Swap {
-  (cursor else fail no_cursor()).swap_for(offer)
+pub fn chosen_offer(cursor: Cursor?, number: Int) -> Offer {
+  (cursor else fail no_cursor()).offer(number)
 }
 
 fn no_cursor() -> Rejection {

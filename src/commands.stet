@@ -12,7 +12,7 @@ import ./protocol { Command }
 import ./queries
 import ./question { Question }
 import ./rejection { Rejection }
-import ./replacement { Swap }
+import ./replacement { Offer }
 import ./review
 import ./state { State }
 import ./values { Name }
@@ -39,8 +39,8 @@ pub fn run(edit state: State, command: Command, now: Moment) -> List<Text> {
 
   claim if succeeds { promises.makes_no_copy(old state.bank, state.bank) }
   claim if succeeds { promises.drafts_follow(old state, state, command) }
-  claim if succeeds and invariants.has_no_question_twice(old state) {
-    invariants.has_no_question_twice(state)
+  claim if succeeds and invariants.has_distinct_bank_questions(old state) {
+    invariants.has_distinct_bank_questions(state)
   }
 
   // Only SWAP can upset a draft's counts or split a passage, and only in the draft that it names.
@@ -155,20 +155,20 @@ pub fn run(edit state: State, command: Command, now: Moment) -> List<Text> {
   []
 }
 
-pub fn take_offer(edit state: State, swap: Swap) -> List<Text> {
+pub fn take_offer(edit state: State, offer: Offer) -> List<Text> {
   claim identical(state.history, old state.history)
   claim identical(state.bank, old state.bank)
-  claim if succeeds { promises.only_swaps(old state, state, swap.target.draft) }
-  claim if succeeds and invariants.has_no_question_twice(old state) {
-    invariants.has_no_question_twice(state)
+  claim if succeeds { promises.takes_just(old state, state, offer.target.draft) }
+  claim if succeeds and invariants.has_distinct_bank_questions(old state) {
+    invariants.has_distinct_bank_questions(state)
   }
 
   claim if succeeds {
     every number: Number { promises.keeps_arranged(old state, state, number) }
   }
 
-  state.drafts.save(swap.target.draft, replacement.after_swap(state, swap))
-  queries.show_draft(state, swap.target.draft)
+  state.drafts.save(offer.target.draft, replacement.after_taking(state, offer))
+  queries.show_draft(state, offer.target.draft)
 }
 
 // A draft's counts and order rest on each of its questions' topic and passage.

@@ -1,6 +1,6 @@
 // The drafts that are open. They're stored, so a draft outlasts its connection and the server.
 import server/store
-import ./arrangement { are_different_questions }
+import ./arrangement { are_distinct_bank_questions }
 import ./bank { Bank }
 import ./history { Sighting }
 import ./mix { Mix }
@@ -84,8 +84,8 @@ pub fn Draft.swap_question(edit self, bank: Bank, outgoing: Name, incoming: Name
 
   claim if succeeds { @is_swap_of(old self, outgoing, incoming) }
   claim if succeeds { @questions.has(incoming) and not @questions.has(outgoing) }
-  claim if succeeds and are_different_questions(bank, old @questions) {
-    are_different_questions(bank, @questions)
+  claim if succeeds and are_distinct_bank_questions(bank, old @questions) {
+    are_distinct_bank_questions(bank, @questions)
   }
 
   @check_has(outgoing)

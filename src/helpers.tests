@@ -36,8 +36,8 @@ fn Classroom.respond(edit self, request: Str) -> List<Text> {
     :query(query) => queries.run(@state, query)
     :command(command) => commands.run(edit @state, command, Moment.epoch())
     :browse(browse) => browsing.run(@state, edit @cursor, browse)
-    :take_offer(offer) => {
-      shown = commands.take_offer(edit @state, browsing.swap_for(@cursor, offer))
+    :take_offer(number) => {
+      shown = commands.take_offer(edit @state, browsing.chosen_offer(@cursor, number))
       @cursor = none
       shown
     }

@@ -14,7 +14,7 @@ pub spec fn hold_in(state: State) -> Bool {
     and remembers_every_test(state.history)
     and amends_only_tests(state.history)
     and has_nothing_ahead(state)
-    and has_no_question_twice(state)
+    and has_distinct_bank_questions(state)
 }
 
 pub proof fn hold_at_first() { claim hold_in(State {}) }
@@ -30,10 +30,10 @@ spec fn has_distinct_numbers(state: State) -> Bool {
 }
 
 // Every open draft's questions are in the bank, and none is there twice.
-pub spec fn has_no_question_twice(state: State) -> Bool {
+pub spec fn has_distinct_bank_questions(state: State) -> Bool {
   every number: Number {
     if state.drafts.open.row(number) is some(draft) {
-      arrangement.are_different_questions(state.bank, draft.questions)
+      arrangement.are_distinct_bank_questions(state.bank, draft.questions)
     }
   }
 }

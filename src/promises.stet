@@ -142,10 +142,10 @@ pub spec fn may_swap(state: State, number: Number, outgoing: Name, incoming: Nam
 
 // TAKE changes the questions of its cursor's draft, and nothing else. It may drop an approval, but
 // never gives one.
-pub spec fn only_swaps(before: State, after: State, swapped: Number) -> Bool {
-  after.drafts.open.differs_only_at(before.drafts.open, swapped)
-    and before.drafts.open.row(swapped) is some(earlier)
-    and after.drafts.open.row(swapped) is some(draft)
+pub spec fn takes_just(before: State, after: State, number: Number) -> Bool {
+  after.drafts.open.differs_only_at(before.drafts.open, number)
+    and before.drafts.open.row(number) is some(earlier)
+    and after.drafts.open.row(number) is some(draft)
     and draft.has_same_request(earlier)
     and every key, approval in draft.approvals {
       draft.questions.has(key.1) and earlier.approvals.get(key) == approval

@@ -122,26 +122,26 @@ pub fn parse(line: [u8]) -> Request {
     ("DRAFT", [students, topics, spread]) =>
       :command(:open_draft(parse_group(students), parse_mix(topics, parse_spread(spread))))
     ("DRAFTS", []) => :query(:drafts)
-    ("SHOW", [number]) => :query(:show(parse_draft(number)))
-    ("REPLACE", [number, name]) => :browse(:replace(parse_draft(number), parse_name(name)))
+    ("SHOW", [number]) => :query(:show(parse_number(number)))
+    ("REPLACE", [number, name]) => :browse(:replace(parse_number(number), parse_name(name)))
     ("NEXT", []) => :browse(:next)
-    ("TAKE", [offer]) => :take_offer(parse_number(offer))
+    ("TAKE", [offer]) => :take_offer(parse_int(offer))
     ("SWAP", [number, outgoing, incoming]) =>
-      :command(:swap_question(parse_draft(number), parse_name(outgoing), parse_name(incoming)))
-    ("GROUP", [number, students]) => :command(:regroup(parse_draft(number), parse_group(students)))
+      :command(:swap_question(parse_number(number), parse_name(outgoing), parse_name(incoming)))
+    ("GROUP", [number, students]) => :command(:regroup(parse_number(number), parse_group(students)))
     ("APPROVE", [number, questions, students]) =>
-      :command(:approve(parse_draft(number), parse_names(questions), parse_names(students)))
-    ("ABANDON", [number]) => :command(:abandon(parse_draft(number)))
-    ("COMMIT", [number]) => :command(:commit(parse_draft(number)))
+      :command(:approve(parse_number(number), parse_names(questions), parse_names(students)))
+    ("ABANDON", [number]) => :command(:abandon(parse_number(number)))
+    ("COMMIT", [number]) => :command(:commit(parse_number(number)))
     ("TESTS", []) => :query(:tests([]))
     ("TESTS", [students]) => :query(:tests(parse_group(students)))
-    ("PAPER", [number]) => :query(:paper(parse_draft(number)))
-    ("ROLL", [number]) => :query(:roll(parse_draft(number)))
+    ("PAPER", [number]) => :query(:paper(parse_number(number)))
+    ("ROLL", [number]) => :query(:roll(parse_number(number)))
     ("ABSENT", [number, students]) =>
-      :command(:mark_absent(parse_draft(number), parse_group(students)))
-    ("GIVE", [number, name]) => :command(:give(parse_draft(number), parse_name(name), []))
+      :command(:mark_absent(parse_number(number), parse_group(students)))
+    ("GIVE", [number, name]) => :command(:give(parse_number(number), parse_name(name), []))
     ("GIVE", [number, name, approved]) =>
-      :command(:give(parse_draft(number), parse_name(name), parse_names(approved)))
+      :command(:give(parse_number(number), parse_name(name), parse_names(approved)))
     ("SEEN", [name]) => :query(:seen(parse_name(name)))
     ("HELP", []) => :help
     ("QUIT", []) => :quit
@@ -207,11 +207,12 @@ fn parse_question(verb: Str, words: [Text]) -> Question {
   }
 }
 
-fn parse_number(word: Str) -> Int {
+fn parse_int(word: Str) -> Int {
   word.parse_digits(10) else fail Rejection(:bad, "a number is malformed or too large")
 }
 
-fn parse_draft(word: Str) -> Number { Number(parse_number(word)) }
+// Reads the number of a draft or of a test.
+fn parse_number(word: Str) -> Number { Number(parse_int(word)) }
 
 fn parse_names(word: Str) -> List<Name> {
   names = word.split(',').map(name => parse_name(name))
@@ -254,7 +255,7 @@ fn parse_counts(word: Str) -> Map<Name, Count> {
     (label, digits) = part.cut('=')
     name = parse_name(label)
     if counts.has(name) { fail Rejection(:bad, "{name} is named twice") }
-    count = parse_number(digits else fail Rejection(:bad, "write {name}=count"))
+    count = parse_int(digits else fail Rejection(:bad, "write {name}=count"))
     counts[name] = Count.of(count) else fail wrong_test_size()
   }
 

@@ -12,7 +12,8 @@ import ./values { Name }
 // The question that the teacher doesn't want, and all that leaves the draft with it.
 pub data Target { draft: Number, question: Name, outgoing: List<Name> }
 
-pub data Swap { target: Target, incoming: List<Name> }
+// The questions that a cursor offered for its target, which TAKE puts into the draft.
+pub data Offer { target: Target, incoming: List<Name> }
 
 pub type Cursor { pub readonly target: Target, pub readonly offers: List<List<Name>> = [] }
 
@@ -29,7 +30,7 @@ pub fn Cursor.next(edit self, state: State) -> Filling? {
   gap = gap_left_by(state.bank, current_draft(state, @target), @target)
   var excluded = Set.of(@offers.flat_map(offer => copy offer))
   excluded.add(@target.question)
-  offer = assembly.fill(
+  filling = assembly.fill(
     state.bank,
     state.history,
     gap,
@@ -39,32 +40,32 @@ pub fn Cursor.next(edit self, state: State) -> Filling? {
     return none
   }
 
-  @offers.push(offer.questions)
-  offer
+  @offers.push(filling.questions)
+  filling
 }
 
 // Offers count from 1.
-pub fn Cursor.swap_for(self, offer: Int) -> Swap {
-  incoming = @offers.get(offer - 1) else fail Rejection(:missing, "there's been no offer {offer}")
-  Swap { target: @target, incoming }
+pub fn Cursor.offer(self, number: Int) -> Offer {
+  incoming = @offers.get(number - 1) else fail Rejection(:missing, "there's been no offer {number}")
+  Offer { target: @target, incoming }
 }
 
-// Returns the draft as the swap leaves it.
-pub fn after_swap(state: State, swap: Swap) -> Draft {
-  claim if succeeds and state.drafts.open.row(swap.target.draft) is some(earlier) {
+// Returns the draft with this offer in place of its target.
+pub fn after_taking(state: State, offer: Offer) -> Draft {
+  claim if succeeds and state.drafts.open.row(offer.target.draft) is some(earlier) {
     if is_arranged(state.bank, earlier.questions, earlier.mix.topics) {
       is_arranged(state.bank, result.questions, earlier.mix.topics)
     }
   }
 
-  claim if succeeds and state.drafts.open.row(swap.target.draft) is some(earlier) {
-    if arrangement.are_different_questions(state.bank, earlier.questions) {
-      arrangement.are_different_questions(state.bank, result.questions)
+  claim if succeeds and state.drafts.open.row(offer.target.draft) is some(earlier) {
+    if arrangement.are_distinct_bank_questions(state.bank, earlier.questions) {
+      arrangement.are_distinct_bank_questions(state.bank, result.questions)
     }
   }
 
-  var draft = current_draft(state, swap.target)
-  gap = gap_left_by(state.bank, draft, swap.target)
+  var draft = current_draft(state, offer.target)
+  gap = gap_left_by(state.bank, draft, offer.target)
 
   // Filling the gap from the offer alone applies every rule again, to the bank as it is now.
   incoming = assembly.fill(
@@ -72,27 +73,27 @@ pub fn after_swap(state: State, swap: Swap) -> Draft {
     state.history,
     gap,
     0,
-    name => swap.incoming.has(name),
+    name => offer.incoming.has(name),
   ).questions catch Rejection { reason: :short, .. } {
     fail Rejection(:stale, "that offer no longer fits")
   }
 
-  at = draft.questions.find_where(name => swap.target.outgoing.has(name))
+  at = draft.questions.find_where(name => offer.target.outgoing.has(name))
     else panic("the draft has the target")
 
-  spec block = block_of(state.bank, swap.target.question)
+  spec block = block_of(state.bank, offer.target.question)
   prove if is_arranged(state.bank, draft.questions, draft.mix.topics) {
     is_arranged(state.bank, gap.kept[..at] + incoming + gap.kept[at..], draft.mix.topics)
   } by {
     prove every name in draft.questions {
-      swap.target.outgoing.has(name) == (block_of(state.bank, name) == block)
+      offer.target.outgoing.has(name) == (block_of(state.bank, name) == block)
     }
 
     // The order of the outgoing questions makes no difference to their topics' counts.
     spec leaving = draft.questions.filter(name => block_of(state.bank, name) == block)
-    prove is_permutation(leaving, swap.target.outgoing)
+    prove is_permutation(leaving, offer.target.outgoing)
     prove every topic: Name {
-      count_in(state.bank, leaving, topic) == count_in(state.bank, swap.target.outgoing, topic)
+      count_in(state.bank, leaving, topic) == count_in(state.bank, offer.target.outgoing, topic)
     }
 
     arrangement.replace_block(

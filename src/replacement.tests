@@ -91,7 +91,7 @@ test "a cursor can't outlast its draft, its question, or a REPLACE that's reject
   expect room.send("TAKE 1").starts_with("ERR missing there's no cursor")
 }
 
-test "a repeat that's swapped out and back in has to be approved again" {
+test "a repeat that TAKE removes and then puts back has to be approved again" {
   var room = classroom(["STUDENT ann"])
   room.add_questions("math", "-", "m1")
   room.run(["DRAFT ann math=1", "COMMIT 1", "DRAFT ann math=1", "APPROVE 2 m1 ann"])

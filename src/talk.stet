@@ -110,11 +110,11 @@ fn carry_out(edit cursor: Cursor?, request: protocol.Request) -> Response {
     request is :command(asked) and identical(asked, command)
   }
 
-  claim before commands.take_offer(_, swap) {
-    request is :take_offer(offer)
+  claim before commands.take_offer(_, offer) {
+    request is :take_offer(number)
       and old cursor is some(open)
-      and swap.target == open.target
-      and open.offers.get(offer - 1) == swap.incoming
+      and offer.target == open.target
+      and open.offers.get(number - 1) == offer.incoming
   }
 
   // A change is only confirmed once the store has saved it.
@@ -140,10 +140,10 @@ fn carry_out(edit cursor: Cursor?, request: protocol.Request) -> Response {
     :command(command) =>
       database.change(rules.no_caller(), (state, tx) => commands.run(edit state, command, tx.now))
     :browse(browse) => browsing.run(database.state(), edit cursor, browse)
-    :take_offer(offer) => {
-      swap = browsing.swap_for(cursor, offer)
+    :take_offer(number) => {
+      offer = browsing.chosen_offer(cursor, number)
       shown =
-        database.change(rules.no_caller(), (state, _) => commands.take_offer(edit state, swap))
+        database.change(rules.no_caller(), (state, _) => commands.take_offer(edit state, offer))
       cursor = none
       shown
     }
