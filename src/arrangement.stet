@@ -20,6 +20,26 @@ pub spec fn count_in(bank: Bank, names: [Name], topic: Name) -> Int {
   names.count(name => topic_of(bank, name) == topic)
 }
 
+// Whatever comes between two questions of a passage is of that passage too.
+pub spec fn has_no_split(bank: Bank, questions: [Name]) -> Bool {
+  every last in 0..questions.size {
+    every first in 0..last {
+      passage = passage_of(bank, questions[first])
+      if passage is not none and passage_of(bank, questions[last]) == passage {
+        every between in first..last { passage_of(bank, questions[between]) == passage }
+      }
+    }
+  }
+}
+
+spec fn passage_of(bank: Bank, name: Name) -> Name? { bank.entries.row(name)?.question.passage }
+
+pub spec fn has_counts(bank: Bank, questions: [Name], counts: Map<Name, Count>) -> Bool {
+  every topic: Name {
+    count_in(bank, questions, topic) == (counts.get(topic) else 0)
+  }
+}
+
 // A block is a passage's questions, or one question that has no passage.
 pub type Block = passage(Name) | single(Name)
 

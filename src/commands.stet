@@ -4,7 +4,6 @@ import ./arrangement
 import ./assembly
 import ./bank { Bank }
 import ./drafts { Draft, Number }
-import ./history
 import ./invariants
 import ./layout
 import ./promises
@@ -84,9 +83,9 @@ pub fn run(edit state: State, command: Command, now: Moment) -> List<Text> {
   claim if command is :give(number, student, approved) {
     succeeds
         == ((old state).roster.students.row(student) is not none
-          and (old state).history.may_give(number, student, approved))
+          and promises.may_give((old state).history, number, student, approved))
       and if succeeds {
-        history.gives_just(state.history, (old state).history, number, student)
+        promises.gives_just(state.history, (old state).history, number, student)
       }
   }
 
@@ -97,9 +96,9 @@ pub fn run(edit state: State, command: Command, now: Moment) -> List<Text> {
   }
 
   claim if command is :mark_absent(number, students) {
-    succeeds == (old state).history.may_mark_absent(number, students)
+    succeeds == promises.may_mark_absent((old state).history, number, students)
       and if succeeds {
-        history.takes_back_just(state.history, (old state).history, number, students)
+        promises.takes_back_just(state.history, (old state).history, number, students)
       }
   }
 

@@ -4,6 +4,7 @@ import ./arrangement { are_distinct_bank_questions }
 import ./bank { Bank }
 import ./history { Sighting }
 import ./mix { Mix }
+import ./promises
 import ./rejection { Rejection }
 import ./values { Name }
 
@@ -43,32 +44,6 @@ data DraftV1 {
 
 pub DraftV1 is store.Row
 
-pub spec fn Draft.has_same_request(self, other: Draft) -> Bool {
-  @students == other.students and identical(@mix, other.mix)
-}
-
-// It has these students, and those who stay have the approvals that they had. No one else has any.
-pub spec fn Draft.is_regrouping_of(self, earlier: Draft, students: [Name]) -> Bool {
-  @students == students
-    and identical(self, Draft { ..earlier, students: @students, approvals: @approvals })
-    and every key: (Name, Name) {
-      @approvals.get(key) == if students.has(key.0) { earlier.approvals.get(key) } else { none }
-    }
-}
-
-// The new question is where the old one was, and the old one's approvals are gone. Nothing else is
-// different.
-pub spec fn Draft.is_swap_of(self, earlier: Draft, outgoing: Name, incoming: Name) -> Bool {
-  identical(self, Draft { ..earlier, questions: @questions, approvals: @approvals })
-    and @questions.size == earlier.questions.size
-    and (every at, name in earlier.questions {
-      @questions[at] == if name == outgoing { incoming } else { name }
-    })
-    and every key: (Name, Name) {
-      @approvals.get(key) == if key.1 == outgoing { none } else { earlier.approvals.get(key) }
-    }
-}
-
 pub fn Draft.check_has(self, question: Name) {
   if not @questions.has(question) {
     fail Rejection(:missing, "the draft has no question {question}")
@@ -82,7 +57,7 @@ pub fn Draft.swap_question(edit self, bank: Bank, outgoing: Name, incoming: Name
       and not (old @questions).has(incoming)
       and bank.entries.row(incoming)?.is_retired == false)
 
-  claim if succeeds { @is_swap_of(old self, outgoing, incoming) }
+  claim if succeeds { promises.swaps_just(old self, self, outgoing, incoming) }
   claim if succeeds { @questions.has(incoming) and not @questions.has(outgoing) }
   claim if succeeds and are_distinct_bank_questions(bank, old @questions) {
     are_distinct_bank_questions(bank, @questions)
@@ -101,7 +76,7 @@ pub fn Draft.swap_question(edit self, bank: Bank, outgoing: Name, incoming: Name
 }
 
 pub fn Draft.regroup(edit self, take students: List<Name>) {
-  claim @is_regrouping_of(old self, old students)
+  claim promises.regroups_just(old self, self, old students)
 
   @approvals.retain((key, _) => students.has(key.0))
   @students = students

@@ -3,6 +3,7 @@ import server/store
 import ./bank { Bank }
 import ./drafts { Draft, Number }
 import ./paper { Paper }
+import ./promises
 import ./rejection { Rejection }
 import ./review
 import ./values { Name }
@@ -80,10 +81,12 @@ pub fn History.commit(edit self, bank: Bank, number: Number, draft: Draft) {
     @papers.row(number) is some(saved) and saved.is_made_from(bank, draft)
   }
 
-  claim succeeds == review.is_ready(bank, old self, draft)
+  claim succeeds == promises.is_ready(bank, old self, draft)
 
   claim if succeeds {
-    marks_just(@seen, old @seen, draft.students, draft.questions, Sighting { latest_test: number })
+    promises.marks_just(@seen, old @seen, draft.students, draft.questions, Sighting {
+      latest_test: number,
+    })
   }
 
   claim @papers.differs_only_at(old @papers, number)
@@ -107,8 +110,8 @@ pub fn History.commit(edit self, bank: Bank, number: Number, draft: Draft) {
 }
 
 pub fn History.give(edit self, number: Number, student: Name, approved: [Name]) {
-  claim succeeds == (old self).may_give(number, student, approved)
-  claim if succeeds { gives_just(self, old self, number, student) }
+  claim succeeds == promises.may_give(old self, number, student, approved)
+  claim if succeeds { promises.gives_just(self, old self, number, student) }
   claim if fails { identical(self, old self) }
 
   questions = @paper(number).questions()
@@ -130,9 +133,12 @@ pub fn History.give(edit self, number: Number, student: Name, approved: [Name]) 
 }
 
 pub fn History.mark_absent(edit self, number: Number, students: [Name]) {
-  claim succeeds == (old self).may_mark_absent(number, students)
-  claim if succeeds { amends_just(self, old self, number, students, :absent) }
-  claim if succeeds { takes_back_just(self, old self, number, students) }
+  claim succeeds == promises.may_mark_absent(old self, number, students)
+  claim if succeeds {
+    promises.amends_just(self, old self, number, students, :absent)
+  }
+
+  claim if succeeds { promises.takes_back_just(self, old self, number, students) }
   claim if fails { identical(self, old self) }
 
   questions = @paper(number).questions()
@@ -144,8 +150,8 @@ pub fn History.mark_absent(edit self, number: Number, students: [Name]) {
 
   tests_with = @tests_with(questions)
   for done, student in students {
-    invariant amends_just(self, old self, number, students[..done], :absent)
-    invariant takes_back_just(self, old self, number, students[..done])
+    invariant promises.amends_just(self, old self, number, students[..done], :absent)
+    invariant promises.takes_back_just(self, old self, number, students[..done])
 
     if @is_present(number, student) { @take_back(number, student, tests_with) }
   }
@@ -162,8 +168,8 @@ fn History.take_back(
   proved require @on_roll(number, student) == some(:present)
   proved require every question: Name { tests_with.has(question) == @asks(number, question) }
   proved require every question, tests in tests_with { @are_tests_with(question, tests) }
-  claim amends_just(self, old self, number, [student], :absent)
-  claim takes_back_just(self, old self, number, [student])
+  claim promises.amends_just(self, old self, number, [student], :absent)
+  claim promises.takes_back_just(self, old self, number, [student])
 
   @amend(number, student, :absent)
   attended = @tests_attended_by(student)
@@ -171,7 +177,7 @@ fn History.take_back(
   for question, tests in tests_with {
     invariant every key: (Name, Name) {
       if key.0 == student and tests_with.has(key.1) and not _rest.has(key.1) {
-        is_taken_back(@seen.row(key), amended, old self, number, key)
+        promises.is_taken_back(@seen.row(key), amended, old self, number, key)
       } else {
         @seen.row(key) == (old @seen).row(key)
       }
@@ -180,7 +186,10 @@ fn History.take_back(
     named = @seen.get((student, question))?.latest_test
       else panic("those who are present have seen the paper")
     latest = if named == number { highest_among(tests, attended) } else { some(named) }
-    prove if named == number { amended.is_highest_to_give(latest, (student, question)) }
+    prove if named == number {
+      promises.is_highest_to_give(amended, latest, (student, question))
+    }
+
     match latest {
       some(latest_test) =>
         @seen.put((student, question), Sighting { latest_test, revision: @revision })
@@ -255,12 +264,12 @@ fn History.tests_attended_by(self, student: Name) -> Set<Number> {
 }
 
 fn mark_seen(edit seen: Sightings, student: Name, questions: [Name], sighting: Sighting) {
-  claim marks_just(seen, old seen, [student], questions, sighting)
+  claim promises.marks_just(seen, old seen, [student], questions, sighting)
 
   for question in questions { seen.put((student, question), sighting) }
 }
 
-// ## What the rolls and the sightings have to be, for the claims
+// ## Terms for the claims
 
 // The student's entry on that test's roll, if they have one.
 pub spec fn History.on_roll(self, number: Number, student: Name) -> Attendance? {
@@ -277,23 +286,6 @@ pub spec fn History.gave(self, number: Number, key: (Name, Name)) -> Bool {
   @on_roll(number, key.0) == some(:present) and @asks(number, key.1)
 }
 
-// Each of these students has now seen each of these questions, and nothing else is different.
-pub spec fn marks_just(
-  after: Sightings,
-  before: Sightings,
-  students: [Name],
-  questions: [Name],
-  sighting: Sighting,
-) -> Bool {
-  every key: (Name, Name) {
-    if students.has(key.0) and questions.has(key.1) {
-      after.row(key) == sighting
-    } else {
-      after.row(key) == before.row(key)
-    }
-  }
-}
-
 spec fn is_rising(numbers: [Number]) -> Bool {
   every later in 0..numbers.size {
     every earlier in 0..later { numbers[earlier] <= numbers[later] }
@@ -302,92 +294,4 @@ spec fn is_rising(numbers: [Number]) -> Bool {
 
 spec fn History.are_tests_with(self, question: Name, tests: [Number]) -> Bool {
   is_rising(tests) and every number: Number { tests.has(number) == @asks(number, question) }
-}
-
-pub spec fn History.may_give(self, number: Number, student: Name, approved: [Name]) -> Bool {
-  @papers.row(number) is some(paper)
-    and (every question in approved { @asks(number, question) })
-    and (@on_roll(number, student) == some(:present) or every item in paper.items {
-      @seen.row((student, item.name)) is none or approved.has(item.name)
-    })
-}
-
-// The student is present, and unless they were already, this test is their latest for its
-// questions.
-pub spec fn gives_just(after: History, before: History, number: Number, student: Name) -> Bool {
-  if before.on_roll(number, student) == some(:present) { return identical(after, before) }
-
-  amends_just(after, before, number, [student], :present) and every key: (Name, Name) {
-    if key.0 == student and before.asks(number, key.1) {
-      after.seen.row(key) is some(it)
-        and it.latest_test == number
-        and before.revision < it.revision <= after.revision
-    } else {
-      after.seen.row(key) == before.seen.row(key)
-    }
-  }
-}
-
-pub spec fn History.may_mark_absent(self, number: Number, students: [Name]) -> Bool {
-  @papers.row(number) is not none
-    and every student in students { @on_roll(number, student) is not none }
-}
-
-// This test is the highest-numbered that gave the student the question, or else none did.
-pub spec fn History.is_highest_to_give(self, highest: Number?, key: (Name, Name)) -> Bool {
-  (if highest is some(number) { @gave(number, key) }) and every other: Number {
-    if @gave(other, key) { highest is some(number) and other <= number }
-  }
-}
-
-// The paper's questions are revised for those of the students who were present, and fall back if
-// they named this test. No other sighting is different.
-pub spec fn takes_back_just(
-  after: History,
-  before: History,
-  number: Number,
-  students: [Name],
-) -> Bool {
-  every key: (Name, Name) {
-    if students.has(key.0) and before.gave(number, key) {
-      is_taken_back(after.seen.row(key), after, before, number, key)
-    } else {
-      after.seen.row(key) == before.seen.row(key)
-    }
-  }
-}
-
-spec fn is_taken_back(
-  sighting: Sighting?,
-  after: History,
-  before: History,
-  number: Number,
-  key: (Name, Name),
-) -> Bool {
-  named = before.seen.row(key)?.latest_test
-  (if sighting is some(it) { before.revision < it.revision <= after.revision })
-    and if named == number {
-      after.is_highest_to_give(sighting?.latest_test, key)
-    } else {
-      sighting?.latest_test == named
-    }
-}
-
-// These students now have this standing on this roll, and no other entry of any roll is different.
-pub spec fn amends_just(
-  after: History,
-  before: History,
-  number: Number,
-  students: [Name],
-  attendance: Attendance,
-) -> Bool {
-  identical(after.papers, before.papers)
-    and after.revision >= before.revision
-    and every key: (Number, Name) {
-      if key.0 == number and students.has(key.1) and before.on_roll(number, key.1) != attendance {
-        after.amendments.row(key) == attendance
-      } else {
-        after.amendments.row(key) == before.amendments.row(key)
-      }
-    }
 }

@@ -3,7 +3,7 @@
 import ./arrangement
 import ./drafts { Number }
 import ./history { History, Sighting }
-import ./review
+import ./promises
 import ./state { State }
 import ./values { Name }
 
@@ -91,7 +91,7 @@ pub spec fn tests_come_from_ready_drafts(before: State, after: State) -> Bool {
     if after.history.papers.row(number) is some(paper)
         and before.history.papers.row(number) is none {
       before.drafts.open.row(number) is some(draft)
-        and review.is_ready(before.bank, before.history, draft)
+        and promises.is_ready(before.bank, before.history, draft)
         and paper.is_made_from(before.bank, draft)
     }
   }

@@ -6,7 +6,6 @@ import ./drafts { Draft, Number }
 import ./layout
 import ./mix
 import ./question { Passage, Question }
-import ./review
 import ./values { Name }
 
 pub data Item { name: Name, question: Question }
@@ -71,8 +70,8 @@ pub fn Paper.of(bank: Bank, draft: Draft) -> Paper {
 
   // No open draft has a question twice, so History.commit's two checks pass for any that's ready.
   claim if draft.questions.all_distinct(name => name)
-      and review.has_counts(bank, draft.questions, draft.mix.topics)
-      and review.has_no_split(bank, draft.questions) {
+      and arrangement.has_counts(bank, draft.questions, draft.mix.topics)
+      and arrangement.has_no_split(bank, draft.questions) {
     result.has_exact_counts(draft.mix.topics)
       and result.has_no_question_twice()
       and result.has_passages_together()

@@ -6,6 +6,7 @@ import ./drafts { Draft }
 import ./history { History }
 import ./mix { Count }
 import ./paper { Item, Paper }
+import ./promises
 import ./rejection { Rejection }
 import ./values { Name }
 
@@ -28,87 +29,6 @@ pub fn Problem.describe(self) -> Text {
   }
 }
 
-// ## What a draft has to be, for the claims
-
-pub spec fn is_ready(bank: Bank, history: History, draft: Draft) -> Bool {
-  has_none_retired(bank, draft.questions)
-    and has_no_giveaway(bank, draft.questions)
-    and has_whole_passages(bank, draft.questions)
-    and has_no_split(bank, draft.questions)
-    and has_counts(bank, draft.questions, draft.mix.topics)
-    and has_repeats_approved(history, draft)
-}
-
-pub spec fn has_none_retired(bank: Bank, questions: [Name]) -> Bool {
-  every name in questions { bank.entries.row(name)?.is_retired != true }
-}
-
-pub spec fn has_no_giveaway(bank: Bank, questions: [Name]) -> Bool {
-  every first in questions {
-    every second in questions { bank.giveaways.row((first, second)) is none }
-  }
-}
-
-pub spec fn has_whole_passages(bank: Bank, questions: [Name]) -> Bool {
-  every name: Name { not is_left_out(bank, questions, name) }
-}
-
-spec fn is_left_out(bank: Bank, questions: [Name], name: Name) -> Bool {
-  bank.entries.row(name) is some(entry)
-    and not entry.is_retired
-    and entry.question.passage is some(passage)
-    and bank.uses_passage(questions, passage)
-    and not questions.has(name)
-}
-
-// Whatever comes between two questions of a passage is of that passage too.
-pub spec fn has_no_split(bank: Bank, questions: [Name]) -> Bool {
-  every last in 0..questions.size {
-    every first in 0..last {
-      passage = passage_of(bank, questions[first])
-      if passage is not none and passage_of(bank, questions[last]) == passage {
-        every between in first..last { passage_of(bank, questions[between]) == passage }
-      }
-    }
-  }
-}
-
-spec fn passage_of(bank: Bank, name: Name) -> Name? { bank.entries.row(name)?.question.passage }
-
-pub spec fn has_counts(bank: Bank, questions: [Name], counts: Map<Name, Count>) -> Bool {
-  every topic: Name {
-    arrangement.count_in(bank, questions, topic) == (counts.get(topic) else 0)
-  }
-}
-
-pub spec fn has_repeats_approved(history: History, draft: Draft) -> Bool {
-  every question in draft.questions {
-    every student in draft.students {
-      if history.seen.row((student, question)) is some(sighting) {
-        draft.approvals.get((student, question)) == sighting
-      }
-    }
-  }
-}
-
-// Those of these students who have seen these questions now have an approval for them, as of their
-// latest sighting. No other approval is different.
-pub spec fn approves_just(
-  history: History,
-  before: Draft,
-  after: Draft,
-  questions: [Name],
-  students: [Name],
-) -> Bool {
-  every key: (Name, Name) {
-    if students.has(key.0) and questions.has(key.1) and history.seen.row(key) is some(sighting) {
-      after.approvals.get(key) == sighting
-    } else {
-      after.approvals.get(key) == before.approvals.get(key)
-    }
-  }
-}
-
 // ## Finding the problems
 
 pub fn problems_with(bank: Bank, history: History, draft: Draft) -> List<Problem> {
@@ -121,7 +41,7 @@ pub fn problems_with(bank: Bank, history: History, draft: Draft) -> List<Problem
 }
 
 fn retired(bank: Bank, questions: [Name]) -> List<Problem> {
-  claim result.is_empty() == has_none_retired(bank, questions)
+  claim result.is_empty() == promises.has_none_retired(bank, questions)
 
   var problems = List<Problem>()
   for name in questions {
@@ -132,7 +52,7 @@ fn retired(bank: Bank, questions: [Name]) -> List<Problem> {
 }
 
 fn giveaways(bank: Bank, questions: [Name]) -> List<Problem> {
-  claim result.is_empty() == has_no_giveaway(bank, questions)
+  claim result.is_empty() == promises.has_no_giveaway(bank, questions)
 
   var problems = List<Problem>()
   for at, second in questions {
@@ -144,14 +64,14 @@ fn giveaways(bank: Bank, questions: [Name]) -> List<Problem> {
 }
 
 fn left_out(bank: Bank, questions: [Name]) -> List<Problem> {
-  claim result.is_empty() == has_whole_passages(bank, questions)
+  claim result.is_empty() == promises.has_whole_passages(bank, questions)
 
   var problems = List<Problem>()
   passages = bank.passages_of(questions)
   names = bank.entries.all().keys()
   for at, name in names {
     invariant problems.is_empty()
-      == every earlier in names[..at] { not is_left_out(bank, questions, earlier) }
+      == every earlier in names[..at] { not promises.is_left_out(bank, questions, earlier) }
 
     entry = bank.known(name)
     passage = entry.question.passage else continue
@@ -164,7 +84,7 @@ fn left_out(bank: Bank, questions: [Name]) -> List<Problem> {
 }
 
 fn splits(bank: Bank, questions: [Name]) -> List<Problem> {
-  claim result.is_empty() == has_no_split(bank, questions)
+  claim result.is_empty() == arrangement.has_no_split(bank, questions)
 
   var problems = List<Problem>()
   passages = questions.map(name => bank.known(name).question.passage)
@@ -180,7 +100,7 @@ fn splits(bank: Bank, questions: [Name]) -> List<Problem> {
 
 // The topics that were asked for come first, and then any others in the paper's order.
 fn miscounts(bank: Bank, questions: [Name], counts: Map<Name, Count>) -> List<Problem> {
-  claim result.is_empty() == has_counts(bank, questions, counts)
+  claim result.is_empty() == arrangement.has_counts(bank, questions, counts)
 
   var problems = List<Problem>()
   topics = questions.map(name => bank.known(name).question.topic)
@@ -207,7 +127,7 @@ fn miscounts(bank: Bank, questions: [Name], counts: Map<Name, Count>) -> List<Pr
 }
 
 fn repeats(history: History, draft: Draft) -> List<Problem> {
-  claim result.is_empty() == has_repeats_approved(history, draft)
+  claim result.is_empty() == promises.has_repeats_approved(history, draft)
 
   var problems = List<Problem>()
   for question in draft.questions {
@@ -259,7 +179,7 @@ pub fn approve(history: History, edit draft: Draft, questions: [Name], students:
   }
 
   claim if succeeds {
-    approves_just(history, old draft, draft, questions, students)
+    promises.approves_just(history, old draft, draft, questions, students)
   }
 
   claim identical(draft, Draft { ..old draft, approvals: draft.approvals })
@@ -274,12 +194,12 @@ pub fn approve(history: History, edit draft: Draft, questions: [Name], students:
   }
 
   for at, question in questions {
-    invariant approves_just(history, old draft, draft, questions[..at], students)
+    invariant promises.approves_just(history, old draft, draft, questions[..at], students)
 
     draft.check_has(question)
     spec before = draft
     for done, student in students {
-      invariant approves_just(history, before, draft, [question], students[..done])
+      invariant promises.approves_just(history, before, draft, [question], students[..done])
 
       sighting = history.seen.get((student, question)) else continue
       draft.approvals[(student, question)] = sighting
