@@ -85,7 +85,7 @@ pub fn run(edit state: State, command: Command, now: Moment) -> List<Text> {
         == ((old state).roster.students.row(student) is not none
           and promises.may_give((old state).history, number, student, approved))
       and if succeeds {
-        promises.gives_just(state.history, (old state).history, number, student)
+        promises.gives_just((old state).history, state.history, number, student)
       }
   }
 
@@ -98,7 +98,7 @@ pub fn run(edit state: State, command: Command, now: Moment) -> List<Text> {
   claim if command is :mark_absent(number, students) {
     succeeds == promises.may_mark_absent((old state).history, number, students)
       and if succeeds {
-        promises.takes_back_just(state.history, (old state).history, number, students)
+        promises.takes_back_just((old state).history, state.history, number, students)
       }
   }
 

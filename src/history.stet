@@ -84,7 +84,7 @@ pub fn History.commit(edit self, bank: Bank, number: Number, draft: Draft) {
   claim succeeds == promises.is_ready(bank, old self, draft)
 
   claim if succeeds {
-    promises.marks_just(@seen, old @seen, draft.students, draft.questions, Sighting {
+    promises.marks_just(old @seen, @seen, draft.students, draft.questions, Sighting {
       latest_test: number,
     })
   }
@@ -111,7 +111,7 @@ pub fn History.commit(edit self, bank: Bank, number: Number, draft: Draft) {
 
 pub fn History.give(edit self, number: Number, student: Name, approved: [Name]) {
   claim succeeds == promises.may_give(old self, number, student, approved)
-  claim if succeeds { promises.gives_just(self, old self, number, student) }
+  claim if succeeds { promises.gives_just(old self, self, number, student) }
   claim if fails { identical(self, old self) }
 
   questions = @paper(number).questions()
@@ -135,10 +135,10 @@ pub fn History.give(edit self, number: Number, student: Name, approved: [Name]) 
 pub fn History.mark_absent(edit self, number: Number, students: [Name]) {
   claim succeeds == promises.may_mark_absent(old self, number, students)
   claim if succeeds {
-    promises.amends_just(self, old self, number, students, :absent)
+    promises.amends_just(old self, self, number, students, :absent)
   }
 
-  claim if succeeds { promises.takes_back_just(self, old self, number, students) }
+  claim if succeeds { promises.takes_back_just(old self, self, number, students) }
   claim if fails { identical(self, old self) }
 
   questions = @paper(number).questions()
@@ -150,8 +150,8 @@ pub fn History.mark_absent(edit self, number: Number, students: [Name]) {
 
   tests_with = @tests_with(questions)
   for done, student in students {
-    invariant promises.amends_just(self, old self, number, students[..done], :absent)
-    invariant promises.takes_back_just(self, old self, number, students[..done])
+    invariant promises.amends_just(old self, self, number, students[..done], :absent)
+    invariant promises.takes_back_just(old self, self, number, students[..done])
 
     if @is_present(number, student) { @take_back(number, student, tests_with) }
   }
@@ -168,8 +168,8 @@ fn History.take_back(
   proved require @on_roll(number, student) == some(:present)
   proved require every question: Name { tests_with.has(question) == @asks(number, question) }
   proved require every question, tests in tests_with { @are_tests_with(question, tests) }
-  claim promises.amends_just(self, old self, number, [student], :absent)
-  claim promises.takes_back_just(self, old self, number, [student])
+  claim promises.amends_just(old self, self, number, [student], :absent)
+  claim promises.takes_back_just(old self, self, number, [student])
 
   @amend(number, student, :absent)
   attended = @tests_attended_by(student)
@@ -177,7 +177,7 @@ fn History.take_back(
   for question, tests in tests_with {
     invariant every key: (Name, Name) {
       if key.0 == student and tests_with.has(key.1) and not _rest.has(key.1) {
-        promises.is_taken_back(@seen.row(key), amended, old self, number, key)
+        promises.is_taken_back(@seen.row(key), old self, amended, number, key)
       } else {
         @seen.row(key) == (old @seen).row(key)
       }
@@ -264,7 +264,7 @@ fn History.tests_attended_by(self, student: Name) -> Set<Number> {
 }
 
 fn mark_seen(edit seen: Sightings, student: Name, questions: [Name], sighting: Sighting) {
-  claim promises.marks_just(seen, old seen, [student], questions, sighting)
+  claim promises.marks_just(old seen, seen, [student], questions, sighting)
 
   for question in questions { seen.put((student, question), sighting) }
 }

@@ -58,8 +58,8 @@ pub spec fn commits(before: State, after: State, number: Number) -> Bool {
     and paper.is_made_from(before.bank, draft)
     and after.history.papers.differs_only_at(before.history.papers, number)
     and marks_just(
-      after.history.seen,
       before.history.seen,
+      after.history.seen,
       draft.students,
       draft.questions,
       Sighting { latest_test: number },
@@ -68,8 +68,8 @@ pub spec fn commits(before: State, after: State, number: Number) -> Bool {
 
 // Each of these students has now seen each of these questions, and nothing else is different.
 pub spec fn marks_just(
-  after: Sightings,
   before: Sightings,
+  after: Sightings,
   students: [Name],
   questions: [Name],
   sighting: Sighting,

@@ -6,15 +6,8 @@ pub spec fn rolls_follow(before: State, after: State, command: Command) -> Bool 
   every key: (Number, Name) {
     (number, student) = key
     after.history.on_roll(number, student) == match command {
-      :commit(named)
-        if named == number
-          and before.history.papers.row(number) is none => if before.drafts.open.row(number)
-                is some(draft)
-              and draft.students.has(student) {
-                some(Attendance.present)
-              } else {
-                none
-              }
+      :commit(named) if named == number and before.history.papers.row(number) is none =>
+        on_first_roll(before, number, student)
       :give(named, given, _) if named == number and given == student => some(Attendance.present)
       :mark_absent(named, students) if named == number and students.has(student) =>
         some(Attendance.absent)
@@ -23,10 +16,16 @@ pub spec fn rolls_follow(before: State, after: State, command: Command) -> Bool 
   }
 }
 
+// A roll starts as its draft's students, all present.
+spec fn on_first_roll(state: State, number: Number, student: Name) -> Attendance? {
+  draft = try state.drafts.open.row(number)
+  if draft.students.has(student) { :present } else { none }
+}
+
 // These students now have this standing on this roll, and no other entry of any roll is different.
 pub spec fn amends_just(
-  after: History,
   before: History,
+  after: History,
   number: Number,
   students: [Name],
   attendance: Attendance,
@@ -54,10 +53,10 @@ pub spec fn may_give(history: History, number: Number, student: Name, approved: 
 
 // The student is present, and unless they were already, this test is their latest for its
 // questions.
-pub spec fn gives_just(after: History, before: History, number: Number, student: Name) -> Bool {
+pub spec fn gives_just(before: History, after: History, number: Number, student: Name) -> Bool {
   if before.on_roll(number, student) == some(:present) { return identical(after, before) }
 
-  amends_just(after, before, number, [student], :present) and every key: (Name, Name) {
+  amends_just(before, after, number, [student], :present) and every key: (Name, Name) {
     if key.0 == student and before.asks(number, key.1) {
       after.seen.row(key) is some(it)
         and it.latest_test == number
@@ -102,14 +101,14 @@ pub spec fn is_highest_to_give(history: History, highest: Number?, key: (Name, N
 // The paper's questions are revised for those of the students who were present, and fall back if
 // they named this test. No other sighting is different.
 pub spec fn takes_back_just(
-  after: History,
   before: History,
+  after: History,
   number: Number,
   students: [Name],
 ) -> Bool {
   every key: (Name, Name) {
     if students.has(key.0) and before.gave(number, key) {
-      is_taken_back(after.seen.row(key), after, before, number, key)
+      is_taken_back(after.seen.row(key), before, after, number, key)
     } else {
       after.seen.row(key) == before.seen.row(key)
     }
@@ -118,8 +117,8 @@ pub spec fn takes_back_just(
 
 pub spec fn is_taken_back(
   sighting: Sighting?,
-  after: History,
   before: History,
+  after: History,
   number: Number,
   key: (Name, Name),
 ) -> Bool {
