@@ -1,5 +1,6 @@
 // The commands that write. Each edits a copy of the State, which is discarded if the command is
 // rejected, so a command doesn't have to undo its earlier edits.
+import ./aging
 import ./arrangement
 import ./assembly
 import ./bank { Bank }
@@ -12,7 +13,6 @@ import ./queries
 import ./question { Question }
 import ./rejection { Rejection }
 import ./replacement { Offer }
-import ./review
 import ./state { State }
 import ./values { Name }
 
@@ -131,7 +131,7 @@ pub fn run(edit state: State, command: Command, now: Moment) -> List<Text> {
     }
     :approve(number, questions, students) => {
       var draft = state.drafts.get(number)
-      review.approve(state.history, edit draft, questions, students)
+      draft.approve(state.history, questions, students)
       state.drafts.save(number, draft)
       return queries.show_draft(state, number)
     }
@@ -143,7 +143,7 @@ pub fn run(edit state: State, command: Command, now: Moment) -> List<Text> {
     :give(number, student, approved) => {
       state.roster.check_enrolled(student)
       state.history.give(number, student, approved)
-      return review.age_warnings(state.bank, state.history.paper(number))
+      return aging.warnings(state.bank, state.history.paper(number))
     }
     :mark_absent(number, students) => {
       state.history.mark_absent(number, students)

@@ -2,7 +2,7 @@
 import server/store
 import ./arrangement { are_distinct_bank_questions }
 import ./bank { Bank }
-import ./history { Sighting }
+import ./history { History, Sighting }
 import ./mix { Mix }
 import ./promises
 import ./rejection { Rejection }
@@ -50,6 +50,8 @@ pub fn Draft.check_has(self, question: Name) {
   }
 }
 
+// ## SWAP and GROUP
+
 // This may upset the draft's counts or its passages, which review.stet then shows as problems.
 pub fn Draft.swap_question(edit self, bank: Bank, outgoing: Name, incoming: Name) {
   claim succeeds
@@ -81,6 +83,54 @@ pub fn Draft.regroup(edit self, take students: List<Name>) {
   @approvals.retain((key, _) => students.has(key.0))
   @students = students
 }
+
+// ## Approvals
+
+pub type Standing = fresh | approved | unapproved
+
+pub fn Draft.standing(self, history: History, student: Name, question: Name) -> Standing {
+  sighting = history.seen.get((student, question)) else return :fresh
+  if @approvals.get((student, question)) == sighting { :approved } else { :unapproved }
+}
+
+// Approves each of these questions for those of the students who have seen it. Nothing is approved
+// in advance, for a student who only sees it later.
+pub fn Draft.approve(edit self, history: History, questions: [Name], students: [Name]) {
+  claim every key: (Name, Name) {
+    (students.has(key.0) and questions.has(key.1))
+      or @approvals.get(key) == (old @approvals).get(key)
+  }
+
+  claim if succeeds {
+    promises.approves_just(history, old self, self, questions, students)
+  }
+
+  claim identical(self, Draft { ..old self, approvals: @approvals })
+  claim succeeds
+    == ((every student in students { @students.has(student) })
+      and every question in questions { @questions.has(question) })
+
+  for student in students {
+    if not @students.has(student) {
+      fail Rejection(:missing, "the draft has no student {student}")
+    }
+  }
+
+  for at, question in questions {
+    invariant promises.approves_just(history, old self, self, questions[..at], students)
+
+    @check_has(question)
+    spec before = self
+    for done, student in students {
+      invariant promises.approves_just(history, before, self, [question], students[..done])
+
+      sighting = history.seen.get((student, question)) else continue
+      @approvals[(student, question)] = sighting
+    }
+  }
+}
+
+// ## The table of open drafts
 
 pub type Drafts {
   pub readonly open: store.Table<Number, Draft> = store.Table(max_rows: max_open_drafts),

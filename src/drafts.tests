@@ -1,5 +1,7 @@
 import ./helpers { classroom, classroom_after_one_test, example_classroom, questions_in, tagged }
 
+// ## Regrouping
+
 test "a new group keeps the draft's questions, and the approvals of those who stay" {
   var room = classroom_after_one_test()
   expect questions_in(room.send("DRAFT cy math=1 easy=1")) == ["percent"]
@@ -179,4 +181,57 @@ test "a passage that swaps have split can't be committed, but can be replaced wh
   taken = questions_in(room.send("TAKE 1"))
   expect taken.sorted() == picked.sorted() and taken[2] == picked[1]
   room.run(["COMMIT 1"])
+}
+
+// ## Approving
+
+// Everyone but Cy has seen the only two questions, and draft 2 has both.
+fn with_repeats() -> helpers.Classroom {
+  var room = classroom(["STUDENT ann", "STUDENT bo", "STUDENT cy"])
+  room.add_questions("reading", "tides", "t1 t2")
+  room.run(["DRAFT ann,bo reading=2", "COMMIT 1", "DRAFT ann,bo,cy reading=2"])
+  room
+}
+
+test "each repeat needs approval for each student" {
+  var room = with_repeats()
+  shown = room.send("APPROVE 2 t1,t2 ann")
+  expect tagged(shown, "approved") == ["t1 ann", "t2 ann"]
+  expect tagged(shown, "problem") == ["repeat t1 bo", "repeat t2 bo"]
+
+  room.run(["APPROVE 2 t1 bo"])
+  expect room.send("COMMIT 2") == "ERR not_ready 1 problem, first: repeat t2 bo"
+  room.run(["APPROVE 2 t2 bo", "COMMIT 2"])
+  expect room.send("SEEN ann") == "seen t1 2\nseen t2 2"
+}
+
+test "an approval doesn't cover another draft, or what a student sees afterward" {
+  var room = with_repeats()
+  room.run(["APPROVE 2 t1,t2 ann,bo,cy", "DRAFT bo,cy reading=2"])
+  expect room.send("COMMIT 3").starts_with("ERR not_ready ")
+
+  room.run(["APPROVE 3 t1,t2 bo", "COMMIT 3"])
+  expect tagged(room.send("SHOW 2"), "problem") == ["repeat t1 bo,cy", "repeat t2 bo,cy"]
+  expect room.send("COMMIT 2").starts_with("ERR not_ready ")
+}
+
+test "an approval of something that isn't in the draft is rejected whole" {
+  var room = with_repeats()
+  request = each("APPROVE 2 t1,t3 ann", "APPROVE 2 t1 ann,dee", "APPROVE 1 t1 ann")
+  expect room.send(request).starts_with("ERR missing ")
+  expect tagged(room.send("SHOW 2"), "approved").is_empty()
+}
+
+test "a request about one draft leaves the others as they were" {
+  var room = with_repeats()
+  room.run(["DRAFT ann reading=2", "APPROVE 3 t1 ann", "DRAFT bo reading=2", "STUDENT dee"])
+  room.add_questions("reading", "-", "r1 r2")
+  room.run(["DRAFT dee reading=1", "REPLACE 2 t1"])
+  others = ["SHOW 3", "SHOW 4"]
+  before = others.map(request => room.send(request))
+
+  room.run([
+    each("APPROVE 2 t1,t2 ann,bo", "TAKE 1", "ABANDON 2", "COMMIT 5", "DRAFT cy reading=2"),
+  ])
+  expect others.map(request => room.send(request)) == before
 }

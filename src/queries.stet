@@ -105,7 +105,7 @@ pub fn show_draft(state: State, number: Number) -> List<Text> {
 
   for question in draft.questions {
     students = draft.students.filter(
-      student => review.standing(state.history, draft, student, question) is :approved
+      student => draft.standing(state.history, student, question) is :approved
     )
     if not students.is_empty() { lines.push("approved {question} {students.join(",")}") }
   }

@@ -5,9 +5,7 @@ import ./bank { Bank }
 import ./drafts { Draft }
 import ./history { History }
 import ./mix { Count }
-import ./paper { Item, Paper }
 import ./promises
-import ./rejection { Rejection }
 import ./values { Name }
 
 pub type Problem =
@@ -29,8 +27,6 @@ pub fn Problem.describe(self) -> Text {
   }
 }
 
-// ## Finding the problems
-
 pub fn problems_with(bank: Bank, history: History, draft: Draft) -> List<Problem> {
   retired(bank, draft.questions)
     + giveaways(bank, draft.questions)
@@ -40,7 +36,7 @@ pub fn problems_with(bank: Bank, history: History, draft: Draft) -> List<Problem
     + repeats(history, draft)
 }
 
-fn retired(bank: Bank, questions: [Name]) -> List<Problem> {
+pub fn retired(bank: Bank, questions: [Name]) -> List<Problem> {
   claim result.is_empty() == promises.has_none_retired(bank, questions)
 
   var problems = List<Problem>()
@@ -51,7 +47,7 @@ fn retired(bank: Bank, questions: [Name]) -> List<Problem> {
   problems
 }
 
-fn giveaways(bank: Bank, questions: [Name]) -> List<Problem> {
+pub fn giveaways(bank: Bank, questions: [Name]) -> List<Problem> {
   claim result.is_empty() == promises.has_no_giveaway(bank, questions)
 
   var problems = List<Problem>()
@@ -132,77 +128,9 @@ fn repeats(history: History, draft: Draft) -> List<Problem> {
   var problems = List<Problem>()
   for question in draft.questions {
     students =
-      draft.students.filter(student => standing(history, draft, student, question) is :unapproved)
+      draft.students.filter(student => draft.standing(history, student, question) is :unapproved)
     if not students.is_empty() { problems.push(:repeat(question, students)) }
   }
 
   problems
-}
-
-// ## Warning of a paper's age
-
-// Returns a line for each way in which the bank has moved on since the paper was committed.
-pub fn age_warnings(bank: Bank, paper: Paper) -> List<Text> {
-  questions = paper.questions()
-  corrected = paper.items.filter(item => is_corrected(bank, paper, item))
-  retired(bank, questions).map(problem => "warning {problem.describe()}")
-    + corrected.map(item => "warning corrected {item.name}")
-    + giveaways(bank, questions).map(problem => "warning {problem.describe()}")
-}
-
-// Passages are compared by their text, since a question may have been moved to another.
-fn is_corrected(bank: Bank, paper: Paper, item: Item) -> Bool {
-  (printed, current) = (item.question, bank.known(item.name).question)
-  printed_passage = if printed.passage is some(name) { paper.passages.get(name) } else { none }
-  current_passage = if current.passage is some(name) { bank.passages.get(name) } else { none }
-  printed.prompt != current.prompt
-    or printed.choices != current.choices
-    or printed.answer != current.answer
-    or printed_passage != current_passage
-}
-
-// ## Approvals
-
-pub type Standing = fresh | approved | unapproved
-
-pub fn standing(history: History, draft: Draft, student: Name, question: Name) -> Standing {
-  sighting = history.seen.get((student, question)) else return :fresh
-  if draft.approvals.get((student, question)) == sighting { :approved } else { :unapproved }
-}
-
-// Approves each of these questions for those of the students who have seen it. Nothing is approved
-// in advance, for a student who only sees it later.
-pub fn approve(history: History, edit draft: Draft, questions: [Name], students: [Name]) {
-  claim every key: (Name, Name) {
-    (students.has(key.0) and questions.has(key.1))
-      or draft.approvals.get(key) == (old draft.approvals).get(key)
-  }
-
-  claim if succeeds {
-    promises.approves_just(history, old draft, draft, questions, students)
-  }
-
-  claim identical(draft, Draft { ..old draft, approvals: draft.approvals })
-  claim succeeds
-    == ((every student in students { draft.students.has(student) })
-      and every question in questions { draft.questions.has(question) })
-
-  for student in students {
-    if not draft.students.has(student) {
-      fail Rejection(:missing, "the draft has no student {student}")
-    }
-  }
-
-  for at, question in questions {
-    invariant promises.approves_just(history, old draft, draft, questions[..at], students)
-
-    draft.check_has(question)
-    spec before = draft
-    for done, student in students {
-      invariant promises.approves_just(history, before, draft, [question], students[..done])
-
-      sighting = history.seen.get((student, question)) else continue
-      draft.approvals[(student, question)] = sighting
-    }
-  }
 }
