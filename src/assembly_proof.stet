@@ -35,7 +35,7 @@ proof fn names_are_arranged(bank: Bank, groups: [Group], order: [Size]) {
   }
 
   claim flattened(groups, order).all_distinct(name => name)
-  claim arrangement.are_together(bank, flattened(groups, order))
+  claim arrangement.has_no_split(bank, flattened(groups, order))
 
   if order.last() is some(last) {
     earlier = order[..order.size - 1]
