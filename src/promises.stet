@@ -8,6 +8,7 @@ import ./bank { Bank }
 import ./drafts { Draft, Number }
 import ./history { Attendance, History, Sighting, Sightings }
 import ./invariants
+import ./layout
 import ./protocol { Command }
 import ./state { State }
 import ./values { Name }

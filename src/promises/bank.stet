@@ -1,8 +1,16 @@
 // What each command may do to the marks, the questions and the passages.
 part of promises
 
+// The bank is as the teacher last gave it.
+pub spec fn bank_follows(before: Bank, after: Bank, command: Command) -> Bool {
+  marks_follow(before, after, command)
+    and questions_follow(before, after, command)
+    and passages_follow(before, after, command)
+    and retirements_follow(before, after, command)
+}
+
 // Only GIVEAWAY makes a mark, and it stays until UNMARK names that very pair.
-pub spec fn marks_follow(before: Bank, after: Bank, command: Command) -> Bool {
+spec fn marks_follow(before: Bank, after: Bank, command: Command) -> Bool {
   every pair: (Name, Name) {
     is_marked(after, pair) == match command {
       :mark_giveaway(first, second) if is_pair(pair, first, second) => true
@@ -21,7 +29,7 @@ spec fn is_pair(pair: (Name, Name), first: Name, second: Name) -> Bool {
 }
 
 // Each question is as the teacher last wrote it.
-pub spec fn questions_follow(before: Bank, after: Bank, command: Command) -> Bool {
+spec fn questions_follow(before: Bank, after: Bank, command: Command) -> Bool {
   every name: Name {
     after.entries.row(name)?.question == match command {
       :add_question(named, question) | :correct_question(named, question) if named == name =>
@@ -32,7 +40,7 @@ pub spec fn questions_follow(before: Bank, after: Bank, command: Command) -> Boo
 }
 
 // So is each passage.
-pub spec fn passages_follow(before: Bank, after: Bank, command: Command) -> Bool {
+spec fn passages_follow(before: Bank, after: Bank, command: Command) -> Bool {
   every name: Name {
     after.passages.row(name) == match command {
       :add_passage(named, passage) | :correct_passage(named, passage) if named == name =>
@@ -43,7 +51,7 @@ pub spec fn passages_follow(before: Bank, after: Bank, command: Command) -> Bool
 }
 
 // A question is retired from its RETIRE until its RESTORE.
-pub spec fn retirements_follow(before: Bank, after: Bank, command: Command) -> Bool {
+spec fn retirements_follow(before: Bank, after: Bank, command: Command) -> Bool {
   every name: Name {
     (after.entries.row(name)?.is_retired == true) == match command {
       :set_retired(named, is_retired) if named == name => is_retired

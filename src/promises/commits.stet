@@ -1,9 +1,31 @@
 // When COMMIT goes through, and what it does.
 part of promises
 
+// COMMIT goes through exactly when the draft that it names is ready, and is safe to send again.
+pub spec fn commit_follows(
+  before: State,
+  after: State,
+  command: Command,
+  is_accepted: Bool,
+) -> Bool {
+  :commit(number) = command else return true
+  if before.history.papers.row(number) is none {
+    is_accepted == may_commit(before, number)
+      and if is_accepted { commits_just(before, after, number) }
+  } else {
+    is_accepted and identical(after, before)
+  }
+}
+
+// Its reply is the test as it's saved.
+pub spec fn commit_prints(after: History, command: Command, reply: [Text]) -> Bool {
+  :commit(number) = command else return true
+  after.papers.row(number) is some(saved) and layout.is_printing_of(reply, saved, number)
+}
+
 // ## When a draft is ready
 
-pub spec fn may_commit(state: State, number: Number) -> Bool {
+spec fn may_commit(state: State, number: Number) -> Bool {
   state.drafts.open.row(number) is some(draft) and is_ready(state.bank, state.history, draft)
 }
 
@@ -52,7 +74,7 @@ pub spec fn has_repeats_approved(history: History, draft: Draft) -> Bool {
 
 // The test is made from the open draft with its number, and only that draft's students see
 // anything.
-pub spec fn commits(before: State, after: State, number: Number) -> Bool {
+spec fn commits_just(before: State, after: State, number: Number) -> Bool {
   before.drafts.open.row(number) is some(draft)
     and after.history.papers.row(number) is some(paper)
     and paper.is_made_from(before.bank, draft)

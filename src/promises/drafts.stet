@@ -28,6 +28,20 @@ pub spec fn drafts_follow(before: State, after: State, command: Command) -> Bool
   }
 }
 
+pub spec fn keeps_questions_distinct(before: State, after: State) -> Bool {
+  if invariants.has_distinct_bank_questions(before) {
+    invariants.has_distinct_bank_questions(after)
+  }
+}
+
+// Only SWAP can upset a draft's counts or split a passage, and only in the draft that it names.
+pub spec fn only_swap_upsets(before: State, after: State, command: Command) -> Bool {
+  every number: Number {
+    (command is :swap_question(named, _, _) and named == number)
+      or keeps_arranged(before, after, number)
+  }
+}
+
 // A new draft has its exact counts and each passage's questions together, and a draft that had them
 // still does.
 pub spec fn keeps_arranged(before: State, after: State, number: Number) -> Bool {
@@ -42,7 +56,18 @@ spec fn is_arranged_if_open(state: State, number: Number) -> Bool {
 
 // ## SWAP
 
-pub spec fn may_swap(state: State, number: Number, outgoing: Name, incoming: Name) -> Bool {
+// SWAP takes any question that isn't retired or in the draft already.
+pub spec fn swap_follows(before: State, after: State, command: Command, is_accepted: Bool) -> Bool {
+  :swap_question(number, outgoing, incoming) = command else return true
+  is_accepted == may_swap(before, number, outgoing, incoming)
+    and if is_accepted {
+      after.drafts.open.row(number) is some(draft)
+        and draft.questions.has(incoming)
+        and not draft.questions.has(outgoing)
+    }
+}
+
+spec fn may_swap(state: State, number: Number, outgoing: Name, incoming: Name) -> Bool {
   state.drafts.open.row(number) is some(draft)
     and draft.questions.has(outgoing)
     and not draft.questions.has(incoming)

@@ -1,6 +1,11 @@
 // What each command may do to the rolls, and to what's seen along with them.
 part of promises
 
+// Only COMMIT, GIVE and ABSENT change what anyone has seen.
+pub spec fn others_keep_history(before: History, after: History, command: Command) -> Bool {
+  command is :commit(_) | :give(_, _, _) | :mark_absent(_, _) or identical(after, before)
+}
+
 // Only COMMIT, GIVE and ABSENT change a roll, and only for their own test and students.
 pub spec fn rolls_follow(before: State, after: State, command: Command) -> Bool {
   every key: (Number, Name) {
@@ -43,6 +48,14 @@ pub spec fn amends_just(
 
 // ## GIVE
 
+// GIVE goes through exactly when it should, and changes just the sightings that it should.
+pub spec fn give_follows(before: State, after: State, command: Command, is_accepted: Bool) -> Bool {
+  :give(number, student, approved) = command else return true
+  is_enrolled = before.roster.students.row(student) is not none
+  is_accepted == (is_enrolled and may_give(before.history, number, student, approved))
+    and if is_accepted { gives_just(before.history, after.history, number, student) }
+}
+
 pub spec fn may_give(history: History, number: Number, student: Name, approved: [Name]) -> Bool {
   history.papers.row(number) is some(paper)
     and (every question in approved { history.asks(number, question) })
@@ -69,12 +82,8 @@ pub spec fn gives_just(before: History, after: History, number: Number, student:
 
 // If GIVE hands a student a question that another test gave them, its list named that question.
 // This compares the papers and their rolls, so it doesn't rely on the record of who has seen what.
-pub spec fn gives_no_surprise(
-  before: History,
-  after: History,
-  number: Number,
-  approved: [Name],
-) -> Bool {
+pub spec fn gives_no_surprise(before: History, after: History, command: Command) -> Bool {
+  :give(number, _, approved) = command else return true
   every key: (Name, Name) {
     if after.gave(number, key)
         and not before.gave(number, key)
@@ -85,6 +94,18 @@ pub spec fn gives_no_surprise(
 }
 
 // ## ABSENT
+
+// ABSENT goes through exactly when it should, and changes just the sightings that it should.
+pub spec fn absent_follows(
+  before: History,
+  after: History,
+  command: Command,
+  is_accepted: Bool,
+) -> Bool {
+  :mark_absent(number, students) = command else return true
+  is_accepted == may_mark_absent(before, number, students)
+    and if is_accepted { takes_back_just(before, after, number, students) }
+}
 
 pub spec fn may_mark_absent(history: History, number: Number, students: [Name]) -> Bool {
   history.papers.row(number) is not none
