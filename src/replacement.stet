@@ -1,6 +1,8 @@
 // Replaces part of a draft. A Cursor belongs to one connection, and browsing with it only reads the
 // State. Each offer is worked out when it's asked for, and again when it's taken.
-import ./arrangement { block_of, count_in, is_arranged }
+part replacement_proof
+
+import ./arrangement { are_distinct_bank_questions, block_of, count_in, is_arranged }
 import ./assembly { Filling, Gap }
 import ./bank { Bank }
 import ./drafts { Draft, Number }
@@ -59,54 +61,19 @@ pub fn after_taking(state: State, offer: Offer) -> Draft {
   }
 
   claim if succeeds and state.drafts.open.row(offer.target.draft) is some(earlier) {
-    if arrangement.are_distinct_bank_questions(state.bank, earlier.questions) {
-      arrangement.are_distinct_bank_questions(state.bank, result.questions)
+    if are_distinct_bank_questions(state.bank, earlier.questions) {
+      are_distinct_bank_questions(state.bank, result.questions)
     }
   }
 
   var draft = current_draft(state, offer.target)
   gap = gap_left_by(state.bank, draft, offer.target)
-
-  // Filling the gap from the offer alone applies every rule again, to the bank as it is now.
-  incoming = assembly.fill(
-    state.bank,
-    state.history,
-    gap,
-    0,
-    name => offer.incoming.has(name),
-  ).questions catch Rejection { reason: :short, .. } {
-    fail Rejection(:stale, "that offer no longer fits")
-  }
-
+  incoming = refit(state, gap, offer)
   at = draft.questions.find_where(name => offer.target.outgoing.has(name))
     else panic("the draft has the target")
 
-  spec block = block_of(state.bank, offer.target.question)
-  prove if is_arranged(state.bank, draft.questions, draft.mix.topics) {
-    is_arranged(state.bank, gap.kept[..at] + incoming + gap.kept[at..], draft.mix.topics)
-  } by {
-    prove every name in draft.questions {
-      offer.target.outgoing.has(name) == (block_of(state.bank, name) == block)
-    }
-
-    // The order of the outgoing questions makes no difference to their topics' counts.
-    spec leaving = draft.questions.filter(name => block_of(state.bank, name) == block)
-    prove is_permutation(leaving, offer.target.outgoing)
-    prove every topic: Name {
-      count_in(state.bank, leaving, topic) == count_in(state.bank, offer.target.outgoing, topic)
-    }
-
-    arrangement.replace_block(
-      state.bank, draft.questions, draft.mix.topics, block, at, gap.kept, incoming, gap.topics,
-    )
-  }
-
-  prove if draft.questions.all_distinct(name => name) and at <= gap.kept.size {
-    (gap.kept[..at] + incoming + gap.kept[at..]).all_distinct(name => name)
-  } by {
-    prove gap.kept.all_distinct(name => name)
-    prove every name in incoming { not gap.kept.has(name) }
-  }
+  proof stays_distinct(state.bank, draft.questions, offer.target, gap, at, incoming)
+  proof stays_arranged(state.bank, draft, offer.target, gap, at, incoming)
 
   questions = gap.kept[..at] + incoming + gap.kept[at..]
   draft.approvals.retain((key, _) => questions.has(key.1))
@@ -114,9 +81,28 @@ pub fn after_taking(state: State, offer: Offer) -> Draft {
   draft
 }
 
+// Filling the gap from the offer alone applies every rule again, to the bank as it is now.
+fn refit(state: State, gap: Gap, offer: Offer) -> List<Name> {
+  filling = assembly.fill(
+    state.bank,
+    state.history,
+    gap,
+    0,
+    name => offer.incoming.has(name),
+  ) catch Rejection { reason: :short, .. } {
+    fail Rejection(:stale, "that offer no longer fits")
+  }
+
+  filling.questions
+}
+
 // The draft may have changed since the cursor was opened. The same questions have to be leaving,
 // but they may now be anywhere in it.
 fn current_draft(state: State, target: Target) -> Draft {
+  claim if succeeds and result.questions.all_distinct(name => name) {
+    is_permutation(block_with(state.bank, result.questions, target.question), target.outgoing)
+  }
+
   draft = state.drafts.get(target.draft)
   if not draft.questions.has(target.question)
       or leaves_with(state.bank, draft, target.question).sorted() != target.outgoing.sorted() {
@@ -128,7 +114,7 @@ fn current_draft(state: State, target: Target) -> Draft {
 
 fn leaves_with(bank: Bank, draft: Draft, question: Name) -> List<Name> {
   claim if draft.questions.has(question) and draft.questions.all_distinct(name => name) {
-    result == draft.questions.filter(name => block_of(bank, name) == block_of(bank, question))
+    result == block_with(bank, draft.questions, question)
   }
 
   passage = bank.known(question).question.passage else return [question]
@@ -136,10 +122,7 @@ fn leaves_with(bank: Bank, draft: Draft, question: Name) -> List<Name> {
 }
 
 fn gap_left_by(bank: Bank, draft: Draft, target: Target) -> Gap {
-  claim result.kept == draft.questions.filter(name => not target.outgoing.has(name))
-  claim every topic: Name {
-    (result.topics.get(topic) else 0) == count_in(bank, target.outgoing, topic)
-  }
+  claim is_left_by(bank, result, draft.questions, target)
 
   kept = draft.questions.filter(name => not target.outgoing.has(name))
   var topics = Map<Name, Count>()
