@@ -72,11 +72,23 @@ fn counts_as(c: Char) -> Char {
   }
 }
 
-// Finds two spaces, or two bytes that could begin a character that `counts_as` changes.
+// Whatever `plain_form` has to change begins with the same two bytes as one of these. They have to
+// match `counts_as`, so question.tests tries every character that a Line may have.
+const possible_changes = [
+  first_pair("  "),
+  first_pair("\u{a0}"),    // the no-break space
+  first_pair("\u{1680}"),  // the Ogham space
+  first_pair("’"),         // all four curly quotes, and the spaces U+2000 to U+200A and U+202F
+  first_pair("\u{205f}"),  // the mathematical space
+  first_pair("\u{3000}"),  // the ideographic space
+]
+
+fn first_pair(text: Str) -> u16 { text.bytes.be16(0) else panic("it has two bytes") }
+
 inline fn find_possible_change(bytes: [u8]) -> Int? {
   for at in 0..bytes.size - 1 {
     pair = (u16(bytes[at]) << 8) | u16(bytes[at + 1])
-    if pair is 0x2020 | 0xc2a0 | 0xe19a | 0xe280 | 0xe281 | 0xe380 { return at }
+    if possible_changes.has(pair) { return at }
   }
 
   none
