@@ -1,7 +1,7 @@
 #!/usr/bin/env python3
-"""Opens data folders that older servers wrote.
+"""Opens data folders that older servers wrote, which are in older_data/.
 
-older_data.zip has copies, from a server that didn't refuse them. Its requests were:
+exact_copies.zip is from a server that didn't refuse copies. Its requests were:
     QUESTION a math easy - "What is 7 x 8?" 54
     QUESTION b math easy - "What is 7 x 8?" 54
     PASSAGE p "Bees dance."
@@ -22,14 +22,11 @@ example/bank.txt, and then:
     PASSAGE moon "The moon’s gravity pulls on the sea." "Most coasts get two high tides a day."
 """
 import os
-import socket
-import subprocess
 import zipfile
-from pathlib import Path
 
-TOKEN = os.urandom(16).hex()
-PORT = int(os.environ["PORT"])
-WITH_COPIES = [
+from support.server import PROJECT, Teacher, running_server
+
+EXACT_COPIES = [
     ("QUESTIONS", "OK 2\nquestion a math easy -\nquestion b math easy -"),
     ('CORRECT QUESTION b math hard - "What is 7 x 8?" 56', "OK 0"),
     ("READ a", "OK 3\nquestion a math easy -\nprompt What is 7 x 8?\nanswer 54"),
@@ -68,33 +65,19 @@ PASTED_COPIES = [
 ]
 
 
-def check(archive, exchanges):
+def check(name, exchanges):
     """An expected reply that ends with "..." gives just its first lines."""
-    folder = Path(archive).stem
-    zipfile.ZipFile(Path(__file__).with_name(archive)).extractall(folder)
-    server = subprocess.Popen(
-        [os.environ["PROGRAM"], "--listen", f"127.0.0.1:{PORT}"],
-        cwd=folder,
-        env={**os.environ, "TEACHER_TOKEN": TOKEN, "DATA_THERE": "1"},
-        stdout=subprocess.PIPE,
-    )
-    try:
-        assert server.stdout.readline().startswith(b"listening"), "the server didn't start"
-        stream = socket.create_connection(("127.0.0.1", PORT), timeout=60).makefile("rw")
-        for request, expected in [(f"AUTH {TOKEN}", "OK 0"), *exchanges]:
-            print(request, file=stream, flush=True)
-            given = stream.readline()
-            if given.startswith("OK "):
-                given += "".join(stream.readline() for _ in range(int(given[3:])))
+    zipfile.ZipFile(PROJECT / f"test/older_data/{name}.zip").extractall(name)
+    with running_server(name, DATA_THERE="1") as server:
+        teacher = Teacher(server)
+        for request, expected in exchanges:
+            given = "\n".join(teacher.send(request))
             if expected.endswith("..."):
-                given = given[: len(expected) - 3] + "...\n"
-            assert given == f"{expected}\n", f"{request} gave {given!r}"
-    finally:
-        server.kill()
-        server.wait()
+                given = given[: len(expected) - 3] + "..."
+            assert given == expected, f"{request} gave {given!r}"
 
 
-os.umask(0o077)
-check("older_data.zip", WITH_COPIES)
-check("before_rolls.zip", BEFORE_ROLLS)
-check("pasted_copies.zip", PASTED_COPIES)
+os.umask(0o077)  # A folder keeps the file modes that it's unpacked with.
+check("exact_copies", EXACT_COPIES)
+check("before_rolls", BEFORE_ROLLS)
+check("pasted_copies", PASTED_COPIES)
