@@ -6,17 +6,15 @@ import pty
 import random
 import re
 import signal
-import subprocess
 import termios
 import time
 from contextlib import suppress
 from pathlib import Path
-from subprocess import PIPE
 from threading import Thread
 
-PORT = os.environ["PORT"]
-CLIENT = [Path(__file__).resolve().parent.parent / "example/client.sh", "127.0.0.1", PORT]
-os.environ.update(TEACHER_TOKEN=os.urandom(16).hex(), LC_ALL="C.UTF-8")
+from support.client import check_any_loss_is_reported, lost_at, start_client
+from support.server import read_reply, running_server
+
 BACKSPACE, CTRL_C, CTRL_D, CTRL_H, CTRL_U, CTRL_W = "\x7f\x03\x04\x08\x15\x17"
 UNKNOWN = ["ERR unknown HELP lists the commands"]
 
@@ -34,10 +32,7 @@ class Terminal:
                 pass
 
     def start(self):
-        self.client = subprocess.Popen(
-            CLIENT, stdin=self.device, stdout=PIPE, stderr=PIPE, start_new_session=True,
-            preexec_fn=take_terminal,
-        )
+        self.client = start_client(self.device, start_new_session=True, preexec_fn=take_terminal)
 
     def type(self, keys):
         os.write(self.keyboard, keys.encode())
@@ -49,18 +44,15 @@ class Terminal:
             time.sleep(0.05)
 
     def reply(self):
-        lines = [self.client.stdout.readline()]
-        if lines[0].startswith(b"OK "):
-            lines += [self.client.stdout.readline() for _ in range(int(lines[0][3:]))]
-        return [line.decode().removesuffix("\n") for line in lines]
+        return read_reply(self.client.stdout)
 
     def ask(self, keys):
         self.type(f"{keys}\r")
         return self.reply()
 
-    def check_ends(self, code, complaint=""):
+    def check_ends(self, code, complaint=b""):
         printed = self.client.communicate()
-        assert printed == (b"", complaint.encode()), printed
+        assert printed == (b"", complaint), printed
         assert self.client.returncode == code, self.client.returncode
         assert termios.tcgetattr(self.device) == self.settings, "the terminal was left changed"
         os.close(self.device)
@@ -163,6 +155,16 @@ def check_unfinished_lines():
     terminal.check_ends(-signal.SIGTERM)
 
 
+def check_input_typed_before_the_start():
+    """The client carries on after a mistake, and ends at a Ctrl-D that's already waiting."""
+    keyboard, device = pty.openpty()
+    os.write(keyboard, f"STUDNET eve\nSTUDENT eve\n{CTRL_D}".encode())
+    client = start_client(device)
+    printed = client.communicate(timeout=60)
+    assert printed == (b"ERR unknown HELP lists the commands\nOK 0\n", b""), printed
+    assert client.returncode == 0, client.returncode
+
+
 def check_line_cut_before_the_start():
     terminal = Terminal()
     terminal.type(f"PASSAGE early {'x' * 5_000}\rSTUDNET\r")
@@ -170,7 +172,7 @@ def check_line_cut_before_the_start():
     terminal.start()
     assert terminal.reply() == UNKNOWN
     terminal.type(CTRL_D)
-    terminal.check_ends(0, "line 1 wasn't sent, since the terminal cut it off\n")
+    terminal.check_ends(0, b"line 1 wasn't sent, since the terminal cut it off\n")
 
 
 def check_suspending():
@@ -192,11 +194,9 @@ def check_suspending():
 
 def check_server_is_killed():
     terminal = signed_in()
-    server.kill()
-    server.wait()
+    server.crash()
     terminal.type("STUDENTS\r")
-    message = "lost the server at line 2, which may or may not have been carried out\n"
-    terminal.check_ends(1, message)
+    terminal.check_ends(1, lost_at(2))
 
 
 def time_out(*_):
@@ -205,16 +205,15 @@ def time_out(*_):
 
 signal.signal(signal.SIGALRM, time_out)
 signal.alarm(240)
-server = subprocess.Popen([os.environ["PROGRAM"], "--listen", f"127.0.0.1:{PORT}"], stdout=PIPE)
-try:
-    assert server.stdout.readline().startswith(b"listening"), "the server didn't start"
+with running_server() as server:
     check_ordinary_use()
     check_any_length()
     check_long_passages()
     check_any_editing()
     check_unfinished_lines()
+    check_input_typed_before_the_start()
     check_line_cut_before_the_start()
     check_suspending()
     check_server_is_killed()
-finally:
-    server.kill()
+
+check_any_loss_is_reported(pty.openpty)
