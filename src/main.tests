@@ -23,6 +23,27 @@ fn send(connection: Str, request: Str) -> Text {
 
 fn sign_in(connection: Str) { expect send(connection, "AUTH {token}") == "OK 0" }
 
+// Sends requests that all have to succeed.
+fn send_all(connection: Str, requests: [Str]) {
+  for request in requests { expect send(connection, request).starts_with("OK") }
+}
+
+// Sends requests that all have to succeed, and to have nothing to say.
+fn load(connection: Str, requests: [Str]) {
+  for request in requests { expect send(connection, request) == "OK 0" }
+}
+
+fn load_example_bank(connection: Str) {
+  load(connection, helpers.example_bank.lines().map(line => line[..]))
+}
+
+// The power fails, which closes every connection, and the server starts again.
+fn restart_and_sign_in(connection: Str) {
+  power_loss()
+  start([])
+  sign_in(connection)
+}
+
 test "without the token, nothing is read or changed" {
   with_server(() => {
     first_line = each("STUDENTS", "STUDENT eve", "AUTH", "AUTH wrong", "AUTH {token}0", "")
@@ -109,20 +130,44 @@ test "the teacher's mistakes and blank lines leave her connected, until she quit
   })
 }
 
-test "HELP lists the requests about rolls, groups and swaps" {
+test "HELP lists every request" {
+  listed = """
+    OK 31
+    STUDENT name
+    STUDENTS
+    PASSAGE name paragraph...
+    QUESTION name topic easy|medium|hard passage|- prompt answer [choice...]
+    CORRECT PASSAGE name paragraph...
+    CORRECT QUESTION name topic easy|medium|hard passage|- prompt answer [choice...]
+    QUESTIONS [topic]
+    READ question
+    RETIRE question
+    RESTORE question
+    GIVEAWAY question question
+    UNMARK question question
+    DRAFT student,... topic=count,... [easy=count,medium=count,hard=count]
+    DRAFTS
+    SHOW draft
+    REPLACE draft question
+    NEXT
+    TAKE offer
+    SWAP draft old new
+    GROUP draft student,...
+    APPROVE draft question,... student,...
+    ABANDON draft
+    COMMIT draft
+    TESTS [student,...]
+    PAPER test
+    ROLL test
+    ABSENT test student,...
+    GIVE test student [question,...]
+    SEEN student
+    HELP
+    QUIT
+    """
   with_server(() => {
     sign_in("teacher")
-    help = send("teacher", "HELP")
-    for form in [
-      "ROLL test",
-      "ABSENT test student,...",
-      "GIVE test student [question,...]",
-      "TESTS [student,...]",
-      "GROUP draft student,...",
-      "SWAP draft old new",
-    ] {
-      expect help.contains("\n{form}\n")
-    }
+    expect send("teacher", "HELP") == listed
   })
 }
 
@@ -150,8 +195,7 @@ test "a line has a minute to arrive, and one that takes longer gets no reply and
   with_server(() => {
     for connection in ["prompt", "late"] { sign_in(connection) }
 
-    for request in helpers.example_bank.lines() { expect send("prompt", request) == "OK 0" }
-
+    load_example_bank("prompt")
     expect write_bytes("prompt", "STUDENT c", 100ms).bytes().is_empty()
     expect write_bytes("late", "STUDENT d", 100ms).bytes().is_empty()
     wait(30s)
@@ -169,10 +213,8 @@ test "a confirmed write survives a power failure, and one that wasn't saved isn'
   with_server(() => {
     sign_in("before")
     expect send("before", "STUDENT ann") == "OK 0"
-    power_loss()
-    start([])
 
-    sign_in("after")
+    restart_and_sign_in("after")
     set_disk_fault(:full)
     expect send("after", "STUDENT bo") == "ERR down that couldn't be saved"
     sign_in("reader")
@@ -193,9 +235,8 @@ test "a copy is refused after a restart, and only one of two that race gets in" 
     expect replies[1 - first] == refusal
 
     expect send("0", "RETIRE q{first}") == "OK 0"
-    power_loss()
-    start([])
-    sign_in("later")
+
+    restart_and_sign_in("later")
     expect send("later", "QUESTION again art hard - ' 7x8? ' 54") == refusal
   })
 }
@@ -203,22 +244,18 @@ test "a copy is refused after a restart, and only one of two that race gets in" 
 // Ann and Bo, and two questions in one topic.
 fn set_up_class() {
   sign_in("teacher")
-  for request in [
+  load("teacher", [
     "STUDENT ann",
     "STUDENT bo",
     "QUESTION m1 math easy - 1+1? 2",
     "QUESTION m2 math hard - 17*19? 323",
-  ] {
-    expect send("teacher", request) == "OK 0"
-  }
+  ])
 }
 
 test "a stranger gets the same refusal for every request, while the teacher is signed in" {
   with_server(() => {
     set_up_class()
-    for request in ["DRAFT ann math=1 easy=1", "COMMIT 1", "DRAFT bo math=2"] {
-      expect send("teacher", request).starts_with("OK")
-    }
+    send_all("teacher", ["DRAFT ann math=1 easy=1", "COMMIT 1", "DRAFT bo math=2"])
 
     views: List<Text> = ["STUDENTS", "READ m1", "DRAFTS", "TESTS", "SEEN bo", "ROLL 1"]
     before = views.map(request => send("teacher", request))
@@ -253,10 +290,8 @@ test "a draft outlasts its connection and the server, but its cursor doesn't, an
     expect send("teacher", "REPLACE 1 m1")
       == "OK 3\nreplacing m1\noffer 1\nquestion m2 math hard - 17*19?"
     close("teacher")
-    power_loss()
-    start([])
 
-    sign_in("later")
+    restart_and_sign_in("later")
     expect send("later", "TAKE 1").starts_with("ERR missing there's no cursor")
     expect send("later", "SHOW 1") == shown
     expect send("later", "SEEN ann") == "OK 0"
@@ -266,8 +301,7 @@ test "a draft outlasts its connection and the server, but its cursor doesn't, an
 test "a swap outlasts the server, and nothing is seen until its draft is committed" {
   with_server(() => {
     sign_in("teacher")
-    for request in helpers.example_bank.lines() { expect send("teacher", request) == "OK 0" }
-
+    load_example_bank("teacher")
     expect send("teacher", "DRAFT ann,bo math=1 easy=1").contains("\nquestion percent ")
     shown = """
       OK 3
@@ -276,10 +310,8 @@ test "a swap outlasts the server, and nothing is seen until its draft is committ
       question solve math hard - Solve 3x + 5 = 26.
       """
     expect send("teacher", "SWAP 1 percent solve") == shown
-    power_loss()
-    start([])
 
-    sign_in("later")
+    restart_and_sign_in("later")
     expect send("later", "SHOW 1") == shown and send("later", "SEEN ann") == "OK 0"
     expect send("later", "COMMIT 1").ends_with("\nkey 1. x = 7 (solve)")
     expect send("later", "SEEN ann") == "OK 1\nseen solve 1"
@@ -353,9 +385,7 @@ test "when a commit races a swap or an abandonment, what's seen is what's on the
   with_server(() => {
     set_up_class()
     sign_in("other")
-    for request in ["DRAFT ann math=1 easy=1", "REPLACE 1 m1"] {
-      expect send("other", request).starts_with("OK")
-    }
+    send_all("other", ["DRAFT ann math=1 easy=1", "REPLACE 1 m1"])
 
     rival = each("TAKE 1", "SWAP 1 m1 m2", "ABANDON 1")
     (paper, answer) = simulate(
@@ -379,9 +409,7 @@ test "when a commit races a swap or an abandonment, what's seen is what's on the
 test "when two swaps bring the same question into a draft at once, only one goes through" {
   with_server(() => {
     set_up_class()
-    for request in ["DRAFT ann math=2", "QUESTION m3 math easy - 2+2? 4"] {
-      expect send("teacher", request).starts_with("OK")
-    }
+    send_all("teacher", ["DRAFT ann math=2", "QUESTION m3 math easy - 2+2? 4"])
 
     for name in ["0", "1"] { sign_in(name) }
 
@@ -417,15 +445,13 @@ test "whatever fails, a commit happens whole or not at all, and a confirmed one 
 // Ann and Bo have had test 1 with both questions, and draft 2 has them again, approved for Ann.
 fn set_up_roll() {
   set_up_class()
-  for request in [
+  send_all("teacher", [
     "STUDENT cy",
     "DRAFT ann,bo math=2",
     "COMMIT 1",
     "DRAFT ann math=2",
     "APPROVE 2 m1,m2 ann",
-  ] {
-    expect send("teacher", request).starts_with("OK")
-  }
+  ])
 }
 
 test "an absence outlasts the server, and another COMMIT" {
@@ -434,10 +460,8 @@ test "an absence outlasts the server, and another COMMIT" {
     paper = send("teacher", "PAPER 1")
     roll = "OK 2\npresent ann\nabsent bo"
     expect send("teacher", "ABSENT 1 bo") == roll and send("teacher", "COMMIT 1") == paper
-    power_loss()
-    start([])
 
-    sign_in("later")
+    restart_and_sign_in("later")
     expect send("later", "COMMIT 1") == paper and send("later", "ROLL 1") == roll
     expect send("later", "SEEN bo") == "OK 0"
   })
@@ -529,10 +553,9 @@ test "the real server agrees with the model, on two connections and through powe
         :exchange(connection, request, reply) =>
           expect send("{restarts}-{connection}", request) == with_status(reply)
         :restart => {
-          power_loss()
-          start([])
           restarts += 1
-          for connection in ["0", "1"] { sign_in("{restarts}-{connection}") }
+          restart_and_sign_in("{restarts}-0")
+          sign_in("{restarts}-1")
         }
       }
     }
