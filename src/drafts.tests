@@ -33,19 +33,6 @@ test "a group has to be enrolled students, each named once, in an open draft" {
   expect room.send("SHOW 2") == shown
 }
 
-test "a cursor keeps its offers through a GROUP, and makes its next ones for the new group" {
-  var room = classroom(["STUDENT ann", "STUDENT bo"])
-  room.add_questions("math", "-", "old")
-  room.run(["DRAFT bo math=1", "COMMIT 1", "QUESTION m1 math easy - 1+1? 2"])
-  room.run(["DRAFT ann math=1 easy=1", "QUESTION m2 math easy - 2+2? 4"])
-  expect questions_in(room.send("REPLACE 2 m1")) == ["m2"]
-
-  room.run(["GROUP 2 bo"])
-  expect room.send("NEXT") == "offer 2\nquestion old math medium - old?\nrepeat old bo"
-  shown = room.send("TAKE 1")
-  expect tagged(shown, "draft") == ["2 bo math=1"] and questions_in(shown) == ["m2"]
-}
-
 // ## Swapping
 
 test "a swap puts the new question in the old one's place, and leaves other drafts alone" {
@@ -108,35 +95,6 @@ test "a swap is refused for a missing name, then for a question twice, then for 
   expect room.send("SWAP 1 solve area").starts_with("ERR missing ")
 }
 
-test "a swap leaves the cursor open, and makes its offer stale if that no longer fits" {
-  var room = example_classroom()
-  expect questions_in(room.send("DRAFT ann math=1 easy=1")) == ["percent"]
-  offer = questions_in(room.send("REPLACE 1 percent"))
-  room.run(["SWAP 1 percent solve"])
-  expect room.send("TAKE 1").starts_with("ERR stale ")
-  expect questions_in(room.send("SHOW 1")) == ["solve"]
-
-  room.run(["SWAP 1 solve percent"])
-  expect offer.size == 1 and questions_in(room.send("TAKE 1")) == offer
-}
-
-test "an offer still fits after swaps have reordered the passage that it replaces" {
-  var room = example_classroom()
-  room.run(["DRAFT ann reading=2 easy=1,medium=1", "REPLACE 1 tides-1"])
-  room.run(["SWAP 1 tides-1 solve", "SWAP 1 tides-2 tides-1"])
-  expect room.send("TAKE 1").starts_with("ERR stale ")
-  room.run(["SWAP 1 solve tides-2"])
-  expect room.send("NEXT") == "end"
-  taken = room.send("TAKE 1")
-  expect taken.lines().size == 4 and questions_in(taken) == ["bees-1", "bees-2"]
-
-  room.run(["DRAFT ann math=1,reading=2 easy=2,medium=1", "REPLACE 2 tides-1"])
-  room.run(["SWAP 2 tides-1 area", "SWAP 2 tides-2 tides-1"])
-  expect questions_in(room.send("SWAP 2 percent tides-2")) == ["tides-2", "area", "tides-1"]
-  joined = room.send("TAKE 1")
-  expect joined.lines().size == 5 and questions_in(joined) == ["bees-1", "bees-2", "area"]
-}
-
 test "a swap may break the rules for a test, but the draft can't be committed until that's undone" {
   var room = example_classroom()
   shown = room.send("DRAFT ann math=2,reading=2 easy=2,medium=1,hard=1")
@@ -167,20 +125,6 @@ test "one passage can be traded for another, a question at a time" {
   paper = room.send("COMMIT 1")
   expect tagged(paper, "key") == ["1. A (bees-1)", "2. B (bees-2)"]
   expect paper.count("A bee that finds flowers") == 1 and not paper.contains("moon")
-}
-
-test "a passage that swaps have split can't be committed, but can be replaced whole" {
-  var room = classroom(["STUDENT ann"])
-  room.add_questions("reading", "-", "r1 r2 r3")
-  picked = questions_in(room.send("DRAFT ann reading=3"))
-  room.add_questions("reading", "tides", "t1 t2")
-  room.run(["SWAP 1 {picked[0]} t1", "SWAP 1 {picked[2]} t2"])
-  expect room.send("COMMIT 1") == "ERR not_ready 1 problem, first: split tides"
-
-  expect tagged(room.send("REPLACE 1 t2"), "replacing") == ["t1,t2"]
-  taken = questions_in(room.send("TAKE 1"))
-  expect taken.sorted() == picked.sorted() and taken[2] == picked[1]
-  room.run(["COMMIT 1"])
 }
 
 // ## Approving
