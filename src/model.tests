@@ -349,6 +349,8 @@ fn Model.some_students(edit self, among: [Text]) -> List<Text> {
   copy shuffled[..1 + @rng.below(among.size)]
 }
 
+fn Model.any_draft(edit self) -> Text { @drafts.keys()[@rng.below(@drafts.size)] }
+
 fn Model.open_draft(edit self) {
   var draft = ModelDraft {
     students: @some_students(students),
@@ -369,7 +371,8 @@ fn Model.open_draft(edit self) {
   @drafts[tagged(reply, "draft")[0].cut(' ').0] = draft
 }
 
-fn Model.regroup(edit self, number: Text, take draft: ModelDraft) {
+fn Model.regroup(edit self, number: Text) {
+  var draft = @drafts[number]
   group = @some_students(students)
   reply = @send("GROUP {number} {group.join(",")}")
   expect reply == @send("SHOW {number}")
@@ -378,8 +381,14 @@ fn Model.regroup(edit self, number: Text, take draft: ModelDraft) {
   @drafts[number] = draft
 }
 
+fn Model.abandon(edit self, number: Text) {
+  @run("ABANDON {number}")
+  @drafts.swap_remove(number)
+}
+
 // Most swaps are within a topic, or few drafts could be committed.
-fn Model.swap_any(edit self, number: Text, draft: ModelDraft) {
+fn Model.swap_any(edit self, number: Text) {
+  draft = @drafts[number]
   own = draft.questions[@rng.below(draft.questions.size)]
   outgoing = if @rng.below(8) == 0 { @any_question() } else { own }
   alike = @bank.filter(it => it.topic == @question(own).topic and not draft.questions.has(it.name))
@@ -447,7 +456,8 @@ fn Model.browsed_draft(self, cursor: ModelCursor, reply: Str) -> ModelDraft? {
   none
 }
 
-fn Model.open_cursor(edit self, number: Text, draft: ModelDraft) {
+fn Model.open_cursor(edit self, number: Text) {
+  draft = @drafts[number]
   unwanted = draft.questions[@rng.below(draft.questions.size)]
   outgoing = @leaves_with(draft, unwanted)
   reply = @send("REPLACE {number} {unwanted}")
@@ -526,7 +536,8 @@ fn Model.switch_connection(edit self) {
 
 // ## Approving and committing
 
-fn Model.approve_some(edit self, number: Text, draft: ModelDraft) {
+fn Model.approve_some(edit self, number: Text) {
+  draft = @drafts[number]
   group = @some_students(draft.students)
   @approve(number, group, draft.questions[@rng.below(min(2, draft.questions.size))..])
 }
@@ -582,7 +593,8 @@ fn Model.is_ready(self, draft: ModelDraft) -> Bool {
   }))
 }
 
-fn Model.commit(edit self, number: Text, draft: ModelDraft) {
+fn Model.commit(edit self, number: Text) {
+  draft = @drafts[number]
   reply = @send("COMMIT {number}")
   if not @is_ready(draft) {
     expect reply.starts_with("ERR not_ready ")
@@ -723,27 +735,45 @@ fn Model.restart(edit self) {
   @events.push(:restart)
 }
 
-fn Model.step(edit self) {
-  action = @rng.below(if @tests.is_empty() { 30 } else { 35 })
-  if action > 29 { return @change_roll() }
-  if action == 29 { return @restart() }
-  if action <= 4 { return @change_bank() }
-  if action == 5 { return @switch_connection() }
-  if action <= 10 and copy @cursor is some(cursor) { return @use_cursor(cursor) }
-  if action is 11..=13 or @drafts.is_empty() { return @open_draft() }
+// What a step may do. Each is chosen in proportion to its weight.
+table Action        | weight: Int {
+  change_bank       | 5
+  switch_connection | 1
+  use_cursor        | 5
+  open_draft        | 3
+  open_cursor       | 3
+  approve           | 3
+  commit            | 3
+  regroup           | 2
+  swap_question     | 3
+  abandon           | 1
+  restart           | 1
+  change_roll       | 5
+}
 
-  number = @drafts.keys()[@rng.below(@drafts.size)]
-  draft = @drafts.get(number) else panic("it's one of the keys")
-  match action {
-    6..=16 => @open_cursor(number, draft)
-    17..=19 => @approve_some(number, draft)
-    20..=22 => @commit(number, draft)
-    23..=24 => @regroup(number, draft)
-    25..=27 => @swap_any(number, draft)
-    else => {
-      @run("ABANDON {number}")
-      @drafts.swap_remove(number)
-    }
+fn Model.any_action(edit self) -> Action {
+  possible = Action.all.filter(action => action is not :change_roll or not @tests.is_empty())
+  tickets = possible.flat_map(action => List.filled(action.weight, action))
+  tickets[@rng.below(tickets.size)]
+}
+
+fn Model.step(edit self) {
+  match @any_action() {
+    :change_bank => @change_bank()
+    :switch_connection => @switch_connection()
+    :use_cursor if copy @cursor is some(cursor) => @use_cursor(cursor)
+    :restart => @restart()
+    :change_roll => @change_roll()
+    :open_draft => @open_draft()
+
+    // The rest need a draft, so they open one if there's none.
+    _ if @drafts.is_empty() => @open_draft()
+    :use_cursor | :open_cursor => @open_cursor(@any_draft())
+    :approve => @approve_some(@any_draft())
+    :commit => @commit(@any_draft())
+    :regroup => @regroup(@any_draft())
+    :swap_question => @swap_any(@any_draft())
+    :abandon => @abandon(@any_draft())
   }
 }
 
@@ -821,7 +851,7 @@ test "the rolls agree with the model when many tests share their questions" (see
   model.rng.shuffle(edit numbers)
   for at, number in numbers {
     model.approve(number, model.drafts[number].students, model.drafts[number].questions)
-    if at >= 2 { model.commit(number, model.drafts[number]) }
+    if at >= 2 { model.commit(number) }
   }
 
   if model.tests.is_empty() { return }
@@ -838,7 +868,7 @@ test "a cursor agrees with the model however swaps rearrange its draft" (seed: I
   for _ in 0..10 { model.open_draft() }
 
   for number, draft in copy model.drafts {
-    model.open_cursor(number, draft)
+    model.open_cursor(number)
     spare = model.bank.map(it => it.name).filter(name => not draft.questions.has(name))[0]
     for first in draft.questions {
       second = draft.questions[model.rng.below(draft.questions.size)]
