@@ -84,6 +84,10 @@ pub fn take_offer(edit state: State, offer: Offer) -> List<Text> {
 
 // A draft's counts and order rest on each of its questions' topic and passage.
 fn correct_question(edit state: State, name: Name, take corrected: Question) -> List<Text> {
+  claim if succeeds {
+    every number: Number { promises.keeps_arranged(old state, state, number) }
+  }
+
   current = state.bank.entry(name).question
   changes_passage = corrected.passage != current.passage
   is_moved = corrected.topic != current.topic or changes_passage
@@ -137,6 +141,13 @@ fn open_draft(edit state: State, take draft: Draft) -> List<Text> {
 }
 
 fn swap_question(edit state: State, number: Number, outgoing: Name, incoming: Name) -> List<Text> {
+  claim promises.swap_follows(
+    old state,
+    state,
+    :swap_question(number, outgoing, incoming),
+    succeeds,
+  )
+
   edit_draft(
     edit state,
     number,
@@ -145,6 +156,10 @@ fn swap_question(edit state: State, number: Number, outgoing: Name, incoming: Na
 }
 
 fn regroup(edit state: State, number: Number, students: [Name]) -> List<Text> {
+  claim if succeeds {
+    promises.drafts_follow(old state, state, :regroup(number, students))
+  }
+
   edit_draft(edit state, number, (draft, current) => {
     for student in students { current.roster.check_enrolled(student) }
 

@@ -7,6 +7,7 @@ import ./assembly { Filling, Gap }
 import ./bank { Bank }
 import ./drafts { Draft, Number }
 import ./mix { Count }
+import ./promises
 import ./rejection { Rejection }
 import ./state { State }
 import ./values { Name }
@@ -54,6 +55,11 @@ pub fn Cursor.offer(self, number: Int) -> Offer {
 
 // Returns the draft with this offer in place of its target.
 pub fn after_taking(state: State, offer: Offer) -> Draft {
+  claim if succeeds {
+    state.drafts.open.row(offer.target.draft) is some(earlier)
+      and promises.changes_just_questions(earlier, result)
+  }
+
   claim if succeeds and state.drafts.open.row(offer.target.draft) is some(earlier) {
     if is_arranged(state.bank, earlier.questions, earlier.mix.topics) {
       is_arranged(state.bank, result.questions, earlier.mix.topics)

@@ -127,9 +127,13 @@ pub spec fn takes_just(before: State, after: State, number: Number) -> Bool {
   after.drafts.open.differs_only_at(before.drafts.open, number)
     and before.drafts.open.row(number) is some(earlier)
     and after.drafts.open.row(number) is some(draft)
-    and draft.students == earlier.students
-    and identical(draft.mix, earlier.mix)
-    and every key, approval in draft.approvals {
-      draft.questions.has(key.1) and earlier.approvals.get(key) == approval
+    and changes_just_questions(earlier, draft)
+}
+
+pub spec fn changes_just_questions(before: Draft, after: Draft) -> Bool {
+  after.students == before.students
+    and identical(after.mix, before.mix)
+    and every key, approval in after.approvals {
+      after.questions.has(key.1) and before.approvals.get(key) == approval
     }
 }
