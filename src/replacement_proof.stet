@@ -27,9 +27,6 @@ proof fn stays_distinct(
   require is_left_by(bank, gap, names, target), fills(bank, incoming, gap)
   claim if names.all_distinct(name => name) and at <= gap.kept.size {
     (gap.kept[..at] + incoming + gap.kept[at..]).all_distinct(name => name)
-  } by {
-    prove gap.kept.all_distinct(name => name)
-    prove every name in incoming { not gap.kept.has(name) }
   }
 }
 
